@@ -1,0 +1,186 @@
+// One trip of the cup, from the cashier's desk to the customer.
+import json { Json }
+import ./cargo { Cargo, Spill }
+import ./course { Fixture, Side }
+import ./handling { Handling, Swing }
+import ./money { Coin, worth }
+import ./order { Order, ticks_per_second }
+import ./track { Track }
+
+const tick_seconds = 1.0 / F64(ticks_per_second)
+
+// The catapult sends the cup off at this many times its pace.
+const launch_boost = 1.25
+
+// The share of the gap between its speed and its pace that the cup closes in a second.
+const pickup = 0.9
+
+// A bell rings if the cup is swung this many degrees toward it.
+pub const bell_angle = 20.0
+
+// A stalled cup gets free after swinging through this many degrees in all. The sleeve also slips
+// off by itself, as if by `sleeve_slip` degrees a second.
+const sleeve_grip = 220.0
+const sleeve_slip = 50.0
+
+// The fewest ticks between one spilled coin and the next.
+const spill_gap = 15
+
+pub type Outcome = delivered | late | short | abandoned
+pub Outcome is Json
+
+pub type Happening =
+  | forked(Side)
+  | balked
+  | brushed(Fixture)
+  | stalled(Fixture)
+  | rang(Fixture)
+  | missed(Fixture)
+  | spilled(Spill)
+
+pub data Incident { tick: Int, what: Happening }
+
+pub data Pose { depth: F64 = 0.0, across: F64 = 0.0, angle: F64 = 0.0 }
+
+// `trace` has the cup's pose at the launch and after each tick.
+pub type Flight {
+  pub readonly order: Order,
+  pub readonly cargo: Cargo,
+  pub readonly track: Track = Track(),
+  pub readonly swing: Swing = Swing {},
+  pub readonly speed: F64,
+  pub readonly ticks: Int = 0,
+  pub readonly trace: List<Pose> = [Pose {}],
+  pub readonly incidents: List<Incident> = [],
+  pub readonly is_balked: Bool = false,
+  grip: F64 = 0.0,
+  next_spill_tick: Int = 0,
+}
+  // Whatever is flying was launched as the exact change, in coins that the till had.
+  claim @order.bill + worth(@cargo.launched) == @order.paid
+  claim @order.till.can_supply(@cargo.launched)
+
+pub fn launch(order: Order, coins: [Coin]) -> Flight? {
+  claim (result is not none)
+    == (order.bill + worth(coins) == order.paid and order.till.can_supply(coins))
+  claim if result is some(flight) { flight.cargo.aboard == coins }
+
+  if not order.accepts(coins) { return none }
+  Flight { order, cargo: Cargo(coins), speed: Handling(coins).pace() * launch_boost }
+}
+
+pub fn Flight.handling(self) -> Handling { Handling(@cargo.aboard) }
+
+pub fn Flight.is_stalled(self) -> Bool { @grip > 0.0 }
+
+fn Flight.has_arrived(self) -> Bool { @track.depth >= @order.course.length() }
+
+// It's none until the flight is over. A customer walks out after twice her patience.
+pub fn Flight.outcome(self) -> Outcome? {
+  // A customer is never called served while she's owed a farthing.
+  claim (result == :delivered)
+    == (@has_arrived()
+      and @ticks <= @order.patience
+      and @order.bill + worth(@cargo.aboard) == @order.paid)
+
+  if not @has_arrived() {
+    return if @ticks >= 2 * Int(@order.patience) { :abandoned } else { none }
+  }
+
+  if worth(@cargo.aboard) != @order.change() { return :short }
+  if @ticks <= @order.patience { :delivered } else { :late }
+}
+
+// Moves on by one tick, with the player leaning to one side or to neither.
+pub fn Flight.step(edit self, lean: Side?) {
+  // The pose that's drawn for the tick in which the cup takes a branch leans toward that branch.
+  claim if @track.route != old @track.route {
+    @trace.last() is some(pose)
+      and ((pose.angle <= -8.0 and @track.route == old @track.route + [Side.left])
+        or (pose.angle >= 8.0 and @track.route == old @track.route + [Side.right]))
+  }
+
+  if @outcome() is not none { return }
+  @ticks += 1
+  @sway(lean)
+  @gather_speed()
+
+  start = @track.depth
+  progress = @track.roll(@order.course, @speed * tick_seconds, @swing.angle)
+  @follow(progress)
+  @meet_fixtures_since(start)
+  @spill_if_tipped()
+  @trace.push(Pose { depth: @track.depth, across: @across(), angle: @swing.angle })
+}
+
+fn Flight.side(self) -> Side? { @order.course.side_at(@track.depth, @track.route) }
+
+fn Flight.across(self) -> F64 { @order.course.across(@track.depth, @side()) }
+
+fn Flight.note(edit self, what: Happening) { @incidents.push(Incident { tick: @ticks, what }) }
+
+fn Flight.sway(edit self, lean: Side?) {
+  throw = @order.course.bend(@track.depth, @side()) * @speed * @speed
+  @swing = @swing.after(tick_seconds, @handling(), lean?.sign else 0.0, throw)
+}
+
+fn Flight.gather_speed(edit self) {
+  if @is_stalled() {
+    @grip -= (@swing.rate.abs() + sleeve_slip) * tick_seconds
+  } else {
+    @speed += (@handling().pace() - @speed) * pickup * tick_seconds
+  }
+}
+
+fn Flight.follow(edit self, progress: track.Progress) {
+  if progress is :forked(side) { @note(:forked(side)) }
+  if progress == :balked and not @is_balked { @note(:balked) }
+  @is_balked = progress == :balked
+  if @is_balked { @speed = 0.0 }
+}
+
+fn Flight.meet_fixtures_since(edit self, start: F64) {
+  // No two hangings on a wire are as close as the cup goes in one tick.
+  fixtures = @order.course.fixtures
+  met = fixtures.first_where(it => start < it.depth <= @track.depth and it.is_on(@track.route))
+  if met is some(fixture) { @meet(fixture) }
+}
+
+fn Flight.meet(edit self, fixture: Fixture) {
+  cup = @handling()
+  (speed, what): (F64, Happening) = match fixture.kind {
+    :muslin => (@speed * cup.through_muslin(), :brushed(fixture))
+    :sleeve if cup.stalls_in_sleeves() => (0.0, :stalled(fixture))
+    :sleeve => (@speed * cup.through_sleeve(), :brushed(fixture))
+    :bell(side) if @swing.angle * side.sign >= bell_angle =>
+      (@speed + cup.bell_shove(), :rang(fixture))
+    :bell(_) => (@speed, :missed(fixture))
+  }
+
+  @speed = speed
+  if what is :stalled(_) { @grip = sleeve_grip }
+  @note(what)
+}
+
+fn Flight.spill_if_tipped(edit self) {
+  if @swing.angle.abs() <= @handling().spill_angle() or @ticks < @next_spill_tick { return }
+
+  // The coin carries on forward and outward as it falls.
+  depth = min(@track.depth + 2.0 + @speed * 1.1, @order.course.length())
+  spill = @cargo.spill(depth, @across() * 0.6 + @swing.angle / 45.0) else return
+  @next_spill_tick = @ticks + spill_gap
+  @note(:spilled(spill))
+}
+
+// The cup's pose at any time, which may be between two ticks. It stays put after the last.
+pub fn Flight.pose_at(self, tick: F64) -> Pose {
+  last = @trace.size - 1
+  index = tick.to_int_clamped(0, last)
+  (from, to) = (@trace[index], @trace[min(index + 1, last)])
+  share = (tick - F64(index)).clamp(0.0, 1.0)
+  Pose {
+    depth: from.depth + (to.depth - from.depth) * share,
+    across: from.across + (to.across - from.across) * share,
+    angle: from.angle + (to.angle - from.angle) * share,
+  }
+}

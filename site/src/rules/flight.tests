@@ -1,0 +1,96 @@
+import ./course { Bay, Branch, Course }
+import ./till { Till }
+
+const silver: List<Coin> = [:shilling, :sixpence]
+const coppers = List.filled(18, Coin.penny)
+
+// The change is 1s 6d, and the hanging is halfway along the left branch of the only fork.
+fn order_with(hanging: course.Hanging) -> Order {
+  Order {
+    bill: 24,
+    paid: 96,
+    till: Till { pennies: 18, sixpences: 1, shillings: 1 },
+    course: Course([
+      Bay { left: Branch { bow: 2.0, hangings: [(10.0, hanging)] }, right: Branch { bow: 2.0 } },
+    ]),
+    patience: 1000,
+  }
+}
+
+fn fly(hanging: course.Hanging, coins: [Coin], steer: fn(Flight) -> Side?) -> Flight {
+  var flight = launch(order_with(hanging), coins) else panic("that isn't the change")
+  while flight.outcome() is none { flight.step(steer(flight)) }
+  flight
+}
+
+fn with_the_swing(flight: Flight) -> Side? {
+  if flight.swing.rate > 0.0 { :right } else { :left }
+}
+
+test "only the exact change is launched, and only in coins that the till has" {
+  sale = order_with(:muslin)
+  expect launch(sale, silver) is not none
+  expect launch(sale, []) is none
+  expect launch(sale, coppers[1..]) is none
+  expect launch(sale, silver + [Coin.penny]) is none
+  expect launch(sale, [:sixpence, :sixpence, :sixpence]) is none
+}
+
+test "the cup takes the branch that it leans toward" (side: Side) {
+  flight = fly(:muslin, each(silver, coppers), _ => side)
+  expect flight.track.route == [side] and flight.outcome() == :delivered
+  expect flight.trace.all(pose => pose.across * side.sign >= 0.0)
+}
+
+test "a last-moment key doesn't overrule the way that the cup is still leaning" {
+  flight = fly(:muslin, coppers, it => if it.track.depth < 13.5 { :left } else { :right })
+  expect flight.track.route == [Side.left]
+}
+
+test "a plumb cup waits at the fork until it leans" {
+  flight = fly(:muslin, silver, it => if it.ticks < 700 { none } else { :right })
+  expect flight.trace[700].depth == 14.0
+  expect flight.incidents.map(it => it.what) == [Happening.balked, :forked(:right)]
+  expect flight.outcome() == :late
+}
+
+test "the customer walks out on a cup that never leans" {
+  flight = fly(:muslin, silver, _ => none)
+  expect flight.outcome() == :abandoned and flight.ticks == 2000
+}
+
+test "silver stalls in a sleeve, and gets free sooner if it's swung" {
+  idle = fly(:sleeve, silver, _ => :left)
+  swung = fly(:sleeve, silver, it => if it.is_stalled() { with_the_swing(it) } else { :left })
+  expect idle.incidents.any(it => it.what is :stalled(_))
+  expect swung.ticks < idle.ticks - 200
+  expect not fly(:sleeve, coppers, _ => :left).incidents.any(it => it.what is :stalled(_))
+}
+
+test "muslin costs silver far more time than it costs coppers" {
+  [silver_loss, copper_loss] = [silver, coppers].map(coins => {
+    fly(:muslin, coins, _ => :left).ticks - fly(:muslin, coins, _ => :right).ticks
+  }) else panic("there are two handfuls")
+
+  expect silver_loss > 80 and 0 < copper_loss < 15
+}
+
+test "a bell speeds the cup on only if the cup is swung toward it" {
+  plain = fly(:muslin, silver, _ => :right).ticks
+  expect fly(:bell(:left), silver, _ => :left).ticks < plain - 40
+  expect fly(:bell(:right), silver, _ => :left).ticks == plain
+}
+
+test "a swing that's worked up spills coins, and the change arrives short" {
+  flight = fly(:muslin, coppers, with_the_swing)
+  expect flight.outcome() == :short and flight.cargo.spills.size > 0
+  expect flight.cargo.spills.size + flight.cargo.aboard.size == 18
+  expect flight.incidents.count(it => it.what is :spilled(_)) == flight.cargo.spills.size
+}
+
+test "a pose between two ticks is between theirs, and the last one lasts" {
+  flight = fly(:muslin, silver, _ => :right)
+  middle = (flight.trace[10].angle + flight.trace[11].angle) / 2.0
+  expect flight.pose_at(10.5).angle.is_near(middle, 1e-9)
+  expect flight.pose_at(1e6).depth == 44.0
+}

@@ -1,0 +1,18 @@
+// One customer's sale, and the change that has to reach her.
+import ./course { Course }
+import ./money { Coin, worth }
+import ./till { Till }
+
+// Time is counted in ticks, so that a flight goes the same way at any frame rate.
+pub const ticks_per_second = 100
+
+// `bill` and `paid` are in farthings, and `patience` is how many ticks the customer will wait.
+pub data Order { bill: u16, paid: u16, till: Till, course: Course, patience: u16 } where bill < paid
+
+pub fn Order.change(self) -> Int { @paid - @bill }
+
+pub fn Order.accepts(self, coins: [Coin]) -> Bool {
+  worth(coins) == @change() and @till.can_supply(coins)
+}
+
+pub fn seconds(ticks: Int) -> F64 { F64(ticks) / F64(ticks_per_second) }
