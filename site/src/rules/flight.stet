@@ -13,7 +13,7 @@ const tick_seconds = 1.0 / F64(ticks_per_second)
 const launch_boost = 1.25
 
 // The share of the gap between its speed and its pace that the cup closes in a second.
-const pickup = 0.9
+const pickup = 0.65
 
 // A bell rings if the cup is swung this many degrees toward it.
 pub const bell_angle = 20.0

@@ -72,7 +72,7 @@ test "muslin costs silver far more time than it costs coppers" {
     fly(:muslin, coins, _ => :left).ticks - fly(:muslin, coins, _ => :right).ticks
   }) else panic("there are two handfuls")
 
-  expect silver_loss > 80 and 0 < copper_loss < 15
+  expect silver_loss > 80 and 0 < copper_loss < silver_loss / 5
 }
 
 test "a bell speeds the cup on only if the cup is swung toward it" {

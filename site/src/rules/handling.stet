@@ -10,10 +10,12 @@ pub const sleeve_grams = 50.0
 pub const held_angle = 28.0
 
 // The share of critical damping, which is low enough that a swing can be worked up.
-const damping = 0.27
+const damping = 0.33
 
-// How many degrees a bend adds for each m/s² that it throws the cup outward.
-const throw_of_bends = 2.4
+// How many degrees a bend adds for each m/s² that it throws the cup outward, and the most that it
+// adds.
+const throw_of_bends = 1.2
+const widest_throw = 12.0
 
 pub type Handling { pub readonly grams: F64, coin_count: Int }
 
@@ -31,7 +33,7 @@ pub fn Handling.pace(self) -> F64 { 4.4 + 2.0 / @heft() }
 pub fn Handling.quickness(self) -> F64 { 8.0 / (0.6 + @heft()) }
 
 // The shares of its speed that it keeps through each cloth.
-pub fn Handling.through_muslin(self) -> F64 { @heft().powi(3) / (@heft().powi(3) + 1.2) }
+pub fn Handling.through_muslin(self) -> F64 { @heft().powi(3) / (@heft().powi(3) + 1.6) }
 pub fn Handling.through_sleeve(self) -> F64 { @heft().powi(3) / (@heft().powi(3) + 4.0) }
 
 pub fn Handling.stalls_in_sleeves(self) -> Bool { @grams < sleeve_grams }
@@ -40,13 +42,13 @@ pub fn Handling.stalls_in_sleeves(self) -> Bool { @grams < sleeve_grams }
 pub fn Handling.bell_shove(self) -> F64 { 3.6 / @heft().sqrt() }
 
 // A coin falls out of a swing that's wider than this. The higher the heap, the sooner that is.
-pub fn Handling.spill_angle(self) -> F64 { max(72.0 - F64(@coin_count), 44.0) }
+pub fn Handling.spill_angle(self) -> F64 { max(70.0 - F64(@coin_count), 44.0) }
 
 pub data Swing { angle: F64 = 0.0, rate: F64 = 0.0 }
 
 // The swing a moment later. `lean` is -1, 0 or 1, and `throw` is a bend's pull in m/s².
 pub fn Swing.after(self, seconds: F64, handling: Handling, lean: F64, throw: F64) -> Swing {
-  rest = lean * held_angle + throw * throw_of_bends
+  rest = lean * held_angle + (throw * throw_of_bends).clamp(-widest_throw, widest_throw)
   quickness = handling.quickness()
   pull = quickness * quickness * (rest - @angle) - 2.0 * damping * quickness * @rate
   rate = @rate + pull * seconds

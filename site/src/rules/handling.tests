@@ -18,11 +18,11 @@ test "silver darts about, and coppers answer slowly" {
 }
 
 test "coppers barge through what stops silver" {
-  expect coppers.through_muslin() > 0.9 and silver.through_muslin() < 0.25
+  expect coppers.through_muslin() > 0.85 and silver.through_muslin() < 0.2
   expect silver.stalls_in_sleeves() and not coppers.stalls_in_sleeves()
 }
 
-expect (silver.spill_angle(), coppers.spill_angle()) == (70.0, 54.0)
+expect (silver.spill_angle(), coppers.spill_angle()) == (68.0, 52.0)
 
 test "a held lean settles on its own side" {
   (handling, lean) = (each(silver, coppers), each(-1.0, 1.0))

@@ -1,0 +1,52 @@
+import ./course { Side }
+import ./flight
+
+expect Packet.all.map(packet => money.price(packet.order().change()))
+  == ["1s", "1s 3½d", "1s 7d", "2s ¼d", "10¾d", "2s 3¾d"]
+
+// Miss Tippet's reflexes are perfect, so her times don't show that a person could do it.
+test "every order can be delivered by someone who changes keys only four times a second" {
+  packet = Packet.all[each(0..6)]
+  (plan, beat) = (packet.plan(), each(0, 8, 16))
+  var cup = flight.launch(packet.order(), plan.coins) else panic("that isn't the change")
+  var lean: Side? = none
+  while cup.outcome() is none {
+    if cup.ticks % 25 == beat { lean = cashier.steer(cup, plan.route) }
+    cup.step(lean)
+  }
+
+  expect cup.outcome() == :delivered
+}
+
+fn time_in(metal: till.Metal, packet: Packet) -> Int {
+  sale = packet.order()
+  coins = sale.till.make_up(sale.change(), [], metal) else panic("the till can't make it")
+  cashier.fly(sale, Plan { coins, route: packet.plan().route })?.ticks
+    else panic("it wasn't launched")
+}
+
+test "no one metal wins everywhere" {
+  expect time_in(:copper, :muslin) < time_in(:silver, :muslin)
+  expect time_in(:silver, :bells) < time_in(:copper, :bells)
+  expect Packet.mutton.par() < min(time_in(:silver, :mutton), time_in(:copper, :mutton))
+}
+
+test "nothing hangs where the branches are too close to tell which one it's on" {
+  wires = Packet.all[each(0..6)].order().course
+  for fixture in wires.fixtures.filter(it => it.branch is not none) {
+    expect (wires.across(fixture.depth, :left) - wires.across(fixture.depth, :right)).abs() > 2.3
+  }
+}
+
+test "no two hangings on one route are within three meters" {
+  fixtures = Packet.all[each(0..6)].order().course.fixtures
+  side = each(Side.left, Side.right)
+  depths = fixtures.filter(it => it.is_on(List.filled(6, side))).map(it => it.depth)
+  for i in 1..depths.size { expect depths[i] - depths[i - 1] >= 3.0 }
+}
+
+test "the prizes go by how close a time is to Miss Tippet's" {
+  expect Packet.ribbon.par() == 1162
+  expect [1192, 1193, 1681, 1682, 2200, 2201].map(ticks => Packet.ribbon.prize_for(ticks))
+    == [some(Prize.first), :second, :second, :third, :third, none]
+}
