@@ -1,0 +1,2 @@
+#stage { position: relative; height: 480px }
+canvas { position: absolute; width: 100%; height: 100% }
