@@ -5,12 +5,12 @@ import ../rules/flight { Pose }
 import ./pen { Pen, Point }
 
 pub const wire_height = 3.0
-const eye_height = 5.6
-const distance_behind = 7.0
+const eye_height = 7.0
+const distance_behind = 9.5
 
 // Nothing is drawn that's nearer or further than these.
 const nearest = 2.5
-const furthest = 72.0
+const furthest = 76.0
 
 pub type Camera { pub readonly width: F64, pub readonly height: F64, across: F64, depth: F64 }
 
@@ -25,11 +25,11 @@ pub fn Camera.far_depth(self) -> F64 { @depth + furthest }
 pub fn Camera.lead_of(self, depth: F64) -> F64 { depth - @depth - distance_behind }
 
 // How many pixels a meter takes at this depth.
-pub fn Camera.scale(self, depth: F64) -> F64 { 1.3 * @height / max(depth - @depth, nearest) }
+pub fn Camera.scale(self, depth: F64) -> F64 { 1.6 * @height / max(depth - @depth, nearest) }
 
 pub fn Camera.point(self, across: F64, up: F64, depth: F64) -> Point {
   scale = @scale(depth)
-  (@width / 2.0 + (across - @across) * scale, @height * 0.13 + (eye_height - up) * scale)
+  (@width / 2.0 + (across - @across) * scale, (eye_height - up) * scale - @height * 0.04)
 }
 
 // Draws a cut-out that faces the camera, as in a toy theater. `draw` works in centimeters.

@@ -18,9 +18,9 @@ pub fn floor(pen: Pen, camera: Camera) {
     pen.shape(camera.level((across, across + 0.52), 0.0, seen), color)
   }
 
-  pen.shape(camera.level((-3.7, 3.7), 0.0, seen), "#7d2f42")
-  pen.shape(camera.level((-3.4, 3.4), 0.0, seen), "#c9a24e")
-  pen.shape(camera.level((-3.32, 3.32), 0.0, seen), "#2c5558")
+  pen.shape(camera.level((-4.3, 4.3), 0.0, seen), "#7d2f42")
+  pen.shape(camera.level((-4.05, 4.05), 0.0, seen), "#c9a24e")
+  pen.shape(camera.level((-3.98, 3.98), 0.0, seen), "#2c5558")
 }
 
 // The pattern that's woven in the carpet, once for each section.
@@ -38,11 +38,9 @@ pub fn section(pen: Pen, camera: Camera, start: Int) {
     shelves(pen, camera, sign * wall, depth.0, seed)
     counter(pen, camera, sign, depth, seed)
     if inks.scatter(seed, 4) == 0 and depth.0 > camera.near_depth() {
-      camera.stand(pen, sign * 4.3, 0.0, depth.0, () => people.lady(pen, seed + 7, 0.5))
+      camera.stand(pen, sign * 4.6, 0.0, depth.0, () => people.lady(pen, seed + 7, 0.5))
     }
   }
-
-  if start % 12 == 0 { bunting(pen, camera, start) }
 }
 
 fn side_wall(pen: Pen, camera: Camera, across: F64, depth: Span) {
@@ -50,7 +48,7 @@ fn side_wall(pen: Pen, camera: Camera, across: F64, depth: Span) {
   pen.shape(camera.side(across, (0.0, 4.9), depth), "#4d281e")
   pen.shape(camera.side(across, (4.7, 4.95), depth), inks.brass)
   for pane in [0.8, 2.1] {
-    pen.shape(camera.side(across, (5.5, 7.8), (depth.0 + pane, depth.0 + pane + 1.1)), "#fdf6df")
+    pen.shape(camera.side(across, (5.95, 7.8), (depth.0 + pane, depth.0 + pane + 1.1)), "#fdf6df")
   }
 }
 
@@ -60,6 +58,7 @@ fn shelves(pen: Pen, camera: Camera, across: F64, start: F64, seed: Int) {
       (up, depth) = (1.0 + F64(shelf) * 0.92, start + 0.3 + F64(bolt) * 0.7)
       color = inks.pick(inks.cloths, seed + shelf * 5 + bolt)
       pen.shape(camera.side(across, (up, up + 0.74), (depth, depth + 0.6)), color)
+      pen.shape(camera.side(across, (up, up + 0.74), (depth + 0.38, depth + 0.6)), "#0002")
     }
   }
 }
@@ -78,16 +77,14 @@ fn counter(pen: Pen, camera: Camera, sign: F64, depth: Span, seed: Int) {
   pen.shape(camera.side(front, (0.4, 1.1), cloth), "#0002")
 }
 
-fn bunting(pen: Pen, camera: Camera, start: Int) {
-  string = List.filled_by(21, i => {
-    across = (F64(i) / 10.0 - 1.0) * wall
-    camera.point(across, 6.9 + across * across * 0.025, F64(start))
-  })
-
-  drop = camera.scale(F64(start)) * 0.6
-  for i in 1..string.size {
-    (from, to) = (string[i - 1], string[i])
-    pen.shape([from, to, ((from.0 + to.0) / 2.0, to.1 + drop)], inks.pick(inks.petals, start + i))
+fn bunting(pen: Pen, camera: Camera, across: F64, start: F64) {
+  for flag in 0..5 {
+    depth = start + F64(flag) * 0.8
+    corners = [(5.75, 0.0), (5.75, 0.8), (5.1, 0.4)]
+    pen.shape(
+      corners.map(((up, along)) => camera.point(across, up, depth + along)),
+      inks.petals[flag],
+    )
   }
 }
 

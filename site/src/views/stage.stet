@@ -1,7 +1,8 @@
 // The view down the shop.
 import browser
 import ../art/pen
-import ../art/scene
+import ../art/scene { Scene }
+import ../rules/packets { Packet }
 
 // More pixels than this cost frames, and don't look any sharper.
 const most_pixels_across = 1800.0
@@ -11,7 +12,12 @@ fn animate(canvas: HTMLCanvasElement) {
     (width, height) = (F64(canvas.client_width), F64(canvas.client_height))
     if width > 0.0 {
       fit(canvas, width, height)
-      if pen.on_blank(canvas, width) is some(ink) { scene.paint(ink, width, height) }
+      if pen.on_blank(canvas, width) is some(ink) {
+        packet = Packet.ribbon
+        Scene { packet, course: packet.order().course, coins: packet.plan().coins }.paint(
+          ink, width, height,
+        )
+      }
     }
 
     _ = await Window.next_frame()
