@@ -1,8 +1,36 @@
+// Exact Change by Wire: count out a customer's change, and swing it across the shop to her.
+import widgets/shortcuts { Command }
+import ./controls
+import ./game
 import ./views/stage { Stage }
 
+type Shortcut = let_fly | call_back
+
+var listener = shortcuts.Listener()
+
+live commands: List<Command<Shortcut>> = [
+  Command { id: :let_fly, label: "Let fly", keys: "up" },
+  Command { id: :let_fly, label: "Let fly", keys: "w" },
+  Command { id: :call_back, label: "Call the cup back", keys: "escape" },
+]
+
+fn press_key(event: KeyEvent) {
+  if controls.side_of_key(event.code) is some(side)
+      and not (event.ctrl or event.alt or event.meta) {
+    controls.press(:key(event.code), side)
+    if game.is_flying { event.prevent_default() }
+  }
+
+  match @listener.press(event, @commands) {
+    some(:let_fly) => game.let_fly()
+    some(:call_back) => game.call_back()
+    none => return
+  }
+}
+
 view Page() {
-  <main>
+  <main on.keydown={press_key(event)} on.keyup={controls.release(:key(event.code))}>
     <h1>"Exact Change by Wire"</h1>
-    <Stage/>
+    <Stage><p role="status">{game.outcome?.name else ""}</p></Stage>
   </main>
 }

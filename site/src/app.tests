@@ -1,9 +1,17 @@
-import test_tabs { css, open_tab, wait }
+import test_tabs { BrowserTab, css, open_tab, role, wait }
 
 with test_tabs
 
-test "the shop is painted" {
+fn open_shop() -> BrowserTab {
   tab = open_tab("/")
-  wait(100ms)
-  expect tab.color_at(css("#stage canvas"), 100.0, 100.0).a == 255
+  tab.set_frame_rate(10)
+  tab
+}
+
+test "leaning right all the way gets the change there" {
+  tab = open_shop()
+  tab.press("up")
+  tab.key_down("right")
+  wait(22s)
+  expect tab.texts(role(:status)) == ["delivered"]
 }

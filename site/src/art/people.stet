@@ -1,9 +1,12 @@
 // The customers, in centimeters from their feet.
+import ../rules/packets { Packet }
 import ./inks
 import ./pen { Pen }
 
 const skins: List<Text> = ["#f6d3b8", "#e8b692", "#b9825c", "#f3c9ae"]
 const hair: List<Text> = ["#5a3622", "#2e2320", "#a9622f", "#bdb5ac"]
+
+pub fn looks_of(customer: Packet) -> Int { Int(customer) * 11 + 3 }
 
 // `seed` chooses her looks, and `mood` runs from -1 for cross to 1 for pleased.
 pub fn lady(pen: Pen, seed: Int, mood: F64) {
@@ -27,7 +30,7 @@ pub fn head(pen: Pen, seed: Int, mood: F64) {
   for side in [-1.0, 1.0] {
     pen.oval((side * 8.5, 6.0), 3.6, 2.6, "rgb(214 70 80 / {0.45 - mood * 0.2})")
     pen.oval((side * 5.5, 0.0), 1.4, 1.8, inks.black)
-    pen.line([(side * 2.5, -4.0 - mood * 1.5), (side * 9.0, -5.0 + mood)], inks.black, 1.0)
+    pen.line([(side * 2.5, -4.0 - mood * 1.4), (side * 9.0, -5.6 + mood * 0.7)], inks.black, 1.0)
   }
 
   pen.curve("M-4.5 10.5Q0 {10.5 + mood * 5.0} 4.5 10.5", inks.red, 1.5)

@@ -31,13 +31,14 @@ pub fn medallion(pen: Pen, camera: Camera, depth: F64) {
   }
 }
 
-pub fn section(pen: Pen, camera: Camera, start: Int) {
+pub fn section(pen: Pen, camera: Camera, start: Int, has_shoppers: Bool) {
   depth = (F64(start), F64(start + section_length) + 0.05)
   for (sign, seed) in [(-1.0, start * 50), (1.0, start * 50 + 101)] {
     side_wall(pen, camera, sign * wall, depth)
     shelves(pen, camera, sign * wall, depth.0, seed)
+    bunting(pen, camera, sign * wall, depth.0)
     counter(pen, camera, sign, depth, seed)
-    if inks.scatter(seed, 4) == 0 and depth.0 > camera.near_depth() {
+    if has_shoppers and inks.scatter(seed, 4) == 0 {
       camera.stand(pen, sign * 4.6, 0.0, depth.0, () => people.lady(pen, seed + 7, 0.5))
     }
   }
@@ -110,6 +111,6 @@ pub fn end_wall(pen: Pen, camera: Camera, depth: F64) {
 
 // Veils all that's beyond this depth. The veils pile up, so the far end melts into daylight.
 pub fn haze(pen: Pen, camera: Camera, depth: F64) {
-  thickness = (max(camera.lead_of(depth), 0.0) / 64.0).powi(4)
+  thickness = (max(camera.lead_of(depth), 0.0) / 64.0).powi(7)
   pen.faded(thickness, () => pen.shape(camera.face((-wall, wall), (0.0, ceiling), depth), daylight))
 }

@@ -13,8 +13,8 @@ pub fn stretch(pen: Pen, camera: Camera, wires: Course, meter: Int, route: [Side
   for side in sides {
     is_lit = wires.side_at(from, route) == side and camera.lead_of(to) > 0.4
     ends = [from, to].map(depth => camera.point(wires.across(depth, side), wire_height, depth))
-    width = camera.scale(from) * 0.03 + 0.6
-    if is_lit { pen.line(ends, inks.gleam, width * 1.5) } else { pen.line(ends, "#b39152", width) }
+    width = camera.scale(from) * 0.028 + 1.1
+    if is_lit { pen.line(ends, inks.gleam, width * 1.5) } else { pen.line(ends, "#bf9d5c", width) }
     pen.faded(camera.lead_of(from) / 2.0, () => {
       camera.stand(pen, wires.across(from, side), wire_height, from, () => sprig(pen, meter))
     })
@@ -43,4 +43,14 @@ pub fn signal(pen: Pen, camera: Camera, bay: Int, lit: Side?) {
 
     pen.oval((0.0, 0.0), 15.0, 15.0, inks.red, outline: 2.0)
   })
+}
+
+// The post at the end of the wire, where the sweet peas finish in a posy.
+pub fn buffer(pen: Pen) {
+  pen.curve("M0 0V300", inks.mahogany, 9.0)
+  for i in 0..7 {
+    pen.placed((0.0, 0.0), 1.7, F64(i - 3) * 32.0, () => {
+      if i % 2 == 0 { flora.leaves(pen) } else { flora.blossom(pen, inks.petals[i / 2]) }
+    })
+  }
 }

@@ -1,43 +1,56 @@
-// The view down the shop.
+// The view down the shop. A finger or the mouse leans the cup by holding either half of it.
 import browser
 import ../art/pen
-import ../art/scene { Scene }
-import ../rules/packets { Packet }
+import ../controls
+import ../game
+import ../rules/course { Side }
 
 // More pixels than this cost frames, and don't look any sharper.
 const most_pixels_across = 1800.0
 
-fn animate(canvas: HTMLCanvasElement) {
-  loop {
-    (width, height) = (F64(canvas.client_width), F64(canvas.client_height))
-    if width > 0.0 {
-      fit(canvas, width, height)
-      if pen.on_blank(canvas, width) is some(ink) {
-        packet = Packet.ribbon
-        Scene { packet, course: packet.order().course, coins: packet.plan().coins }.paint(
-          ink, width, height,
-        )
-      }
-    }
+pub view Stage(children: view()) {
+  var size = (0.0, 0.0)
 
-    _ = await Window.next_frame()
+  fn measure(canvas: HTMLCanvasElement) {
+    ResizeObserver(_ => @size = (F64(canvas.client_width), F64(canvas.client_height)))
+      .observe(canvas)
   }
+
+  task paint {
+    run while @size.0 > 0.0
+    restart on game.picture, @size
+
+    canvas = document.element("canvas#shop")
+    (width, height) = @size
+    fit(canvas, width, height)
+    if pen.on_blank(canvas, width) is some(ink) { game.picture.paint(ink, width, height) }
+  }
+
+  <section id="stage" aria-label="The shop" tabindex="-1">
+    <canvas
+      id="shop"
+      role="img"
+      aria-label="The cup on its wire"
+      on.mount={measure(element)}
+      on.pointerdown={
+        if event.button == 0 { controls.press(:pointer(event.id), half_under(event)) }
+      }
+      on.pointermove={controls.slide(:pointer(event.id), half_under(event))}
+      on.pointerup={controls.release(:pointer(event.id))}
+      on.pointercancel={controls.release(:pointer(event.id))}
+    ></canvas>
+    children()
+  </section>
+}
+
+fn half_under(event: PointerEvent) -> Side {
+  if event.x < event.width / 2.0 { :left } else { :right }
 }
 
 fn fit(canvas: HTMLCanvasElement, width: F64, height: F64) {
   density = min(window.device_pixel_ratio, most_pixels_across / width)
-  (across, down) =
-    ((width * density).to_int_clamped(1, 4096), (height * density).to_int_clamped(1, 4096))
+  across = (width * density).to_int_clamped(1, 4096)
+  down = (height * density).to_int_clamped(1, 4096)
   if canvas.width != across { canvas.width = across }
   if canvas.height != down { canvas.height = down }
-}
-
-pub view Stage() {
-  <section id="stage" aria-label="The shop">
-    <canvas
-      role="img"
-      aria-label="The wires down the shop"
-      on.mount={await animate(element)}
-    ></canvas>
-  </section>
 }

@@ -1,0 +1,35 @@
+// Which way the player is leaning, by keys or by fingers.
+import ./rules/course { Side }
+
+// What's holding a lean: a key by its code, or a pointer by its id.
+pub type Holder = key(Text) | pointer(Int)
+
+var held: List<(Holder, Side)> = []
+
+// The latest press wins, so that rolling from one key to the other has no dead moment.
+pub live lean: Side? = @held.last().map(press => press.1)
+
+pub fn press(holder: Holder, side: Side) {
+  if not @held.any(it => it.0 == holder) { @held.push((holder, side)) }
+}
+
+// Moves a press that's being held to this side.
+pub fn slide(holder: Holder, side: Side) {
+  if @held.find_where(it => it.0 == holder) is some(index) { @held[index].1 = side }
+}
+
+pub fn release(holder: Holder) { @held.retain(it => it.0 != holder) }
+
+pub table side_of_key(code: Str) -> Side? {
+  "ArrowLeft" or "KeyA"  => :left
+  "ArrowRight" or "KeyD" => :right
+  else                   => none
+}
+
+// A key that's let go in another window is never reported.
+task release_on_blur {
+  loop {
+    await Window.wait_for(["blur"])
+    @held = []
+  }
+}
