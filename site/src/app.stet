@@ -2,6 +2,7 @@
 import widgets/shortcuts { Command }
 import ./controls
 import ./game
+import ./views/drawer { Drawer }
 import ./views/stage { Stage }
 
 type Shortcut = let_fly | call_back
@@ -29,8 +30,11 @@ fn press_key(event: KeyEvent) {
 }
 
 view Page() {
-  <main on.keydown={press_key(event)} on.keyup={controls.release(:key(event.code))}>
-    <h1>"Exact Change by Wire"</h1>
-    <Stage><p role="status">{game.outcome?.name else ""}</p></Stage>
+  <main class="light" on.keydown={press_key(event)} on.keyup={controls.release(:key(event.code))}>
+    <header><h1>"Exact Change " <i>"by Wire"</i></h1></header>
+    <div class="counter">
+      <Stage><p id="outcome">{game.outcome?.name else ""}</p></Stage>
+      <Drawer/>
+    </div>
   </main>
 }

@@ -1,17 +1,13 @@
-import test_tabs { BrowserTab, css, open_tab, role, wait }
+import test_tabs { wait }
+import ./player { open_shop, text_of }
 
 with test_tabs
 
-fn open_shop() -> BrowserTab {
-  tab = open_tab("/")
-  tab.set_frame_rate(10)
-  tab
-}
-
 test "leaning right all the way gets the change there" {
   tab = open_shop()
+  tab.click("Make up in silver")
   tab.press("up")
   tab.key_down("right")
   wait(22s)
-  expect tab.texts(role(:status)) == ["delivered"]
+  expect text_of(tab, "#outcome") == "delivered"
 }

@@ -5,6 +5,7 @@ import ./rules/flight { Flight }
 import ./rules/money { Coin }
 import ./rules/order { ticks_per_second }
 import ./rules/packets { Packet }
+import ./rules/till { Metal }
 
 // The clock runs on for this many ticks after a flight, so that the cup can come to rest.
 const settling_ticks = 300
@@ -13,13 +14,14 @@ const settling_ticks = 300
 const longest_frame = 100.0
 
 pub var packet = Packet.ribbon
-pub var coins: List<Coin> = Packet.ribbon.plan().coins
+pub var coins: List<Coin> = []
 pub var cup: Flight? = none
 
 // The ticks since the launch, with their fraction.
 var clock = 0.0
 
 pub live sale = @packet.order()
+pub live is_exact = @sale.accepts(@coins)
 pub live outcome = @cup?.outcome()
 pub live is_flying = @cup is not none and @outcome is none
 
@@ -31,10 +33,38 @@ pub live picture = Scene {
   tick: @clock,
 }
 
+// Any change to the coins brings the cup back to the desk.
+fn count_out(take handful: List<Coin>) {
+  call_back()
+  @coins = handful
+}
+
+pub fn add_coin(coin: Coin) {
+  if @sale.till.left(coin, @coins) > 0 { count_out(@coins + [coin]) }
+}
+
+pub fn put_back(coin: Coin) {
+  index = @coins.find_last_where(it => it == coin) else return
+  count_out(@coins[..index] + @coins[index + 1..])
+}
+
+pub fn empty_cup() { count_out([]) }
+
+// Finishes the count. If there's nothing to finish, or no way to, it starts from an empty cup.
+pub fn make_up(metal: Metal) {
+  (till, change) = (@sale.till, @sale.change())
+  topped_up = if @is_exact { none } else { till.make_up(change, @coins, metal) }
+  count_out(
+    topped_up else till.make_up(change, [], metal) else panic("every till can make its change")
+  )
+}
+
 pub fn let_fly() {
   if @is_flying { return }
-  @cup = flight.launch(@sale, @coins)
+  @cup = flight.launch(@sale, @coins) else return
   @clock = 0.0
+  Window.focus("stage")
+  Window.scroll_into_view("shop")
 }
 
 // Brings the cup back to the desk.

@@ -1,2 +1,16 @@
-#stage { position: relative; height: 480px }
-canvas { position: absolute; width: 100%; height: 100% }
+#stage { position: relative; outline: none }
+
+canvas {
+  display: block;
+  width: 100%;
+  height: clamp(320px, 100svh - 310px, 680px);
+  user-select: none;
+  -webkit-user-select: none;
+}
+
+/* Between flights, a finger on the shop scrolls the page as usual. */
+.flying { touch-action: none; cursor: pointer }
+
+@media (max-width: 700px) {
+  canvas { height: 84vw }
+}

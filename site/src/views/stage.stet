@@ -29,6 +29,7 @@ pub view Stage(children: view()) {
   <section id="stage" aria-label="The shop" tabindex="-1">
     <canvas
       id="shop"
+      class.flying={game.is_flying}
       role="img"
       aria-label="The cup on its wire"
       on.mount={measure(element)}
@@ -37,6 +38,7 @@ pub view Stage(children: view()) {
       }
       on.pointermove={controls.slide(:pointer(event.id), half_under(event))}
       on.pointerup={controls.release(:pointer(event.id))}
+      on.contextmenu={if game.is_flying { event.prevent_default() }}
       on.pointercancel={controls.release(:pointer(event.id))}
     ></canvas>
     children()

@@ -1,0 +1,20 @@
+main {
+  display: grid;
+  grid-template-columns: minmax(0, 1fr) 340px;
+  gap: 12px 22px;
+  align-items: start;
+  max-width: 1440px;
+  margin: auto;
+  padding: 12px 22px;
+}
+
+header { grid-column: 1 / -1; display: flex; flex-wrap: wrap; gap: 8px 18px; align-items: center }
+h1 { margin: 0 auto 0 0; color: var(--red); font-size: 1.9rem; white-space: nowrap }
+h1 i { color: var(--stem); font-weight: normal }
+
+.counter { overflow: hidden; border: 5px solid #4d281e; border-radius: 10px; background: #4d281e; box-shadow: var(--lifted) }
+
+@media (max-width: 1050px) {
+  main { grid-template-columns: minmax(0, 1fr); padding: 8px }
+  h1 { font-size: 1.5rem }
+}

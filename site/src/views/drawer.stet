@@ -1,0 +1,82 @@
+// The till's drawer, where the change is counted into the cup.
+import ../game
+import ../rules/handling { Handling }
+import ../rules/money { Coin, count_of, price, worth }
+
+pub view Drawer() {
+  <fieldset class="drawer" aria-label="The till" disabled={game.is_flying}>
+    <div class="counting">
+      <ul>
+        for coin in Coin.all { <Compartment coin={coin}/> }
+      </ul>
+      <div class="helps">
+        <button on.click={game.make_up(:copper)}>"Make up in coppers"</button>
+        <button on.click={game.make_up(:silver)}>"Make up in silver"</button>
+        <button disabled={game.coins.is_empty()} on.click={game.empty_cup()}>
+          "Empty the cup"
+        </button>
+      </div>
+    </div>
+    <div class="launcher">
+      <p id="tally" role="status">{tally(worth(game.coins), game.sale.change())}</p>
+      <Gauges cup={Handling(game.coins)}/>
+      <button
+        class="primary"
+        aria-label="Let fly"
+        disabled={not game.is_exact}
+        on.click={game.let_fly()}
+      >
+        "Let fly" <kbd>"↑"</kbd>
+      </button>
+    </div>
+  </fieldset>
+}
+
+fn tally(counted: Int, due: Int) -> Text {
+  if counted == 0 { return "Count {price(due)} into the cup" }
+  if counted == due { return "{price(due)} exactly" }
+  gap = price((due - counted).abs())
+  if counted < due {
+    "{price(counted)}, with {gap} to go"
+  } else {
+    "{price(counted)} is {gap} too much"
+  }
+}
+
+view Compartment(coin: Coin) {
+  live in_cup = count_of(game.coins, coin)
+  live in_till = game.sale.till.left(coin, game.coins)
+
+  <li>
+    <button
+      class="coin {coin.name}"
+      class.silver={coin.is_silver}
+      aria-label="Add a {coin.name}"
+      disabled={@in_till == 0}
+      on.click={game.add_coin(coin)}
+    >
+      {price(coin.farthings)}
+    </button>
+    <small>"{@in_till} left"</small>
+    <button
+      class="put-back"
+      aria-label="Put back a {coin.name}"
+      disabled={@in_cup == 0}
+      on.click={game.put_back(coin)}
+    >
+      <b>"{@in_cup}"</b> <span>" in cup"</span> " −"
+    </button>
+  </li>
+}
+
+view Gauges(cup: Handling) {
+  <div class="gauges">
+    <label>"Pace" <meter min="4.5" max="7.8" value={cup.pace()}></meter></label>
+    <label>"Response" <meter min="1.5" max="6.7" value={cup.quickness()}></meter></label>
+    <label>"Barge" <meter value={cup.through_muslin()}></meter></label>
+  </div>
+  <p id="handling">
+    "{cup.grams.to_fixed(1)} g · spills at {cup.spill_angle().to_fixed(0)}° · "
+    if cup.stalls_in_sleeves() { "stalls in sleeves" } else { "clears sleeves" }
+  </p>
+}
