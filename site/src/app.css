@@ -5,6 +5,8 @@ main {
   align-items: start;
   max-width: 1440px;
   margin: auto;
+  background: none;
+  color: var(--ink);
   padding: 12px 22px;
 }
 

@@ -3,6 +3,7 @@ import widgets/shortcuts { Command }
 import ./controls
 import ./game
 import ./views/drawer { Drawer }
+import ./views/notices { Notices }
 import ./views/stage { Stage }
 
 type Shortcut = let_fly | call_back
@@ -33,7 +34,7 @@ view Page() {
   <main class="light" on.keydown={press_key(event)} on.keyup={controls.release(:key(event.code))}>
     <header><h1>"Exact Change " <i>"by Wire"</i></h1></header>
     <div class="counter">
-      <Stage><p id="outcome">{game.outcome?.name else ""}</p></Stage>
+      <Stage><Notices/></Stage>
       <Drawer/>
     </div>
   </main>

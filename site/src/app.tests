@@ -1,13 +1,13 @@
-import test_tabs { wait }
-import ./player { open_shop, text_of }
+import test_tabs
+import ./player { finish, open_shop }
 
 with test_tabs
 
 test "leaning right all the way gets the change there" {
+  set_time_limit(3m)
   tab = open_shop()
   tab.click("Make up in silver")
   tab.press("up")
   tab.key_down("right")
-  wait(22s)
-  expect text_of(tab, "#outcome") == "delivered"
+  expect finish(tab) == "Delivered"
 }

@@ -23,8 +23,14 @@ pub fn lady(pen: Pen, seed: Int, mood: F64) {
   pen.placed((0.0, -178.0), 1.0, 0.0, () => head(pen, seed, mood))
 }
 
+pub fn cameo(pen: Pen, seed: Int, mood: F64) {
+  pen.oval((0.0, 0.0), 42.0, 42.0, inks.brass, outline: 1.5)
+  pen.oval((0.0, 0.0), 37.0, 37.0, inks.paper, outline: 1.0)
+  pen.placed((0.0, 10.0), 1.1, 0.0, () => head(pen, seed, mood))
+}
+
 // Her face and hat, about the middle of her face.
-pub fn head(pen: Pen, seed: Int, mood: F64) {
+fn head(pen: Pen, seed: Int, mood: F64) {
   pen.oval((0.0, -5.0), 21.0, 16.0, inks.pick(hair, seed + 1), outline: 1.0)
   pen.oval((0.0, 1.0), 14.0, 17.0, inks.pick(skins, seed + 2), outline: 1.0)
   for side in [-1.0, 1.0] {

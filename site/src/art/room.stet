@@ -54,11 +54,14 @@ fn side_wall(pen: Pen, camera: Camera, across: F64, depth: Span) {
 }
 
 fn shelves(pen: Pen, camera: Camera, across: F64, start: F64, seed: Int) {
+  // Far off, a bolt is too thin for its shaded edge to show.
+  is_distant = camera.lead_of(start) > 26.0
   for shelf in 0..4 {
     for bolt in 0..5 {
       (up, depth) = (1.0 + F64(shelf) * 0.92, start + 0.3 + F64(bolt) * 0.7)
       color = inks.pick(inks.cloths, seed + shelf * 5 + bolt)
       pen.shape(camera.side(across, (up, up + 0.74), (depth, depth + 0.6)), color)
+      if is_distant { continue }
       pen.shape(camera.side(across, (up, up + 0.74), (depth + 0.38, depth + 0.6)), "#0002")
     }
   }

@@ -67,6 +67,8 @@ pub fn Scene.paint(self, pen: Pen, width: F64, height: F64) {
     if @flight?.outcome() is none { cup.quadrant(pen, Handling(@coins).spill_angle()) }
     cup.paint(pen, pose.angle, @coins)
   })
+
+  pen.placed((44.0, 44.0), 0.85, 0.0, () => people.cameo(pen, people.looks_of(@packet), @mood()))
 }
 
 fn Scene.paint_meter(self, pen: Pen, camera: Camera, meter: Int, route: [Side]) {

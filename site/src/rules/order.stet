@@ -15,4 +15,7 @@ pub fn Order.accepts(self, coins: [Coin]) -> Bool {
   worth(coins) == @change() and @till.can_supply(coins)
 }
 
-pub fn seconds(ticks: Int) -> F64 { F64(ticks) / F64(ticks_per_second) }
+// A time is written with "sec", since a bare "s" means shillings here.
+pub fn stopwatch(ticks: Int) -> Text { "{(F64(ticks) / F64(ticks_per_second)).to_fixed(2)} sec" }
+
+expect stopwatch(1205) == "12.05 sec"

@@ -23,10 +23,17 @@ pub fn Packet.order(self) -> Order {
   match self {
     :ribbon => Order {
       bill: 48,
-      paid: 96,
-      till: Till { farthings: 4, halfpennies: 4, pennies: 12, threepences: 2, sixpences: 2 },
+      paid: 120,
+      till: Till {
+        farthings: 4,
+        halfpennies: 4,
+        pennies: 18,
+        threepences: 2,
+        sixpences: 2,
+        shillings: 1,
+      },
       course: layouts.ribbons,
-      patience: 2200,
+      patience: 2400,
     }
     :muslin => Order {
       bill: 58,
@@ -76,7 +83,10 @@ pub fn Packet.order(self) -> Order {
 // How Miss Tippet fills the order.
 pub fn Packet.plan(self) -> Plan {
   match self {
-    :ribbon => Plan { coins: handful([(2, :sixpence)]), route: [:right, :left, :right] }
+    :ribbon => Plan {
+      coins: handful([(1, :shilling), (1, :sixpence)]),
+      route: [:right, :left, :right],
+    }
     :muslin => Plan {
       coins: handful([(15, :penny), (1, :halfpenny)]),
       route: [:left, :right, :right, :left],

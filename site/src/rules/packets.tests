@@ -2,7 +2,7 @@ import ./course { Side }
 import ./flight
 
 expect Packet.all.map(packet => money.price(packet.order().change()))
-  == ["1s", "1s 3½d", "1s 7d", "2s ¼d", "10¾d", "2s 3¾d"]
+  == ["1s 6d", "1s 3½d", "1s 7d", "2s ¼d", "10¾d", "2s 3¾d"]
 
 // Miss Tippet's reflexes are perfect, so her times don't show that a person could do it.
 test "every order can be delivered by someone who changes keys only four times a second" {
@@ -46,7 +46,7 @@ test "no two hangings on one route are within three meters" {
 }
 
 test "the prizes go by how close a time is to Miss Tippet's" {
-  expect Packet.ribbon.par() == 1162
-  expect [1192, 1193, 1681, 1682, 2200, 2201].map(ticks => Packet.ribbon.prize_for(ticks))
+  expect Packet.ribbon.par() == 1185
+  expect [1215, 1216, 1792, 1793, 2400, 2401].map(ticks => Packet.ribbon.prize_for(ticks))
     == [some(Prize.first), :second, :second, :third, :third, none]
 }

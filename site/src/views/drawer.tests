@@ -5,26 +5,26 @@ with test_tabs
 
 test "the cup can be launched only while it holds the exact change" {
   tab = open_shop()
-  expect text_of(tab, "#tally") == "Count 1s into the cup" and tab.is_disabled("Let fly")
-  tab.click("Add a sixpence")
+  expect text_of(tab, "#tally") == "Count 1s 6d into the cup" and tab.is_disabled("Let fly")
+  tab.click("Add a shilling")
   tab.click("Add a farthing")
-  expect text_of(tab, "#tally") == "6¼d, with 5¾d to go" and tab.is_disabled("Let fly")
+  expect text_of(tab, "#tally") == "1s ¼d, with 5¾d to go" and tab.is_disabled("Let fly")
   tab.click("Add a sixpence")
-  expect text_of(tab, "#tally") == "1s ¼d is ¼d too much" and tab.is_disabled("Let fly")
+  expect text_of(tab, "#tally") == "1s 6¼d is ¼d too much" and tab.is_disabled("Let fly")
 
   tab.press("up")
   tab.click("Put back a farthing")
-  expect text_of(tab, "#tally") == "1s exactly" and tab.is_enabled("Let fly")
+  expect text_of(tab, "#tally") == "1s 6d exactly" and tab.is_enabled("Let fly")
 }
 
 test "coins leave the till as they're counted, until it runs out" {
   tab = open_shop()
-  expect text_of(tab, ".drawer small") == "4 left | 4 left | 12 left | 2 left | 2 left | 0 left"
+  expect text_of(tab, ".drawer small") == "4 left | 4 left | 18 left | 2 left | 2 left | 1 left"
   for _ in 0..2 { tab.click("Add a threepence") }
-  expect tab.is_disabled("Add a threepence") and tab.is_disabled("Add a shilling")
+  expect tab.is_disabled("Add a threepence") and tab.is_enabled("Add a shilling")
   tab.click("Make up in coppers")
-  expect text_of(tab, ".drawer small") == "4 left | 4 left | 6 left | 0 left | 2 left | 0 left"
-  expect text_of(tab, ".put-back b") == "0 | 0 | 6 | 2 | 0 | 0"
+  expect text_of(tab, ".drawer small") == "4 left | 4 left | 6 left | 0 left | 2 left | 1 left"
+  expect text_of(tab, ".put-back b") == "0 | 0 | 12 | 2 | 0 | 0"
   tab.click("Empty the cup")
   expect text_of(tab, ".put-back b") == "0 | 0 | 0 | 0 | 0 | 0"
 }
@@ -32,9 +32,9 @@ test "coins leave the till as they're counted, until it runs out" {
 test "making up a full cup counts it afresh, and the gauges follow" {
   tab = open_shop()
   tab.click("Make up in coppers")
-  expect text_of(tab, "#handling") == "112.8 g · spills at 58° · clears sleeves"
+  expect text_of(tab, "#handling") == "169.2 g · spills at 52° · clears sleeves"
   tab.click("Make up in silver")
-  expect text_of(tab, "#handling") == "5.6 g · spills at 68° · stalls in sleeves"
+  expect text_of(tab, "#handling") == "8.5 g · spills at 68° · stalls in sleeves"
 }
 
 test "the till is shut while the cup is away, and opens when it's called back" {
@@ -43,5 +43,5 @@ test "the till is shut while the cup is away, and opens when it's called back" {
   tab.click("Let fly")
   expect tab.is_disabled("Add a penny")
   tab.press("escape")
-  expect tab.is_enabled("Add a penny") and text_of(tab, "#tally") == "1s exactly"
+  expect tab.is_enabled("Add a penny") and text_of(tab, "#tally") == "1s 6d exactly"
 }

@@ -3,7 +3,7 @@
 canvas {
   display: block;
   width: 100%;
-  height: clamp(320px, 100svh - 310px, 680px);
+  height: clamp(320px, 100svh - 300px, 680px);
   user-select: none;
   -webkit-user-select: none;
 }

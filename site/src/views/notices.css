@@ -1,0 +1,56 @@
+/* The customer's face is painted on the canvas, just to the left of this. */
+.patience {
+  position: absolute;
+  top: 18px;
+  left: 84px;
+  display: grid;
+  width: 118px;
+  padding: 3px 8px 6px;
+  border-radius: 4px;
+  background: var(--paper);
+  box-shadow: var(--lifted);
+  font-size: .95rem;
+  line-height: 1.25;
+  white-space: nowrap;
+  pointer-events: none;
+}
+
+.patience div { height: 5px; border-radius: 3px; background: var(--stem) }
+.overdue { color: var(--red) }
+
+.slip {
+  position: absolute;
+  right: 18px;
+  bottom: 18px;
+  display: grid;
+  gap: 7px;
+  width: 232px;
+  padding: 14px 16px;
+  border-top: 5px double var(--red);
+  background: var(--paper);
+  box-shadow: var(--lifted);
+  line-height: 1.3;
+  rotate: 1deg;
+}
+
+.slip p, .slip h2 { margin: 0 }
+h2 { color: var(--red); font-size: 1.5rem }
+h2.served { color: var(--stem) }
+.aside { font-size: .92rem; font-style: italic }
+
+dl { display: block; margin: 0 }
+dl div { display: flex; justify-content: space-between }
+dt, dd { margin: 0; color: inherit; font: inherit }
+.total { border-top: 1px solid; color: var(--red); font-weight: bold }
+
+#prompt { position: absolute; inset: auto 8px 8px; margin: 0; text-align: center; pointer-events: none }
+#prompt span { display: inline-block; padding: 2px 14px; border-radius: 16px; background: #33231fdd; color: var(--gleam) }
+
+@media (max-width: 700px) {
+  .patience { top: 8px; right: 8px; left: auto; width: 100px; font-size: .8rem }
+  .slip { right: 5px; bottom: 6px; gap: 4px; width: 138px; padding: 6px 8px; font-size: .8rem }
+  .slip button { min-height: 32px; padding: 0; font-size: .85rem }
+  h2 { font-size: 1.1rem }
+  .aside { display: none }
+  #prompt { font-size: .8rem }
+}

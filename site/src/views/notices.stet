@@ -1,0 +1,90 @@
+// What's written over the shop: the customer's patience, her bill, a prompt, and the receipt.
+import ../game
+import ../rules/cargo { worth_on_floor }
+import ../rules/flight { Flight, Outcome }
+import ../rules/money { price, worth }
+import ../rules/order { stopwatch }
+
+pub view Notices() {
+  <Patience/>
+  if game.cup is some(cup) {
+    if game.outcome is some(outcome) { <Receipt cup={cup} outcome={outcome}/> }
+  } else {
+    <Bill/>
+  }
+  <p id="prompt" role="status">
+    if game.is_flying and game.cup is some(cup) and prompt(cup) is some(words) {
+      <span>{words}</span>
+    }
+  </p>
+}
+
+view Patience() {
+  patience = Int(game.sale.patience)
+  to_spare = patience - (game.cup?.ticks else 0)
+
+  <div class="patience" class.overdue={to_spare < 0}>
+    <b>{game.packet.customer}</b>
+    <span role="timer">
+      "{stopwatch(to_spare.abs())} "
+      if to_spare < 0 { "over" } else { "left" }
+    </span>
+    <div style.width="{max(to_spare, 0) * 100 / patience}%"></div>
+  </div>
+}
+
+view Bill() {
+  <div class="slip" id="bill">
+    <p>"{game.packet.customer} has paid for {game.packet.goods}."</p>
+    <dl>
+      <div><dt>"Gave"</dt><dd>{price(game.sale.paid)}</dd></div>
+      <div><dt>"Spent"</dt><dd>{price(game.sale.bill)}</dd></div>
+      <div class="total"><dt>"Change"</dt><dd>{price(game.sale.change())}</dd></div>
+    </dl>
+    <p class="aside">
+      "Count it out from the till below, let fly, and lean with "
+      <kbd>"←"</kbd>
+      " and "
+      <kbd>"→"</kbd> "."
+    </p>
+  </div>
+}
+
+fn prompt(cup: Flight) -> Text? {
+  if cup.is_stalled() {
+    return "Caught in a sleeve! Swing left and right to shake free."
+  }
+
+  if cup.is_balked { return "Stopped at the fork! Lean to choose a branch." }
+  latest_spill =
+    cup.incidents.last_where(it => it.what is :spilled(_) and cup.ticks - it.tick < 150)
+  if latest_spill?.what is some(:spilled(spill)) { return "There goes a {spill.coin.name}!" }
+  if cup.track.route.is_empty() {
+    "Lean with ← and →, or hold either side of the shop."
+  } else {
+    none
+  }
+}
+
+table verdict(outcome: Outcome) -> (Str, Str) {
+  :delivered => ("Delivered", "“Right to the farthing, and so prompt.”")
+  :late      => ("Late", "“I had quite given it up for lost.”")
+  :short     => ("Short change", "“I can count, you know.”")
+  :abandoned => ("Too late", "“I shall take my custom elsewhere.”")
+}
+
+view Receipt(cup: Flight, outcome: Outcome) {
+  (heading, remark) = verdict(outcome)
+
+  <div class="slip" id="receipt" role="alert">
+    <h2 class.served={outcome == :delivered}>{heading}</h2>
+    <p class="aside">{remark}</p>
+    <dl>
+      <div><dt>"In the cup"</dt><dd>{price(worth(cup.cargo.aboard))}</dd></div>
+      <div><dt>"On the floor"</dt><dd>{price(worth_on_floor(cup.cargo.spills))}</dd></div>
+      <div class="total"><dt>"Sent"</dt><dd>{price(worth(cup.cargo.launched))}</dd></div>
+      <div><dt>"Time"</dt><dd>{stopwatch(cup.ticks)}</dd></div>
+    </dl>
+    <button on.click={game.let_fly()}>"Fly again"</button>
+  </div>
+}
