@@ -40,6 +40,10 @@ pub type Happening =
 
 pub data Incident { tick: Int, what: Happening }
 
+// From this tick on, the player leaned to this side, or to neither.
+pub data Lean { tick: Int, side: Side? }
+pub Lean is Json
+
 pub data Pose { depth: F64 = 0.0, across: F64 = 0.0, angle: F64 = 0.0 }
 
 // `trace` has the cup's pose at the launch and after each tick.
@@ -51,6 +55,7 @@ pub type Flight {
   pub readonly speed: F64,
   pub readonly ticks: Int = 0,
   pub readonly trace: List<Pose> = [Pose {}],
+  pub readonly leans: List<Lean> = [],
   pub readonly incidents: List<Incident> = [],
   pub readonly is_balked: Bool = false,
   grip: F64 = 0.0,
@@ -101,6 +106,7 @@ pub fn Flight.step(edit self, lean: Side?) {
   }
 
   if @outcome() is not none { return }
+  if lean != @leans.last()?.side { @leans.push(Lean { tick: @ticks, side: lean }) }
   @ticks += 1
   @sway(lean)
   @gather_speed()

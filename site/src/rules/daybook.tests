@@ -1,0 +1,45 @@
+import ./cashier
+import ./packets { Packet }
+import ./till
+
+// Miss Tippet's flight, if she dawdles for this many ticks first.
+fn after_dawdling(ticks: Int) -> Flight {
+  plan = Packet.ribbon.plan()
+  var cup = flight.launch(Packet.ribbon.order(), plan.coins) else panic("that isn't the change")
+  while cup.outcome() is none {
+    cup.step(if cup.ticks < ticks { none } else { cashier.steer(cup, plan.route) })
+  }
+
+  cup
+}
+
+test "the best try outlasts newer ones, until it's beaten" {
+  var entries = Entries()
+  for ticks in [400, 300, 500, 5000, 2000, 600, 700] { entries.add_try(after_dawdling(ticks)) }
+  expect entries.tries.map(it => it.number) == [2, 4, 5, 6, 7] and entries.best()?.number == 2
+  entries.add_try(after_dawdling(0))
+  expect entries.tries.map(it => it.number) == [4, 5, 6, 7, 8] and entries.best()?.number == 8
+}
+
+test "a try that was short isn't the best, however quick" {
+  short = Try { number: 1, coins: [], leans: [], ticks: 100, outcome: :short }
+  expect Entries { tries: [short] }.best() is none
+}
+
+test "a ghost flies just as its try did, even after being saved" (
+  packet: Packet,
+  metal: till.Metal,
+  presses: List<(Side?, u8)>,
+) {
+  sale = packet.order()
+  coins = sale.till.make_up(sale.change(), [], metal) else panic("the till can't make it")
+  var cup = flight.launch(sale, coins) else panic("that isn't the change")
+  for (lean, ticks) in presses {
+    for _ in 0..ticks { cup.step(lean) }
+  }
+
+  while cup.outcome() is none { cup.step(:left) }
+  var entries = Entries()
+  entries.add_try(cup)
+  expect json.decode<Entries>(json.encode(entries)).tries[0].replay(sale) == cup
+}
