@@ -14,6 +14,8 @@ header { grid-column: 1 / -1; display: flex; flex-wrap: wrap; gap: 8px 18px; ali
 h1 { margin: 0 auto 0 0; color: var(--red); font-size: 1.9rem; white-space: nowrap }
 h1 i { color: var(--stem); font-weight: normal }
 
+aside { display: grid; grid-template-columns: repeat(auto-fit, min(340px, 100%)); gap: 12px 22px; place-content: center; align-items: start }
+
 .counter { overflow: hidden; border: 5px solid #4d281e; border-radius: 10px; background: #4d281e; box-shadow: var(--lifted) }
 
 @media (max-width: 1050px) {

@@ -5,6 +5,7 @@ import ./game
 import ./views/drawer { Drawer }
 import ./views/notices { Notices }
 import ./views/stage { Stage }
+import ./views/tries { Tries }
 
 type Shortcut = let_fly | call_back
 
@@ -37,5 +38,6 @@ view Page() {
       <Stage><Notices/></Stage>
       <Drawer/>
     </div>
+    <aside><Tries/></aside>
   </main>
 }

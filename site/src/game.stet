@@ -1,6 +1,8 @@
 // The order in hand, the coins that are counted out for it, and the flight.
-import ./art/scene { Scene }
+import ./art/inks
+import ./art/scene { Ghost, Scene }
 import ./controls
+import ./records
 import ./rules/flight { Flight }
 import ./rules/money { Coin }
 import ./rules/order { ticks_per_second }
@@ -17,10 +19,14 @@ pub var packet = Packet.ribbon
 pub var coins: List<Coin> = []
 pub var cup: Flight? = none
 
+// These are fixed at the launch, so that a flight doesn't meet its own ghost as it ends.
+var ghosts: List<Ghost> = []
+
 // The ticks since the launch, with their fraction.
 var clock = 0.0
 
 pub live sale = @packet.order()
+pub live entries = records.of(@packet)
 pub live is_exact = @sale.accepts(@coins)
 pub live outcome = @cup?.outcome()
 pub live is_flying = @cup is not none and @outcome is none
@@ -31,6 +37,8 @@ pub live picture = Scene {
   coins: @cup?.cargo.aboard else @coins,
   flight: @cup,
   tick: @clock,
+  ghosts: @ghosts,
+  floor: @entries.floor,
 }
 
 // Any change to the coins brings the cup back to the desk.
@@ -62,14 +70,22 @@ pub fn make_up(metal: Metal) {
 pub fn let_fly() {
   if @is_flying { return }
   @cup = flight.launch(@sale, @coins) else return
+  @ghosts = raise_ghosts()
   @clock = 0.0
   Window.focus("stage")
   Window.scroll_into_view("shop")
 }
 
+fn raise_ghosts() -> List<Ghost> {
+  @entries.tries.filter_map(it => {
+    Ghost { label: "{it.number}", color: inks.of_ghost(it.number), flight: try it.replay(@sale) }
+  })
+}
+
 // Brings the cup back to the desk.
 pub fn call_back() {
   @cup = none
+  @ghosts = []
   @clock = 0.0
 }
 
@@ -86,8 +102,13 @@ task keep_time {
 }
 
 fn catch_up() {
-  (clock_now, lean) = (@clock, controls.lean)
-  if edit @cup is some(cup) {
-    while cup.outcome() is none and F64(cup.ticks) < clock_now { cup.step(lean) }
-  }
+  if not @is_flying { return }
+  var flying = @cup else return
+  spilled_before = flying.cargo.spills.size
+  while flying.outcome() is none and F64(flying.ticks) < @clock { flying.step(controls.lean) }
+
+  // A coin is booked as it falls, so that calling the cup back or reloading can't unspill it.
+  for spill in flying.cargo.spills[spilled_before..] { records.add_spill(@packet, spill) }
+  if flying.outcome() is not none { records.add_try(@packet, flying) }
+  @cup = flying
 }

@@ -71,3 +71,12 @@ fn arc(from: F64, to: F64) -> List<(F64, F64)> {
     (162.0 * angle.sin(), 162.0 * angle.cos())
   })
 }
+
+pub fn ghost(pen: Pen, angle: F64, label: Str, color: Str) {
+  pen.placed((0.0, 0.0), 1.0, -angle, () => {
+    pen.oval((0.0, 0.0), 11.0, 11.0, color)
+    pen.curve(hanger, color, 5.0)
+    pen.figure("M-42 92C-42 128-24 140 0 140C24 140 42 128 42 92C36 76-36 76-42 92Z", color)
+    pen.write(label, (0.0, 112.0), 40.0, inks.black)
+  })
+}

@@ -22,3 +22,8 @@ pub fn scatter(seed: Int, count: Int) -> Int {
 }
 
 pub fn pick(colors: [Text], seed: Int) -> Str { colors[scatter(seed, colors.size)] }
+
+const ghost_inks: List<Literal> = ["#f5d76e", "#8fd3f4", "#f7a8c9", "#a9e59b", "#cdb2f7", "#ffb987"]
+
+// The color of the ghost of a numbered try.
+pub fn of_ghost(number: Int) -> Literal { ghost_inks[number.floor_mod(ghost_inks.size)] }

@@ -1,4 +1,5 @@
 // Paints one frame of the shop, from its far end forward.
+import ../rules/cargo { Spill }
 import ../rules/course { Course, Fixture, Side, fork_depth }
 import ../rules/flight { Flight, Incident, Pose }
 import ../rules/handling { Handling }
@@ -11,13 +12,24 @@ import ./hangings
 import ./pen { Pen }
 import ./people
 import ./room
+import ./spills
 import ./wires
 
 // How far the end wall is beyond the end of the wire.
 const space_at_end = 8.0
 
+pub data Ghost { label: Text, color: Text, flight: Flight }
+
 // `coins` are those in the cup, and `tick` is the time since the launch.
-pub data Scene { packet: Packet, course: Course, coins: List<Coin>, flight: Flight?, tick: F64 }
+pub data Scene {
+  tick: F64,
+  packet: Packet,
+  course: Course,
+  coins: List<Coin>,
+  flight: Flight?,
+  ghosts: List<Ghost>,
+  floor: List<Spill>,
+}
 
 // A dying wobble that starts at 1.
 fn wobble(ticks: F64) -> F64 { (-ticks / 55.0).exp() * (ticks / 14.0).cos() }
@@ -62,6 +74,7 @@ pub fn Scene.paint(self, pen: Pen, width: F64, height: F64) {
   }
 
   if end < camera.far_depth() { room.end_wall(pen, camera, end) }
+  spills.paint(pen, camera, @floor, @flight, @tick)
   for meter in reverse near..far { @paint_meter(pen, camera, meter, route) }
   camera.stand(pen, pose.across, wire_height, pose.depth, () => {
     if @flight?.outcome() is none { cup.quadrant(pen, Handling(@coins).spill_angle()) }
@@ -82,6 +95,10 @@ fn Scene.paint_meter(self, pen: Pen, camera: Camera, meter: Int, route: [Side]) 
     if is_in(meter, fork_depth(bay)) { wires.signal(pen, camera, bay, route.get(bay)) }
   }
 
+  for ghost in @ghosts {
+    if is_in(meter, ghost.flight.pose_at(@tick).depth) { @paint_ghost(pen, camera, ghost) }
+  }
+
   if meter % room.section_length == 0 {
     room.section(pen, camera, meter, F64(meter) < @course.length() - 8.0)
     room.haze(pen, camera, F64(meter))
@@ -89,6 +106,16 @@ fn Scene.paint_meter(self, pen: Pen, camera: Camera, meter: Int, route: [Side]) 
 }
 
 fn is_in(meter: Int, depth: F64) -> Bool { F64(meter) < depth <= F64(meter + 1) }
+
+// A ghost is faint while it's beside the cup, so that it's clear which lean is the player's.
+fn Scene.paint_ghost(self, pen: Pen, camera: Camera, ghost: Ghost) {
+  pose = @pose_of(ghost.flight)
+  pen.faded((0.3 + camera.lead_of(pose.depth) / 8.0).clamp(0.0, 0.75), () => {
+    camera.stand(pen, pose.across, wire_height, pose.depth, () => {
+      cup.ghost(pen, pose.angle, ghost.label, ghost.color)
+    })
+  })
+}
 
 // She's drawn larger than life, so that her face can be read.
 fn Scene.paint_customer(self, pen: Pen, camera: Camera) {

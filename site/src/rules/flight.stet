@@ -172,7 +172,7 @@ fn Flight.spill_if_tipped(edit self) {
   if @swing.angle.abs() <= @handling().spill_angle() or @ticks < @next_spill_tick { return }
 
   // The coin carries on forward and outward as it falls.
-  depth = min(@track.depth + 2.0 + @speed * 1.1, @order.course.length())
+  depth = min(@track.depth + 2.0 + @speed * 1.1, @order.course.length() + 4.0)
   spill = @cargo.spill(depth, @across() * 0.6 + @swing.angle / 45.0) else return
   @next_spill_tick = @ticks + spill_gap
   @note(:spilled(spill))
