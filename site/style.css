@@ -35,3 +35,9 @@ kbd {
   color: inherit;
   font: bold .8em system-ui, sans-serif;
 }
+
+/* A prize from the flower show. */
+.rosette { border-radius: 50%; outline: 5px dotted var(--prize); outline-offset: -2px; background: var(--prize); color: var(--ink) }
+.rosette.first { --prize: #f3c23f }
+.rosette.second { --prize: #c3ccd6 }
+.rosette.third { --prize: #e2a172 }

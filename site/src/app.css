@@ -1,8 +1,4 @@
 main {
-  display: grid;
-  grid-template-columns: minmax(0, 1fr) 340px;
-  gap: 12px 22px;
-  align-items: start;
   max-width: 1440px;
   margin: auto;
   background: none;
@@ -10,7 +6,9 @@ main {
   padding: 12px 22px;
 }
 
-header { grid-column: 1 / -1; display: flex; flex-wrap: wrap; gap: 8px 18px; align-items: center }
+.course { display: grid; grid-template-columns: minmax(0, 1fr) 340px; gap: 14px 22px; align-items: start; margin-top: 12px; padding: 0 }
+
+header { display: flex; flex-wrap: wrap; gap: 8px 18px; align-items: center }
 h1 { margin: 0 auto 0 0; color: var(--red); font-size: 1.9rem; white-space: nowrap }
 h1 i { color: var(--stem); font-weight: normal }
 
@@ -19,6 +17,7 @@ aside { display: grid; grid-template-columns: repeat(auto-fit, min(340px, 100%))
 .counter { overflow: hidden; border: 5px solid #4d281e; border-radius: 10px; background: #4d281e; box-shadow: var(--lifted) }
 
 @media (max-width: 1050px) {
-  main { grid-template-columns: minmax(0, 1fr); padding: 8px }
+  main { padding: 8px }
+  .course { grid-template-columns: minmax(0, 1fr) }
   h1 { font-size: 1.5rem }
 }

@@ -1,9 +1,12 @@
 // Exact Change by Wire: count out a customer's change, and swing it across the shop to her.
 import widgets/shortcuts { Command }
+import widgets/tabs
 import ./controls
 import ./game
 import ./views/drawer { Drawer }
 import ./views/notices { Notices }
+import ./views/packet { SeedPacket }
+import ./views/rack { Rack }
 import ./views/stage { Stage }
 import ./views/tries { Tries }
 
@@ -33,11 +36,19 @@ fn press_key(event: KeyEvent) {
 
 view Page() {
   <main class="light" on.keydown={press_key(event)} on.keyup={controls.release(:key(event.code))}>
-    <header><h1>"Exact Change " <i>"by Wire"</i></h1></header>
-    <div class="counter">
-      <Stage><Notices/></Stage>
-      <Drawer/>
-    </div>
-    <aside><Tries/></aside>
+    <header>
+      <h1>"Exact Change " <i>"by Wire"</i></h1>
+      <Rack/>
+    </header>
+    <tabs.Panel id="packets" class="course">
+      <div class="counter">
+        <Stage><Notices/></Stage>
+        <Drawer/>
+      </div>
+      <aside>
+        <SeedPacket/>
+        <Tries/>
+      </aside>
+    </tabs.Panel>
   </main>
 }

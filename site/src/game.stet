@@ -41,6 +41,12 @@ pub live picture = Scene {
   floor: @entries.floor,
 }
 
+pub fn choose(chosen: Packet) {
+  if chosen == @packet { return }
+  empty_cup()
+  @packet = chosen
+}
+
 // Any change to the coins brings the cup back to the desk.
 fn count_out(take handful: List<Coin>) {
   call_back()

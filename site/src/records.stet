@@ -4,7 +4,7 @@ import storage
 import ./rules/cargo { Spill }
 import ./rules/daybook { Entries }
 import ./rules/flight { Flight }
-import ./rules/packets { Packet }
+import ./rules/packets { Packet, Prize }
 
 // The pages go by their packets' names.
 data Saved { pages: Map<Text, Entries> = Map() }
@@ -13,6 +13,8 @@ Saved is Json
 live saved = storage.slot("daybook", Saved {})
 
 pub fn of(packet: Packet) -> Entries { @saved.value.pages.get(packet.name) else Entries() }
+
+pub fn prize(packet: Packet) -> Prize? { packet.prize_for(try of(packet).best()?.ticks) }
 
 pub fn add_try(packet: Packet, cup: Flight) {
   @saved.change(it => it.pages.get_or_insert(packet.name, Entries()).add_try(cup))

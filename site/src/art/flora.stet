@@ -31,3 +31,13 @@ pub fn blossom(pen: Pen, color: Str) {
   pen.figure(wings, "#fff9", outline: 0.4)
   pen.figure("M-4-14L0-8L4-14L0-12Z", inks.leaf)
 }
+
+pub fn posy(pen: Pen) {
+  for i in 0..4 { pen.placed((0.0, 0.0), 1.7, F64(i) * 64.0 - 96.0, () => leaves(pen)) }
+  for i in 0..3 { pen.placed((0.0, 0.0), 1.7, F64(i - 1) * 58.0, () => blossom(pen, inks.petals[i])) }
+}
+
+// A flowerpot, which hangs down from the middle of its rim.
+pub fn pot(pen: Pen, color: Str) {
+  pen.figure("M-13 5L-10 24H10L13 5ZM-16 0H16V5H-16Z", color, outline: 1.0)
+}

@@ -70,9 +70,19 @@ fn bell(pen: Pen, side: Side, stir: F64) {
   })
 }
 
-pub fn bell_body(pen: Pen) {
+fn bell_body(pen: Pen) {
   pen.oval((0.0, 58.0), 7.0, 7.0, inks.mahogany, outline: 2.0)
   pen.figure("M0 0C-24 0-16 36-32 54H32C16 36 24 0 0 0Z", "#f7c544", outline: 2.5)
   pen.curve("M-7 10Q-12 24-15 42", "#fff8", 4.0)
   pen.figure("M0 0L-18-10V8ZM0 0L18-10V8Z", inks.red, outline: 1.5)
+}
+
+// A hanging as it's marked on a packet, about 22 units across.
+pub fn emblem(pen: Pen, kind: Hanging) {
+  pen.oval((0.0, 0.0), 11.0, 11.0, if kind == :sleeve { "#fff" } else { "#2c5558" }, outline: 1.2)
+  match kind {
+    :muslin => pen.placed((0.0, -5.0), 0.07, 0.0, () => muslin(pen, 0.3))
+    :sleeve => pen.placed((1.5, -4.0), 0.085, 20.0, () => sleeve(pen, 0.0))
+    :bell(_) => pen.placed((0.0, -6.5), 0.23, 0.0, () => bell_body(pen))
+  }
 }

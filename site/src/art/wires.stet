@@ -48,9 +48,5 @@ pub fn signal(pen: Pen, camera: Camera, bay: Int, lit: Side?) {
 // The post at the end of the wire, where the sweet peas finish in a posy.
 pub fn buffer(pen: Pen) {
   pen.curve("M0 0V300", inks.mahogany, 9.0)
-  for i in 0..7 {
-    pen.placed((0.0, 0.0), 1.7, F64(i - 3) * 32.0, () => {
-      if i % 2 == 0 { flora.leaves(pen) } else { flora.blossom(pen, inks.petals[i / 2]) }
-    })
-  }
+  flora.posy(pen)
 }

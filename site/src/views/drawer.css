@@ -79,7 +79,7 @@ li small { color: #d9c5a5 }
 #tally { font-size: 1.1rem; font-weight: bold }
 #handling { font-size: .85rem }
 .gauges label { display: grid; grid-template-columns: 4.2em 1fr; align-items: center; font-size: .9rem }
-meter { width: 100%; margin: 0 }
+meter { grid-column: auto; width: 100%; margin: 0 }
 
 @media (max-width: 700px) {
   .drawer { grid-template-columns: minmax(0, 1fr); gap: 8px; padding: 8px 5px }

@@ -42,7 +42,7 @@ view Bill() {
       <div class="total"><dt>"Change"</dt><dd>{price(game.sale.change())}</dd></div>
     </dl>
     <p class="aside">
-      "Count it out from the till below, let fly, and lean with "
+      "Count it out below (12d makes 1s), let fly, and lean with "
       <kbd>"←"</kbd>
       " and "
       <kbd>"→"</kbd> "."

@@ -1,0 +1,32 @@
+import test_tabs { css, wait }
+import ../player { open_shop, send, text_of }
+
+with test_tabs
+
+test "choosing another packet in mid-flight starts its order with an empty cup" {
+  tab = open_shop()
+  expect text_of(tab, "#front .contents") == "3 forks · 2 muslins · 1 sleeve · 2 bells"
+  send(tab, "silver")
+  tab.click("Silver Bells")
+  expect text_of(tab, "#front h2, #front .price") == "‘Silver Bells’ | 1s 7d"
+  expect text_of(tab, "#front .contents") == "4 forks · 4 sleeves · 8 bells"
+  expect text_of(tab, "#tally") == "Count 1s 7d into the cup" and tab.is_enabled("Add a penny")
+}
+
+test "choosing the packet that's already chosen keeps the count" {
+  tab = open_shop()
+  tab.click("Make up in silver")
+  tab.click("Early Ribbon")
+  expect text_of(tab, "#tally") == "1s 6d exactly"
+}
+
+test "the cup's bead climbs the arch" {
+  tab = open_shop()
+  tab.resize(1280, 620)
+  send(tab, "silver")
+  expect tab.color_at(css("#beads"), 54.0, 222.0).a == 0
+
+  // It waits at the first fork, which is 14% of the way round an arch that's 622 units long.
+  wait(2s)
+  expect tab.color_at(css("#beads"), 54.0, 222.0).a == 255
+}

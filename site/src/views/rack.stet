@@ -1,0 +1,18 @@
+// The rack of packets to choose a course from, with the prizes that they've won.
+import widgets/tabs
+import ../game
+import ../records
+import ../rules/packets { Packet }
+
+pub view Rack() {
+  <nav>
+    <tabs.Tabs id="packets" aria-label="Courses" items={Packet.all} selected={game.packet} on.select={game.choose(value)}>
+      view label(packet) {
+        <span>{packet.variety}</span>
+        if records.prize(packet) is some(prize) {
+          <b class="rosette {prize.name}" role="img" aria-label={prize.title}>"{Int(prize) + 1}"</b>
+        }
+      }
+    </tabs.Tabs>
+  </nav>
+}
