@@ -31,6 +31,13 @@ pub live is_exact = @sale.accepts(@coins)
 pub live outcome = @cup?.outcome()
 pub live is_flying = @cup is not none and @outcome is none
 
+// This is apart from `entries`, so that a spill doesn't have every try flown again.
+live tries = @entries.tries
+
+pub live replays = @tries.filter_map(it => {
+  Ghost { label: "{it.number}", color: inks.of_ghost(it.number), flight: try it.replay(@sale) }
+})
+
 pub live picture = Scene {
   packet: @packet,
   course: @sale.course,
@@ -76,16 +83,10 @@ pub fn make_up(metal: Metal) {
 pub fn let_fly() {
   if @is_flying { return }
   @cup = flight.launch(@sale, @coins) else return
-  @ghosts = raise_ghosts()
+  @ghosts = @replays
   @clock = 0.0
   Window.focus("stage")
   Window.scroll_into_view("shop")
-}
-
-fn raise_ghosts() -> List<Ghost> {
-  @entries.tries.filter_map(it => {
-    Ghost { label: "{it.number}", color: inks.of_ghost(it.number), flight: try it.replay(@sale) }
-  })
 }
 
 // Brings the cup back to the desk.

@@ -70,6 +70,7 @@ fn stem(pen: Pen, wires: Course, side: Side) {
     depth = wires.length() * F64(step) / 400.0
     place(wires, depth, wires.across(depth, side)).0
   })
+
   pen.line(points, inks.stem, 4.0)
   pen.line(points, "#b5d383", 1.2)
 }
@@ -96,7 +97,10 @@ fn foliage(pen: Pen, packet: Packet, wires: Course, side: Side) {
 
 // The cup and its ghosts, as beads that go over the arch.
 pub fn beads(pen: Pen, scene: Scene) {
-  for ghost in scene.ghosts { bead(pen, scene.course, scene.pose_of(ghost.flight), 5.0, ghost.color) }
+  for ghost in scene.ghosts {
+    bead(pen, scene.course, scene.pose_of(ghost.flight), 5.0, ghost.color)
+  }
+
   bead(pen, scene.course, scene.pose(), 8.0, "#fff")
   bead(pen, scene.course, scene.pose(), 4.5, "#e0344f")
 }

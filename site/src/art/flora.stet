@@ -33,8 +33,13 @@ pub fn blossom(pen: Pen, color: Str) {
 }
 
 pub fn posy(pen: Pen) {
-  for i in 0..4 { pen.placed((0.0, 0.0), 1.7, F64(i) * 64.0 - 96.0, () => leaves(pen)) }
-  for i in 0..3 { pen.placed((0.0, 0.0), 1.7, F64(i - 1) * 58.0, () => blossom(pen, inks.petals[i])) }
+  for i in 0..4 {
+    pen.placed((0.0, 0.0), 1.7, F64(i) * 64.0 - 96.0, () => leaves(pen))
+  }
+
+  for i in 0..3 {
+    pen.placed((0.0, 0.0), 1.7, F64(i - 1) * 58.0, () => blossom(pen, inks.petals[i]))
+  }
 }
 
 // A flowerpot, which hangs down from the middle of its rim.

@@ -40,4 +40,5 @@ test "the receipt accounts for what was spilled" {
   expect finish(tab) == "Short change"
   expect text_of(tab, "#receipt dl div")
     .starts_with("In the cup 1s 3d | On the floor 3d | Sent 1s 6d")
+  expect text_of(tab, "#back li").starts_with("Shelter from wind. Shed 3d by swinging past 52°.")
 }

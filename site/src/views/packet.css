@@ -5,7 +5,7 @@
   flex-direction: column;
   gap: 4px;
   min-height: 492px;
-  padding: 18px 20px 24px;
+  padding: 18px 20px 38px;
   border-radius: 3px;
   outline: 4px double var(--red);
   outline-offset: -12px;
@@ -44,3 +44,32 @@ canvas { display: block; width: 100% }
 
 .price { right: -12px; border: 3px double var(--paper); border-radius: 50%; background: var(--red); color: #fff; font-size: .9rem; rotate: 10deg }
 .rosette { left: -12px; font-size: .8rem; word-spacing: 58px; rotate: -10deg }
+
+h2.banner { font-style: normal; line-height: inherit }
+.legend { font-size: .8rem; font-style: italic; line-height: 1.15 }
+ul { display: grid; flex: 1; gap: 4px; align-content: center; margin: 0; padding: 0; list-style: none }
+li { margin: 0; font-size: .9rem; line-height: 1.2 }
+li b { color: var(--red) }
+.prizes { display: flex; justify-content: space-around; padding-top: 4px; border-top: 1px solid var(--stem); font-size: .82rem; line-height: 1.15 }
+.prizes b { display: block; color: var(--stem) }
+
+.turn {
+  position: absolute;
+  bottom: 3px;
+  left: 50%;
+  min-height: 30px;
+  padding: 0 14px;
+  border: 1px solid var(--red);
+  border-radius: 15px;
+  background: var(--paper);
+  color: var(--red);
+  translate: -50%;
+}
+
+@media (prefers-reduced-motion: no-preference) {
+  .face { animation: turn-over .35s ease-out }
+}
+
+@keyframes turn-over {
+  from { rotate: y 80deg }
+}

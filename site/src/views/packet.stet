@@ -2,13 +2,29 @@
 import browser
 import ../art/arch
 import ../art/pen
+import ../art/seedlings
 import ../game
 import ../records
+import ../rules/advice
 import ../rules/course { Course }
 import ../rules/money { price }
+import ../rules/order { stopwatch }
+import ../rules/packets { Prize }
 
 pub view SeedPacket() {
-  <section class="packet" aria-label="The seed packet"><Front key={game.packet}/></section>
+  var shows_back = false
+
+  // The front is the map, so it's up for a flight, and the advice comes round when that ends.
+  task turn {
+    restart on game.is_flying, game.packet
+
+    @shows_back = game.outcome is not none
+  }
+
+  <section class="packet" aria-label="The seed packet">
+    if @shows_back { <Back/> } else { <Front key={game.packet}/> }
+    <button class="turn" on.click={@shows_back = not @shows_back}>"Turn over"</button>
+  </section>
 }
 
 view Front() {
@@ -51,4 +67,42 @@ fn contents(wires: Course) -> Text {
     (wires.fixtures.count(it => it.kind is :bell(_)), "bell"),
   ]
   counts.filter(it => it.0 > 0).map(((count, noun)) => count.with_noun(noun, "{noun}s")).join(" · ")
+}
+
+view Back() {
+  task plot {
+    restart on game.replays
+
+    await next_draw()
+    canvas = document.element("canvas#swings")
+    if pen.on_blank(canvas, seedlings.width) is some(ink) { seedlings.paint(ink, game.replays) }
+  }
+
+  <div class="face" id="back">
+    <h2 class="banner">"Directions for growing"</h2>
+    <canvas
+      id="swings"
+      width="750"
+      height="525"
+      role="img"
+      aria-label="Each try’s swings, as a stem up a cane"
+    ></canvas>
+    <p class="legend">
+      "Your swings. Leaves are forks, flowers are bells, and coins spill past the red dashes."
+    </p>
+    <ul>
+      if game.replays.last() is some(latest) {
+        for tip in advice.after(latest.flight, game.packet) {
+          <li><b>{tip.heading}</b> " {tip.body}"</li>
+        }
+      } else {
+        <li><b>"Not yet sown."</b> " Finish a flight, and it will be plotted here."</li>
+      }
+    </ul>
+    <p class="prizes">
+      for prize in Prize.all {
+        <span><b>{prize.title}</b> " {stopwatch(game.packet.time_for(prize))}"</span>
+      }
+    </p>
+  </div>
 }

@@ -1,5 +1,5 @@
 import test_tabs { css, wait }
-import ../player { open_shop, send, text_of }
+import ../player { finish, open_shop, send, text_of }
 
 with test_tabs
 
@@ -29,4 +29,22 @@ test "the cup's bead climbs the arch" {
   // It waits at the first fork, which is 14% of the way round an arch that's 622 units long.
   wait(2s)
   expect tab.color_at(css("#beads"), 54.0, 222.0).a == 255
+}
+
+test "a finished flight is plotted on the back, on the side that it leaned to" {
+  set_time_limit(3m)
+  tab = open_shop()
+  tab.click("Turn over")
+  expect text_of(tab, "#back li b") == "Not yet sown."
+  expect text_of(tab, ".prizes span")
+    == "First prize 12.15 sec | Second prize 17.92 sec | Third prize 24.00 sec"
+  send(tab, "coppers")
+  expect tab.count(css("#front")) == 1
+  tab.key_down("left")
+  expect finish(tab) == "Delivered" and text_of(tab, "#back li b") == "Sow thinly."
+
+  // A held lean is 28° or a little more, at 1.1 units to a degree from the cane at 150.
+  wait(1s)
+  expect any x in 105..122 { tab.color_at(css("#swings"), F64(x), 140.0).a > 0 }
+  expect every x in 178..195 { tab.color_at(css("#swings"), F64(x), 140.0).a == 0 }
 }

@@ -6,7 +6,13 @@ import ../rules/packets { Packet }
 
 pub view Rack() {
   <nav>
-    <tabs.Tabs id="packets" aria-label="Courses" items={Packet.all} selected={game.packet} on.select={game.choose(value)}>
+    <tabs.Tabs
+      id="packets"
+      aria-label="Courses"
+      items={Packet.all}
+      selected={game.packet}
+      on.select={game.choose(value)}
+    >
       view label(packet) {
         <span>{packet.variety}</span>
         if records.prize(packet) is some(prize) {

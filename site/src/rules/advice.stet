@@ -1,0 +1,78 @@
+// The growing advice on a packet's back, which is drawn from what happened in a flight.
+import ./cargo { worth_on_floor }
+import ./flight { Flight, Happening }
+import ./handling { Handling, sleeve_grams }
+import ./money { grams, price }
+import ./packets { Packet }
+
+const most_tips = 3
+
+// A handful within this many grams of Miss Tippet's is heavy enough and light enough.
+const near_enough_grams = 20.0
+
+pub data Tip { key heading: Text, body: Text }
+
+// What cost the most comes first.
+pub fn after(cup: Flight, packet: Packet) -> List<Tip> {
+  found = [on_spills(cup), on_forks(cup), on_sleeves(cup), on_weight(cup, packet), on_bells(cup)]
+  var tips = found.filter_map(tip => tip)
+  tips.truncate(most_tips)
+  if not tips.is_empty() { return tips }
+  if cup.track.route == packet.plan().route {
+    [Tip { heading: "True to type.", body: "The right seed, up the right canes." }]
+  } else {
+    [Tip { heading: "A healthy plant.", body: "Miss Tippet trains hers up other branches." }]
+  }
+}
+
+fn count(cup: Flight, matches: fn(Happening) -> Bool) -> Int {
+  cup.incidents.count(incident => matches(incident.what))
+}
+
+fn on_spills(cup: Flight) -> Tip? {
+  if cup.cargo.spills.is_empty() { return none }
+  shed = price(worth_on_floor(cup.cargo.spills))
+  limit = Handling(cup.cargo.launched).spill_angle().to_fixed(0)
+  Tip {
+    heading: "Shelter from wind.",
+    body: "Shed {shed} by swinging past {limit}°. Ease off between leans.",
+  }
+}
+
+fn on_forks(cup: Flight) -> Tip? {
+  balks = count(cup, what => what == :balked)
+  if balks == 0 { return none }
+  Tip {
+    heading: "Train early.",
+    body: "Hung plumb at {balks.with_noun("fork", "forks")}. Lean sooner, and hold it.",
+  }
+}
+
+fn on_sleeves(cup: Flight) -> Tip? {
+  stalls = count(cup, what => what is :stalled(_))
+  if stalls == 0 { return none }
+  sleeves = stalls.with_noun("sleeve", "sleeves")
+  Tip {
+    heading: "Tender.",
+    body: "Stalled in {sleeves}. It takes {sleeve_grams.to_fixed(0)} g of coin to push through.",
+  }
+}
+
+fn on_weight(cup: Flight, packet: Packet) -> Tip? {
+  excess = grams(cup.cargo.launched) - grams(packet.plan().coins)
+  if excess.abs() <= near_enough_grams { return none }
+  if excess > 0.0 {
+    Tip { heading: "Sow thinly.", body: "This variety comes up sooner with less copper." }
+  } else {
+    Tip { heading: "Feed well.", body: "This variety comes up sooner with more copper." }
+  }
+}
+
+fn on_bells(cup: Flight) -> Tip? {
+  missed = count(cup, what => what is :missed(_))
+  if missed == 0 { return none }
+  Tip {
+    heading: "Pick often.",
+    body: "Passed {missed.with_noun("bell", "bells")} unrung. Swing into each for a shove.",
+  }
+}

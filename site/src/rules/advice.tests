@@ -1,0 +1,31 @@
+import ./cashier
+import ./course { Side }
+import ./till { Metal }
+
+fn tips_for(metal: Metal, packet: Packet, steer: fn(Flight) -> Side?) -> List<Text> {
+  sale = packet.order()
+  coins = sale.till.make_up(sale.change(), [], metal) else panic("the till can't make it")
+  var cup = flight.launch(sale, coins) else panic("that isn't the change")
+  while cup.outcome() is none { cup.step(steer(cup)) }
+  after(cup, packet).map(tip => tip.body)
+}
+
+test "there's nothing to tell Miss Tippet" (packet: Packet) {
+  cup = cashier.fly(packet.order(), packet.plan()) else panic("it wasn't launched")
+  expect after(cup, packet).map(tip => tip.heading) == ["True to type."]
+}
+
+test "the advice counts what went wrong" {
+  expect tips_for(:silver, :ribbon, cup => if cup.ticks < 300 { none } else { :right }) == [
+    "Hung plumb at 1 fork. Lean sooner, and hold it.",
+    "Stalled in 1 sleeve. It takes 50 g of coin to push through.",
+    "Passed 1 bell unrung. Swing into each for a shove.",
+  ]
+}
+
+test "the advice says which way to change the weight" {
+  expect tips_for(:copper, :ribbon, _ => :left)
+    == ["This variety comes up sooner with less copper."]
+  expect tips_for(:silver, :muslin, _ => :left)
+    .has("This variety comes up sooner with more copper.")
+}
