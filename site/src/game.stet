@@ -3,6 +3,7 @@ import ./art/inks
 import ./art/scene { Ghost, Scene }
 import ./controls
 import ./records
+import ./rules/cashier
 import ./rules/flight { Flight }
 import ./rules/money { Coin }
 import ./rules/order { ticks_per_second }
@@ -18,6 +19,8 @@ const longest_frame = 100.0
 pub var packet = Packet.ribbon
 pub var coins: List<Coin> = []
 pub var cup: Flight? = none
+
+pub var is_racing_cashier = false
 
 // These are fixed at the launch, so that a flight doesn't meet its own ghost as it ends.
 var ghosts: List<Ghost> = []
@@ -52,6 +55,7 @@ pub fn choose(chosen: Packet) {
   if chosen == @packet { return }
   empty_cup()
   @packet = chosen
+  @is_racing_cashier = false
 }
 
 // Any change to the coins brings the cup back to the desk.
@@ -80,10 +84,20 @@ pub fn make_up(metal: Metal) {
   )
 }
 
+// Miss Tippet counts out her own handful, and flies as a ghost until another packet is chosen.
+pub fn ask_cashier() {
+  count_out(@packet.plan().coins)
+  @is_racing_cashier = true
+}
+
 pub fn let_fly() {
   if @is_flying { return }
   @cup = flight.launch(@sale, @coins) else return
   @ghosts = @replays
+  if @is_racing_cashier and cashier.fly(@sale, @packet.plan()) is some(hers) {
+    @ghosts.push(Ghost { label: "T", color: "#fff", flight: hers })
+  }
+
   @clock = 0.0
   Window.focus("stage")
   Window.scroll_into_view("shop")

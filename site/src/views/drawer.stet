@@ -12,6 +12,7 @@ pub view Drawer() {
       <div class="helps">
         <button on.click={game.make_up(:copper)}>"Make up in coppers"</button>
         <button on.click={game.make_up(:silver)}>"Make up in silver"</button>
+        <button on.click={game.ask_cashier()}>"Ask Miss Tippet"</button>
         <button disabled={game.coins.is_empty()} on.click={game.empty_cup()}>
           "Empty the cup"
         </button>

@@ -43,13 +43,19 @@ dl div { display: flex; justify-content: space-between }
 dt, dd { margin: 0; color: inherit; font: inherit }
 .total { border-top: 1px solid; color: var(--red); font-weight: bold }
 
+#rival { color: var(--stem); font-weight: bold }
+.choices { display: flex; flex-wrap: wrap; gap: 4px 6px }
+.choices button { flex: auto; padding-inline: 8px }
+
+.rosette { position: absolute; top: -30px; right: 2px; display: grid; place-content: center; width: 4em; height: 4em; font-size: .85em; line-height: 1; text-align: center; word-spacing: 4em; rotate: 10deg }
+
 #prompt { position: absolute; inset: auto 8px 8px; margin: 0; text-align: center; pointer-events: none }
 #prompt span { display: inline-block; padding: 2px 14px; border-radius: 16px; background: #33231fdd; color: var(--gleam) }
 
 @media (max-width: 700px) {
   .patience { top: 8px; right: 8px; left: auto; width: 100px; font-size: .8rem }
   .slip { right: 5px; bottom: 6px; gap: 4px; width: 138px; padding: 6px 8px; font-size: .8rem }
-  .slip button { min-height: 32px; padding: 0; font-size: .85rem }
+  .slip button { min-height: 32px; padding-block: 0; font-size: .85rem }
   h2 { font-size: 1.1rem }
   .aside { display: none }
   #prompt { font-size: .8rem }

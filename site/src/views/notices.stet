@@ -5,6 +5,8 @@ import ../rules/flight { Flight, Outcome }
 import ../rules/money { price, worth }
 import ../rules/order { stopwatch }
 
+live prompt = if game.is_flying and game.cup is some(cup) { prompt_for(cup) } else { none }
+
 pub view Notices() {
   <Patience/>
   if game.cup is some(cup) {
@@ -13,9 +15,7 @@ pub view Notices() {
     <Bill/>
   }
   <p id="prompt" role="status">
-    if game.is_flying and game.cup is some(cup) and prompt(cup) is some(words) {
-      <span>{words}</span>
-    }
+    if @prompt is some(words) { <span>{words}</span> }
   </p>
 }
 
@@ -41,6 +41,7 @@ view Bill() {
       <div><dt>"Spent"</dt><dd>{price(game.sale.bill)}</dd></div>
       <div class="total"><dt>"Change"</dt><dd>{price(game.sale.change())}</dd></div>
     </dl>
+    if game.is_racing_cashier { <p id="rival">"Follow Miss Tippet’s ghost, marked T."</p> }
     <p class="aside">
       "Count it out below (12d makes 1s), let fly, and lean with "
       <kbd>"←"</kbd>
@@ -50,7 +51,7 @@ view Bill() {
   </div>
 }
 
-fn prompt(cup: Flight) -> Text? {
+fn prompt_for(cup: Flight) -> Text? {
   if cup.is_stalled() {
     return "Caught in a sleeve! Swing left and right to shake free."
   }
@@ -85,6 +86,14 @@ view Receipt(cup: Flight, outcome: Outcome) {
       <div class="total"><dt>"Sent"</dt><dd>{price(worth(cup.cargo.launched))}</dd></div>
       <div><dt>"Time"</dt><dd>{stopwatch(cup.ticks)}</dd></div>
     </dl>
-    <button on.click={game.let_fly()}>"Fly again"</button>
+    if outcome == :delivered and game.packet.prize_for(cup.ticks) is some(prize) {
+      <b class="rosette {prize.name}">{prize.title}</b>
+    }
+    <div class="choices">
+      <button on.click={game.let_fly()}>"Fly again"</button>
+      if outcome == :delivered and game.packet.next() is some(next) {
+        <button class="primary" on.click={game.choose(next)}>"Next order"</button>
+      }
+    </div>
   </div>
 }
