@@ -8,6 +8,7 @@ import ./views/notices { Notices }
 import ./views/packet { SeedPacket }
 import ./views/rack { Rack }
 import ./views/stage { Stage }
+import ./views/tools { Tools }
 import ./views/tries { Tries }
 
 type Shortcut = let_fly | call_back
@@ -39,6 +40,7 @@ view Page() {
     <header>
       <h1>"Exact Change " <i>"by Wire"</i></h1>
       <Rack/>
+      <Tools/>
     </header>
     <tabs.Panel id="packets" class="course">
       <div class="counter">

@@ -9,6 +9,7 @@ import ./rules/money { Coin }
 import ./rules/order { ticks_per_second }
 import ./rules/packets { Packet }
 import ./rules/till { Metal }
+import ./sound
 
 // The clock runs on for this many ticks after a flight, so that the cup can come to rest.
 const settling_ticks = 300
@@ -65,7 +66,9 @@ fn count_out(take handful: List<Coin>) {
 }
 
 pub fn add_coin(coin: Coin) {
-  if @sale.till.left(coin, @coins) > 0 { count_out(@coins + [coin]) }
+  if @sale.till.left(coin, @coins) == 0 { return }
+  count_out(@coins + [coin])
+  sound.clink(coin)
 }
 
 pub fn put_back(coin: Coin) {
@@ -87,6 +90,7 @@ pub fn make_up(metal: Metal) {
 // Miss Tippet counts out her own handful, and flies as a ghost until another packet is chosen.
 pub fn ask_cashier() {
   count_out(@packet.plan().coins)
+  sound.pour(@coins)
   @is_racing_cashier = true
 }
 
@@ -99,6 +103,7 @@ pub fn let_fly() {
   }
 
   @clock = 0.0
+  sound.twang()
   Window.focus("stage")
   Window.scroll_into_view("shop")
 }
@@ -122,14 +127,22 @@ task keep_time {
   }
 }
 
+// Steps the flight until it's level with the clock.
 fn catch_up() {
   if not @is_flying { return }
   var flying = @cup else return
-  spilled_before = flying.cargo.spills.size
+  seen = flying.incidents.size
   while flying.outcome() is none and F64(flying.ticks) < @clock { flying.step(controls.lean) }
+  for incident in flying.incidents[seen..] {
+    // A coin is booked as it falls, so that calling the cup back or reloading can't unspill it.
+    if incident.what is :spilled(spill) { records.add_spill(@packet, spill) }
+    sound.of_incident(incident.what)
+  }
 
-  // A coin is booked as it falls, so that calling the cup back or reloading can't unspill it.
-  for spill in flying.cargo.spills[spilled_before..] { records.add_spill(@packet, spill) }
-  if flying.outcome() is not none { records.add_try(@packet, flying) }
+  if flying.outcome() is some(ending) {
+    records.add_try(@packet, flying)
+    sound.of_outcome(ending)
+  }
+
   @cup = flying
 }

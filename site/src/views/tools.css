@@ -1,0 +1,6 @@
+.tools { display: flex }
+.tools button { color: var(--ink) }
+.tools button:not(:hover) { background: none }
+.help { width: 36rem; border: 4px double var(--red); background: var(--paper); color: var(--ink) }
+h2 { color: var(--stem) }
+b { color: var(--red) }
