@@ -15,11 +15,14 @@ type Shortcut = let_fly | call_back
 
 var listener = shortcuts.Listener()
 
-live commands: List<Command<Shortcut>> = [
+const all_commands: List<Command<Shortcut>> = [
   Command { id: :let_fly, label: "Let fly", keys: "up" },
   Command { id: :let_fly, label: "Let fly", keys: "w" },
   Command { id: :call_back, label: "Call the cup back", keys: "escape" },
 ]
+
+// Until there's something to launch, the up arrow scrolls the page as usual.
+live commands = all_commands.filter(it => it.id != :let_fly or game.is_exact)
 
 fn press_key(event: KeyEvent) {
   if controls.side_of_key(event.code) is some(side)
@@ -29,7 +32,8 @@ fn press_key(event: KeyEvent) {
   }
 
   match @listener.press(event, @commands) {
-    some(:let_fly) => game.let_fly()
+    // A key that's still held from the launch mustn't sweep the receipt away.
+    some(:let_fly) => if not event.repeat { game.let_fly() }
     some(:call_back) => game.call_back()
     none => return
   }

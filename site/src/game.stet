@@ -20,7 +20,6 @@ const longest_frame = 100.0
 pub var packet = Packet.ribbon
 pub var coins: List<Coin> = []
 pub var cup: Flight? = none
-
 pub var is_racing_cashier = false
 
 // These are fixed at the launch, so that a flight doesn't meet its own ghost as it ends.
@@ -85,6 +84,7 @@ pub fn make_up(metal: Metal) {
   count_out(
     topped_up else till.make_up(change, [], metal) else panic("every till can make its change")
   )
+  sound.pour(@coins)
 }
 
 // Miss Tippet counts out her own handful, and flies as a ghost until another packet is chosen.

@@ -27,7 +27,7 @@ li {
 }
 
 .coin {
-  width: min(var(--size) * 76px, var(--size) * 100%);
+  width: min(var(--size) * 70px, var(--size) * 100%);
   height: auto;
   min-height: 0;
   aspect-ratio: 1;

@@ -43,9 +43,12 @@ dl div { display: flex; justify-content: space-between }
 dt, dd { margin: 0; color: inherit; font: inherit }
 .total { border-top: 1px solid; color: var(--red); font-weight: bold }
 
+.recall { position: absolute; top: 18px; right: 14px; min-height: 32px; padding: 0 10px; background: var(--paper); box-shadow: var(--lifted) }
+
 #rival { color: var(--stem); font-weight: bold }
 .choices { display: flex; flex-wrap: wrap; gap: 4px 6px }
 .choices button { flex: auto; padding-inline: 8px }
+.choices button:not(.primary) { border: 1px solid; background: none; color: var(--red) }
 
 .rosette { position: absolute; top: -30px; right: 2px; display: grid; place-content: center; width: 4em; height: 4em; font-size: .85em; line-height: 1; text-align: center; word-spacing: 4em; rotate: 10deg }
 
@@ -57,6 +60,7 @@ dt, dd { margin: 0; color: inherit; font: inherit }
   .slip { right: 5px; bottom: 6px; gap: 4px; width: 138px; padding: 6px 8px; font-size: .8rem }
   .slip button { min-height: 32px; padding-block: 0; font-size: .85rem }
   h2 { font-size: 1.1rem }
-  .aside { display: none }
+  .recall { top: 62px; right: 8px; font-size: .8rem }
+  .aside, kbd { display: none }
   #prompt { font-size: .8rem }
 }

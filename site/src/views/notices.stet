@@ -10,7 +10,13 @@ live prompt = if game.is_flying and game.cup is some(cup) { prompt_for(cup) } el
 pub view Notices() {
   <Patience/>
   if game.cup is some(cup) {
-    if game.outcome is some(outcome) { <Receipt cup={cup} outcome={outcome}/> }
+    if game.outcome is some(outcome) {
+      <Receipt cup={cup} outcome={outcome}/>
+    } else {
+      <button class="recall" aria-label="Call back" on.click={game.call_back()}>
+        "Call back" <kbd>"Esc"</kbd>
+      </button>
+    }
   } else {
     <Bill/>
   }

@@ -1,0 +1,113 @@
+import test_tabs { BrowserTab, TestColor, css, wait }
+import ../player { finish, open_shop, send, text_of }
+
+with test_tabs
+
+const brass = TestColor { r: 226, g: 173, b: 63, a: 255 }
+
+// Looks for the cup's brass. It hangs from (350, 203), and its belly is 70 pixels from there, so
+// these are where that is at 28° to the left, plumb, and at 28° to the right.
+fn drawn_lean(tab: BrowserTab) -> Text {
+  spots = [("left", 317.0, 265.0), ("plumb", 353.0, 273.0), ("right", 383.0, 265.0)]
+  spots.filter(it => tab.color_at(css("#shop"), it.1, it.2) == brass).map(it => it.0).join(" and ")
+}
+
+test "the cup is drawn leaning toward the branch that it then takes" {
+  (key, bead_x) = each(("left", 27.0), ("right", 85.0))
+  tab = open_shop()
+  send(tab, "silver")
+  tab.key_down(key)
+  wait(1400ms)
+  expect drawn_lean(tab) == key
+
+  // The first branches bow out 2.4 m and 2.8 m, at 11.5 units a meter from the arch's leg at 54.
+  wait(1200ms)
+  expect any y in 155..180 { tab.color_at(css("#beads"), bead_x, F64(y)).a == 255 }
+}
+
+test "letting go of the second key goes back to the first" {
+  tab = open_shop()
+  send(tab, "silver")
+  tab.key_down("d")
+  tab.key_down("left")
+  tab.key_up("left")
+  wait(1400ms)
+  expect drawn_lean(tab) == "right"
+}
+
+test "a finger leans the cup to the side that it has slid to, until its touch is interrupted" {
+  tab = open_shop()
+  send(tab, "silver")
+  tab.finger_down(css("#shop"), 600.0, 200.0)
+  tab.finger_move(css("#shop"), 100.0, 200.0)
+  wait(1200ms)
+  expect drawn_lean(tab) == "left"
+
+  tab.cancel_touch()
+  tab.click("Call back")
+  tab.click("Let fly")
+  wait(1400ms)
+  expect drawn_lean(tab) == "plumb"
+}
+
+test "the customer doesn't lose patience while the tab is hidden" {
+  tab = open_shop()
+  send(tab, "silver")
+  tab.hide()
+  wait(1m)
+  tab.show()
+  wait(300ms)
+  expect text_of(tab, "[role=timer]").starts_with("23.")
+}
+
+test "holding the launch key neither restarts the flight nor skips the receipt" {
+  set_time_limit(3m)
+  tab = open_shop()
+  tab.click("Make up in silver")
+  tab.key_down("up")
+  tab.key_down("left")
+  wait(1500ms)
+  tab.press("w")
+  expect text_of(tab, "[role=timer]").starts_with("22.")
+  expect finish(tab) == "Delivered"
+  tab.key_repeat("up")
+  expect tab.count(css("#receipt")) == 1
+}
+
+test "a saved spill is drawn where it lies, and a saved try flies as a ghost" {
+  tab = open_shop()
+  wait(200ms)
+
+  // This is the carpet 5 m ahead and 2 m to the right.
+  expect tab.color_at(css("#shop"), 420.0, 234.0).r < 80
+  ghost =
+    `{"number":1,"coins":["shilling","sixpence"],"leans":[],"ticks":4800,"outcome":"abandoned"}`
+  spill = `{"coin":"penny","depth":5,"across":2}`
+  tab.store(
+    :local,
+    "daybook",
+    `{"pages":{"ribbon":{"tries":[` + ghost + `],"floor":[` + spill + `]}}}`,
+  )
+  wait(200ms)
+  expect tab.color_at(css("#shop"), 420.0, 234.0).r > 160
+
+  // The silver ghost reaches the first fork well before the coppers do.
+  send(tab, "coppers")
+  wait(1800ms)
+  expect tab.color_at(css("#beads"), 54.0, 223.0) == TestColor { r: 143, g: 211, b: 244, a: 255 }
+}
+
+test "the page fits a phone" {
+  tab = open_shop()
+  tab.resize(360, 700)
+  tab.click("Grand Remnant")
+  tab.click("Make up in coppers")
+  expect not tab.overflows_horizontally(css("html"))
+}
+
+test "random clicks and keys break nothing" {
+  set_time_limit(3m)
+  tab = open_shop()
+  tab.run_random_steps(40)
+  expect tab.count(css("#shop")) == 1
+}
