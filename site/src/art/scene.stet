@@ -92,7 +92,10 @@ fn Scene.paint_meter(self, pen: Pen, camera: Camera, meter: Int, route: [Side]) 
   if is_in(meter, @course.length()) { @paint_customer(pen, camera) }
   if F64(meter) < @course.length() { wires.stretch(pen, camera, @course, meter, route) }
   for bay in 0..@course.bays.size {
-    if is_in(meter, fork_depth(bay)) { wires.signal(pen, camera, bay, route.get(bay)) }
+    if not is_in(meter, fork_depth(bay)) { continue }
+    pen.faded(opacity_at(camera, fork_depth(bay)), () => {
+      wires.signal(pen, camera, bay, route.get(bay))
+    })
   }
 
   for ghost in @ghosts {
@@ -106,6 +109,9 @@ fn Scene.paint_meter(self, pen: Pen, camera: Camera, meter: Int, route: [Side]) 
 }
 
 fn is_in(meter: Int, depth: F64) -> Bool { F64(meter) < depth <= F64(meter + 1) }
+
+// What the cup has passed fades away, so that it doesn't block the view.
+fn opacity_at(camera: Camera, depth: F64) -> F64 { 1.0 + camera.lead_of(depth) / 3.5 }
 
 // A ghost is faint while it's beside the cup, so that it's clear which lean is the player's.
 fn Scene.paint_ghost(self, pen: Pen, camera: Camera, ghost: Ghost) {
@@ -128,9 +134,7 @@ fn Scene.paint_customer(self, pen: Pen, camera: Camera) {
 
 fn Scene.paint_fixture(self, pen: Pen, camera: Camera, fixture: Fixture) {
   across = @course.across(fixture.depth, fixture.branch)
-
-  // What the cup has passed fades away, so that it doesn't block the view.
-  pen.faded(1.0 + camera.lead_of(fixture.depth) / 3.5, () => {
+  pen.faded(opacity_at(camera, fixture.depth), () => {
     camera.stand(pen, across, wire_height, fixture.depth, () => {
       hangings.cords(pen, fixture.kind)
       hangings.paint(pen, fixture.kind, @stir_of(fixture))

@@ -39,12 +39,7 @@ fn cane(pen: Pen, label: Str, color: Str) {
 // `spread` is how far the stem strays for each degree.
 fn plant(pen: Pen, ghost: Ghost, spread: F64) {
   flight = ghost.flight
-  limit = Handling(flight.cargo.launched).spill_angle() * spread
-  for dash in 0..20 {
-    y = top + (soil - top) * F64(dash) / 20.0
-    for x in [-limit, limit] { pen.line([(x, y), (x, y + 3.0)], "#b3304f88", 1.0) }
-  }
-
+  spill_limits(pen, flight, spread)
   cane(pen, ghost.label, ghost.color)
   pen.line(flight.trace.map(pose => spot(flight, pose, spread)), inks.stem, 1.8)
   for incident in flight.incidents {
@@ -54,6 +49,20 @@ fn plant(pen: Pen, ghost: Ghost, spread: F64) {
 
   if flight.outcome() == :delivered and flight.trace.last() is some(end) {
     pen.placed(spot(flight, end, spread), 0.36, 0.0, () => flora.posy(pen))
+  }
+}
+
+// The dashes move outward as coins are lost, since a lower heap stands a wider swing.
+fn spill_limits(pen: Pen, flight: Flight, spread: F64) {
+  coins = flight.cargo.launched
+  for dash in 0..20 {
+    y = top + (soil - top) * F64(dash) / 20.0
+    lost = flight.incidents.count(it => {
+      it.what is :spilled(_) and spot(flight, flight.trace[it.tick], spread).1 > y
+    })
+
+    limit = Handling(coins[..coins.size - lost]).spill_angle() * spread
+    for x in [-limit, limit] { pen.line([(x, y), (x, y + 3.0)], "#b3304f88", 1.0) }
   }
 }
 

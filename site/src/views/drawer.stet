@@ -65,7 +65,7 @@ view Compartment(coin: Coin) {
       disabled={@in_cup == 0}
       on.click={game.put_back(coin)}
     >
-      <b>"{@in_cup}"</b> <span>" in cup"</span> " −"
+      <b>"{@in_cup}"</b> <span>" picked"</span> " −"
     </button>
   </li>
 }

@@ -55,6 +55,7 @@ li b { color: var(--red) }
 
 .turn {
   position: absolute;
+  z-index: 1;
   bottom: 3px;
   left: 50%;
   min-height: 30px;

@@ -4,12 +4,26 @@ import ../player { finish, open_shop, send, text_of }
 with test_tabs
 
 const brass = TestColor { r: 226, g: 173, b: 63, a: 255 }
+const gleam = TestColor { r: 255, g: 233, b: 163, a: 255 }
 
 // Looks for the cup's brass. It hangs from (350, 203), and its belly is 70 pixels from there, so
 // these are where that is at 28° to the left, plumb, and at 28° to the right.
 fn drawn_lean(tab: BrowserTab) -> Text {
   spots = [("left", 317.0, 265.0), ("plumb", 353.0, 273.0), ("right", 383.0, 265.0)]
   spots.filter(it => tab.color_at(css("#shop"), it.1, it.2) == brass).map(it => it.0).join(" and ")
+}
+
+fn is_arrow_lit(tab: BrowserTab, x: F64) -> Bool {
+  any y in 140..165 { tab.color_at(css("#shop"), x, F64(y)) == gleam }
+}
+
+test "the red marks close in as the heap grows" {
+  tab = open_shop()
+  for (metal, is_red_at_58_degrees) in [("silver", false), ("coppers", true)] {
+    tab.click("Make up in {metal}")
+    wait(200ms)
+    expect (tab.color_at(css("#shop"), 424.0, 249.0).r > 200) == is_red_at_58_degrees
+  }
 }
 
 test "the cup is drawn leaning toward the branch that it then takes" {
@@ -19,6 +33,7 @@ test "the cup is drawn leaning toward the branch that it then takes" {
   tab.key_down(key)
   wait(1400ms)
   expect drawn_lean(tab) == key
+  expect (is_arrow_lit(tab, 323.0), is_arrow_lit(tab, 377.0)) == (key == "left", key == "right")
 
   // The first branches bow out 2.4 m and 2.8 m, at 11.5 units a meter from the arch's leg at 54.
   wait(1200ms)
@@ -95,6 +110,7 @@ test "a saved spill is drawn where it lies, and a saved try flies as a ghost" {
   send(tab, "coppers")
   wait(1800ms)
   expect tab.color_at(css("#beads"), 54.0, 223.0) == TestColor { r: 143, g: 211, b: 244, a: 255 }
+  expect tab.color_at(css("#shop"), 363.0, 194.0).b > 160
 }
 
 test "the page fits a phone" {

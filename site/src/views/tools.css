@@ -3,4 +3,5 @@
 .tools button:not(:hover) { background: none }
 .help { width: 36rem; border: 4px double var(--red); background: var(--paper); color: var(--ink) }
 h2 { color: var(--stem) }
+p { color: inherit }
 b { color: var(--red) }

@@ -18,7 +18,7 @@ pub view Tries() {
 
   live columns = [
     column("number", "Try"),
-    column("coins", "Coins", sortable: false, cell_class: "wrap card-top"),
+    column("coins", "Coins", sortable: false, cell_class: "wrap"),
     column("ticks", "Time", cell_class: "card-top"),
   ]
   live table = data_table.table(@rows, row => "{row.number}", @columns, default_sort: "-number")
