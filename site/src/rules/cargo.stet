@@ -28,6 +28,11 @@ pub fn Cargo.new(coins: [Coin]) -> Cargo {
 pub fn Cargo.spill(edit self, depth: F64, across: F64) -> Spill? {
   claim @launched == old @launched
   claim (result is none) == (old @aboard).is_empty()
+  claim if result is some(dropped) {
+    identical(@spills, old @spills + [dropped])
+  } else {
+    identical(@spills, old @spills)
+  }
 
   spill = Spill { coin: try @aboard.pop(), depth, across }
   @spills.push(spill)

@@ -16,7 +16,7 @@ const launch_boost = 1.25
 const pickup = 0.65
 
 // A bell rings if the cup is swung this many degrees toward it.
-pub const bell_angle = 20.0
+const bell_angle = 20.0
 
 // A stalled cup gets free after swinging through this many degrees in all. The sleeve also slips
 // off by itself, as if by `sleeve_slip` degrees a second.
@@ -103,6 +103,13 @@ pub fn Flight.step(edit self, lean: Side?) {
     @trace.last() is some(pose)
       and ((pose.angle <= -8.0 and @track.route == old @track.route + [Side.left])
         or (pose.angle >= 8.0 and @track.route == old @track.route + [Side.right]))
+  }
+
+  // Nor does the cup get past a fork without taking a branch.
+  claim if @ticks != old @ticks
+      and @track.route == old @track.route
+      and @track.route.size < @order.course.bays.size {
+    not (@track.depth > course.fork_depth(@track.route.size))
   }
 
   if @outcome() is not none { return }

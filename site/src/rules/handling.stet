@@ -7,7 +7,7 @@ const empty_cup_grams = 60.0
 pub const sleeve_grams = 50.0
 
 // Where the cup settles if a lean is held on a straight wire.
-pub const held_angle = 28.0
+const held_angle = 28.0
 
 // The share of critical damping, which is low enough that a swing can be worked up.
 const damping = 0.33
