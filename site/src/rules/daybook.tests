@@ -43,3 +43,28 @@ test "a ghost flies just as its try did, even after being saved" (
   entries.add_try(cup)
   expect json.decode<Entries>(json.encode(entries)).tries[0].replay(sale) == cup
 }
+
+// Three tries at each order, as a player's browser would have saved them: Miss Tippet's way, silver
+// up the other branches, and coppers that are swung wildly. Don't record them again to get a pass.
+// If they fly differently, then so do the ghosts that players have saved.
+const golden_tries: Str = embed "golden/tries.json"
+
+fn saved_tries(packet: Packet) -> List<Try> {
+  json.decode<Map<Text, List<Try>>>(golden_tries)[packet.name]
+}
+
+test "a try that an earlier build saved still ends when and how it's listed" {
+  packet = Packet.all[each(0..Packet.all.size)]
+  saved = saved_tries(packet)[each(0..3)]
+  ghost = saved.replay(packet.order()) else panic("its coins are no longer the change")
+  expect ghost.ticks == saved.ticks and ghost.outcome() == saved.outcome
+}
+
+test "between them, those tries take every branch" {
+  packet = Packet.all[each(0..Packet.all.size)]
+  ghosts = saved_tries(packet).filter_map(it => it.replay(packet.order()))
+  side = each(Side.left, Side.right)
+  for bay in 0..packet.order().course.bays.size {
+    expect ghosts.any(ghost => ghost.track.route.get(bay) == side)
+  }
+}

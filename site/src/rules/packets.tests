@@ -4,6 +4,9 @@ import ./flight
 expect Packet.all.map(packet => money.price(packet.order().change()))
   == ["1s 6d", "1s 3½d", "1s 7d", "2s ¼d", "10¾d", "2s 3¾d"]
 
+// The prizes that players have already won are worked out from these.
+expect Packet.all.map(packet => packet.par()) == [1185, 2507, 1202, 1958, 2363, 2865]
+
 // Miss Tippet's reflexes are perfect, so her times don't show that a person could do it.
 test "every order can be delivered by someone who changes keys only four times a second" {
   packet = Packet.all[each(0..6)]
