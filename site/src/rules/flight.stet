@@ -64,11 +64,23 @@ pub type Flight {
   // Whatever is flying was launched as the exact change, in coins that the till had.
   claim @order.bill + worth(@cargo.launched) == @order.paid
   claim @order.till.can_supply(@cargo.launched)
+  // Nothing swaps the order or the coins in mid-flight.
+  claim every method {
+    identical(@order, old @order) and @cargo.launched == old @cargo.launched
+  }
 
 pub fn launch(order: Order, coins: [Coin]) -> Flight? {
   claim (result is not none)
     == (order.bill + worth(coins) == order.paid and order.till.can_supply(coins))
   claim if result is some(flight) { flight.cargo.aboard == coins }
+  claim if result is some(flight) {
+    identical(flight.order, order) and flight.cargo.launched == coins
+  }
+
+  // Every flight starts from the desk, with the clock at nought.
+  claim if result is some(flight) {
+    flight.ticks == 0 and flight.track.depth == 0.0 and flight.track.route.is_empty()
+  }
 
   if not order.accepts(coins) { return none }
   Flight { order, cargo: Cargo(coins), speed: Handling(coins).pace() * launch_boost }

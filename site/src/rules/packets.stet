@@ -117,20 +117,41 @@ fn handful(counts: [(Size, Coin)]) -> List<Coin> {
   counts.flat_map(((count, coin)) => List.filled(count, coin))
 }
 
-// The build flies every order as Miss Tippet would, and keeps her time if she delivers it.
-const cashier_times: List<Int?> = Packet.all.map(delivery_time)
+// Miss Tippet's flight is of this packet's own order, and is delivered after this many ticks.
+spec fn is_delivered_in(packet: Packet, ticks: Int) -> Bool {
+  cashier.fly(packet.order(), packet.plan()) is some(cup)
+    and identical(cup.order, packet.order())
+    and cup.outcome() == :delivered
+    and cup.ticks == ticks
+}
 
-fn delivery_time(packet: Packet) -> Int? {
+// A proof sees a constant's value and not how it was worked out, so this type says what it means.
+type Delivery { packet: Packet, ticks: Int }
+  claim is_delivered_in(@packet, @ticks)
+
+// The build flies every order as Miss Tippet would, and keeps her time if she delivers it.
+const deliveries: List<Delivery?> = Packet.all.map(deliver)
+
+fn deliver(packet: Packet) -> Delivery? {
   cup = try cashier.fly(packet.order(), packet.plan())
-  if cup.outcome() == :delivered { cup.ticks } else { none }
+  if cup.outcome() == :delivered { Delivery { packet, ticks: cup.ticks } } else { none }
 }
 
 // Every order can be delivered whole and in time, with a handful from its till.
-pub proof fn can_be_delivered(packet: Packet) { claim cashier_times[Int(packet)] is not none }
+pub proof fn can_be_delivered(packet: Packet) {
+  claim deliveries[Int(packet)] is not none
+  claim is_delivered_in(packet, packet.par())
+
+  prove deliveries[Int(packet)]?.packet == packet
+
+  if deliveries[Int(packet)] is some(delivery) { was_flown(delivery) }
+}
+
+proof fn was_flown(delivery: Delivery) { claim is_delivered_in(delivery.packet, delivery.ticks) }
 
 // Miss Tippet's time, in ticks.
 pub fn Packet.par(self) -> Int {
-  cashier_times[Int(self)] else panic("Miss Tippet delivers every order")
+  deliveries[Int(self)]?.ticks else panic("Miss Tippet delivers every order")
 }
 
 pub table Prize | title: Str {
