@@ -40,6 +40,10 @@ pub type Happening =
 
 pub data Incident { tick: Int, what: Happening }
 
+spec fn spills_among(incidents: [Incident]) -> [Spill] {
+  incidents.flat_map(it => if it.what is :spilled(spill) { [spill] } else { [] })
+}
+
 // From this tick on, the player leaned to this side, or to neither.
 pub data Lean { tick: Int, side: Side? }
 pub Lean is Json
@@ -72,7 +76,10 @@ pub type Flight {
 pub fn launch(order: Order, coins: [Coin]) -> Flight? {
   claim (result is not none)
     == (order.bill + worth(coins) == order.paid and order.till.can_supply(coins))
-  claim if result is some(flight) { flight.cargo.aboard == coins }
+  claim if result is some(flight) {
+    flight.cargo.aboard == coins and flight.cargo.spills.is_empty()
+  }
+
   claim if result is some(flight) {
     identical(flight.order, order) and flight.cargo.launched == coins
   }
@@ -95,10 +102,12 @@ fn Flight.has_arrived(self) -> Bool { @track.depth >= @order.course.length() }
 // It's none until the flight is over. A customer walks out after twice her patience.
 pub fn Flight.outcome(self) -> Outcome? {
   // A customer is never called served while she's owed a farthing.
+  spec is_at_end = @track.depth >= @order.course.length()
   claim (result == :delivered)
-    == (@has_arrived()
+    == (is_at_end
       and @ticks <= @order.patience
       and @order.bill + worth(@cargo.aboard) == @order.paid)
+  claim (result is none) == (not is_at_end and @ticks < 2 * @order.patience)
 
   if not @has_arrived() {
     return if @ticks >= 2 * Int(@order.patience) { :abandoned } else { none }
@@ -110,6 +119,16 @@ pub fn Flight.outcome(self) -> Outcome? {
 
 // Moves on by one tick, with the player leaning to one side or to neither.
 pub fn Flight.step(edit self, lean: Side?) {
+  // A flight that's over is left alone, and any other moves on by exactly one tick.
+  spec is_over = old @outcome() is not none
+  claim if is_over { identical(self, old self) } else { @ticks == old @ticks + 1 }
+
+  // What was spilled lies where it fell. Each new spill is among the new incidents, just once,
+  // which is how the page learns to book it.
+  spec seen = (old @incidents).size
+  claim seen <= @incidents.size and identical(@incidents[..seen], old @incidents)
+  claim identical(@cargo.spills, old @cargo.spills + spills_among(@incidents[seen..]))
+
   // The pose that's drawn for the tick in which the cup takes a branch leans toward that branch.
   claim if @track.route != old @track.route {
     @trace.last() is some(pose)

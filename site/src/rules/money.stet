@@ -13,7 +13,17 @@ pub table Coin | farthings: Int | decigrams: Int | is_silver: Bool | plural: Str
 
 pub Coin is Json
 
-pub fn worth(coins: [Coin]) -> Int { coins.sum(coin => coin.farthings) }
+// The claims about money all count by this, so it's held to what the coins' names mean.
+pub fn worth(coins: [Coin]) -> Int {
+  spec pence = coins.count(it => it == :penny)
+    + 3 * coins.count(it => it == :threepence)
+    + 6 * coins.count(it => it == :sixpence)
+    + 12 * coins.count(it => it == :shilling)
+  claim result
+    == coins.count(it => it == :farthing) + 2 * coins.count(it => it == :halfpenny) + 4 * pence
+
+  coins.sum(coin => coin.farthings)
+}
 
 pub fn grams(coins: [Coin]) -> F64 { F64(coins.sum(coin => coin.decigrams)) / 10.0 }
 
