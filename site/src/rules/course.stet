@@ -30,7 +30,21 @@ pub data Bay { left: Branch, right: Branch, beyond: Hanging? = none }
 // A hanging in its place. `branch` is none on the single wire.
 pub data Fixture { kind: Hanging, depth: F64, bay: Int, branch: Side? }
 
+// No route has both of these, or else there are three meters between them.
+fn are_apart(a: Fixture, b: Fixture) -> Bool {
+  are_rivals = a.bay == b.bay and a.branch is some(one) and b.branch is some(other) and one != other
+  are_rivals or (a.depth - b.depth).abs() >= 3.0
+}
+
+// A tick meets one hanging at most, so they have to be further apart than it can go. Each bell adds
+// to that distance, and the limit on bays bounds its rounding. The layouts are constants, so one
+// that breaks these stops the build.
 pub type Course { pub readonly bays: List<Bay>, pub readonly fixtures: List<Fixture> }
+  where bays.size <= 100,
+    fixtures.count(it => it.kind is :bell(_)) <= 16,
+    every i in 0..fixtures.size {
+      every j in 0..i { are_apart(fixtures[i], fixtures[j]) }
+    }
 
 pub fn Course.new(take bays: List<Bay>) -> Course {
   var fixtures = List<Fixture>()
@@ -56,6 +70,32 @@ fn Bay.branch(self, side: Side) -> read Branch {
 
 // A route is the side that was taken at each fork so far.
 pub fn Fixture.is_on(self, route: [Side]) -> Bool { @branch is none or route.get(@bay) == @branch }
+
+// On any route, no meter of wire has two hangings.
+pub proof fn one_hanging_a_meter(course: Course, route: [Side], from: F64, to: F64) {
+  require 0.0 <= from <= 3000.0 and to < from + 1.0
+  claim every i, a in course.fixtures {
+    every j, b in course.fixtures {
+      if from < a.depth <= to and from < b.depth <= to and a.is_on(route) and b.is_on(route) {
+        i == j
+      }
+    }
+  }
+}
+
+// The count of bells never falls along the wire, and it rises at each one.
+pub proof fn more_bells_further_on(fixtures: [Fixture], from: F64, to: F64) {
+  require from <= to
+
+  spec before = fixtures.count(it => it.kind is :bell(_) and it.depth <= from)
+  spec after = fixtures.count(it => it.kind is :bell(_) and it.depth <= to)
+  claim before <= after
+  claim if any it in fixtures { it.kind is :bell(_) and from < it.depth <= to } { before < after }
+
+  if fixtures.size > 0 {
+    more_bells_further_on(fixtures[..fixtures.size - 1], from, to)
+  }
+}
 
 pub fn fork_depth(bay: Int) -> F64 { lead_in + F64(bay) * bay_length }
 

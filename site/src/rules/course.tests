@@ -27,3 +27,12 @@ test "a hanging past the join is on every route, and one on a branch only on its
   expect twining.fixtures.filter(it => it.is_on([:left])).map(it => it.depth) == [24.0, 36.0]
   expect twining.fixtures.filter(it => it.is_on([:right])).map(it => it.depth) == [36.0]
 }
+
+test "hangings are too close only if one route has both, as it may by changing sides between bays" {
+  first = Fixture { kind: :muslin, depth: 41.0, bay: 0, branch: :left }
+  expect are_apart(first, Fixture { ..first, branch: :right })
+  expect are_apart(first, Fixture { ..first, depth: 44.0 })
+  expect not are_apart(first, Fixture { ..first, depth: 43.9 })
+  expect not are_apart(first, Fixture { ..first, depth: 39.0, branch: none })
+  expect not are_apart(first, Fixture { ..first, depth: 43.0, bay: 1, branch: :right })
+}

@@ -1,7 +1,7 @@
 // One trip of the cup, from the cashier's desk to the customer.
 import json { Json }
 import ./cargo { Cargo, Spill }
-import ./course { Fixture, Side }
+import ./course { Course, Fixture, Side, fork_depth, more_bells_further_on, one_hanging_a_meter }
 import ./handling { Handling, Swing }
 import ./money { Coin, worth }
 import ./order { Order, ticks_per_second }
@@ -40,6 +40,10 @@ pub type Happening =
 
 pub data Incident { tick: Int, what: Happening }
 
+spec fn is_meeting(what: Happening, fixture: Fixture) -> Bool {
+  what is :brushed(met) | :stalled(met) | :rang(met) | :missed(met) and identical(met, fixture)
+}
+
 spec fn spills_among(incidents: [Incident]) -> [Spill] {
   incidents.flat_map(it => if it.what is :spilled(spill) { [spill] } else { [] })
 }
@@ -68,10 +72,27 @@ pub type Flight {
   // Whatever is flying was launched as the exact change, in coins that the till had.
   claim @order.bill + worth(@cargo.launched) == @order.paid
   claim @order.till.can_supply(@cargo.launched)
+  // The cup is never beyond a fork at which it hasn't taken a branch.
+  claim @track.is_within(@order.course)
+  // It never rolls backward, and only a bell can take it over 10 meters a second.
+  claim 0.0 <= @speed <= top_speed(@order.course, @track.depth)
   // Nothing swaps the order or the coins in mid-flight.
   claim every method {
     identical(@order, old @order) and @cargo.launched == old @cargo.launched
   }
+
+spec fn bells_up_to(wires: Course, depth: F64) -> Int {
+  claim 0 <= result <= 16
+
+  wires.fixtures.count(it => it.kind is :bell(_) and it.depth <= depth)
+}
+
+// In meters a second. The catapult gives less than 10, and each bell less than 5 more.
+spec fn top_speed(wires: Course, depth: F64) -> F64 {
+  claim 10.0 <= result <= 90.0
+
+  F64(10 + 5 * bells_up_to(wires, depth))
+}
 
 pub fn launch(order: Order, coins: [Coin]) -> Flight? {
   claim (result is not none)
@@ -129,6 +150,14 @@ pub fn Flight.step(edit self, lean: Side?) {
   claim seen <= @incidents.size and identical(@incidents[..seen], old @incidents)
   claim identical(@cargo.spills, old @cargo.spills + spills_among(@incidents[seen..]))
 
+  // A tick goes less than a meter, so it meets every hanging that it passes on its route.
+  claim old @track.depth <= @track.depth < old @track.depth + 1.0
+  claim every fixture in @order.course.fixtures {
+    if old @track.depth < fixture.depth <= @track.depth and fixture.is_on(@track.route) {
+      any incident in @incidents[seen..] { is_meeting(incident.what, fixture) }
+    }
+  }
+
   // The pose that's drawn for the tick in which the cup takes a branch leans toward that branch.
   claim if @track.route != old @track.route {
     @trace.last() is some(pose)
@@ -140,7 +169,7 @@ pub fn Flight.step(edit self, lean: Side?) {
   claim if @ticks != old @ticks
       and @track.route == old @track.route
       and @track.route.size < @order.course.bays.size {
-    not (@track.depth > course.fork_depth(@track.route.size))
+    not (@track.depth > fork_depth(@track.route.size))
   }
 
   if @outcome() is not none { return }
@@ -150,7 +179,9 @@ pub fn Flight.step(edit self, lean: Side?) {
   @gather_speed()
 
   start = @track.depth
+  prove 0.0 <= @speed * tick_seconds <= 0.95
   progress = @track.roll(@order.course, @speed * tick_seconds, @swing.angle)
+  proof more_bells_further_on(@order.course.fixtures, start, @track.depth)
   @follow(progress)
   @meet_fixtures_since(start)
   @spill_if_tipped()
@@ -184,13 +215,30 @@ fn Flight.follow(edit self, progress: track.Progress) {
 }
 
 fn Flight.meet_fixtures_since(edit self, start: F64) {
-  // No two hangings on a wire are as close as the cup goes in one tick.
+  proved require 0.0 <= start <= @track.depth < start + 1.0
+  proved require @speed <= top_speed(@order.course, start)
+  spec seen = (old @incidents).size
+  claim identical(self, Flight { ..old self, speed: @speed, grip: @grip, incidents: @incidents })
+  claim seen <= @incidents.size and identical(@incidents[..seen], old @incidents)
+  claim spills_among(@incidents[seen..]).is_empty()
+  claim every fixture in @order.course.fixtures {
+    if start < fixture.depth <= @track.depth and fixture.is_on(@track.route) {
+      @incidents.get(seen) is some(incident) and is_meeting(incident.what, fixture)
+    }
+  }
+
+  proof more_bells_further_on(@order.course.fixtures, start, @track.depth)
+  proof one_hanging_a_meter(@order.course, @track.route, start, @track.depth)
   fixtures = @order.course.fixtures
   met = fixtures.first_where(it => start < it.depth <= @track.depth and it.is_on(@track.route))
   if met is some(fixture) { @meet(fixture) }
 }
 
 fn Flight.meet(edit self, fixture: Fixture) {
+  proved require if fixture.kind is :bell(_) {
+    @speed + 4.9 <= top_speed(@order.course, @track.depth)
+  }
+
   cup = @handling()
   (speed, what): (F64, Happening) = match fixture.kind {
     :muslin => (@speed * cup.through_muslin(), :brushed(fixture))

@@ -81,6 +81,15 @@ test "a bell speeds the cup on only if the cup is swung toward it" {
   expect fly(:bell(:right), silver, _ => :left).ticks == plain
 }
 
+test "the closest row of bells that a course may have is rung from first to last" {
+  bells = List.filled_by(4, i => (3.0 + 3.0 * F64(i), course.Hanging.bell(:left)))
+  bay = Bay { left: Branch { bow: 0.0, hangings: bells }, right: Branch { bow: 2.0 } }
+  sale = Order { ..order_with(:muslin), course: Course(List.filled(4, bay)) }
+  var flight = launch(sale, silver) else panic("that isn't the change")
+  while flight.outcome() is none { flight.step(:left) }
+  expect flight.incidents.count(it => it.what is :rang(_)) == 16
+}
+
 test "a swing that's worked up spills coins, and the change arrives short" {
   flight = fly(:muslin, coppers, with_the_swing)
   expect flight.outcome() == :short and flight.cargo.spills.size > 0

@@ -18,6 +18,7 @@ const throw_of_bends = 1.2
 const widest_throw = 12.0
 
 pub type Handling { pub readonly grams: F64, coin_count: Int }
+  claim 0.0 <= @grams <= 1e18
 
 pub fn Handling.new(coins: [Coin]) -> Handling {
   Handling { grams: money.grams(coins), coin_count: coins.size }
@@ -27,19 +28,36 @@ pub fn Handling.new(coins: [Coin]) -> Handling {
 fn Handling.heft(self) -> F64 { (empty_cup_grams + @grams) / 100.0 }
 
 // The speed that it settles at on an open wire, in meters a second.
-pub fn Handling.pace(self) -> F64 { 4.4 + 2.0 / @heft() }
+pub fn Handling.pace(self) -> F64 {
+  claim 4.3 <= result <= 7.8
+
+  4.4 + 2.0 / @heft()
+}
 
 // How fast it answers a lean, which is its swing's frequency in radians a second.
 pub fn Handling.quickness(self) -> F64 { 8.0 / (0.6 + @heft()) }
 
 // The shares of its speed that it keeps through each cloth.
-pub fn Handling.through_muslin(self) -> F64 { @heft().powi(3) / (@heft().powi(3) + 1.6) }
-pub fn Handling.through_sleeve(self) -> F64 { @heft().powi(3) / (@heft().powi(3) + 4.0) }
+pub fn Handling.through_muslin(self) -> F64 {
+  claim 0.0 <= result <= 1.0
+
+  @heft().powi(3) / (@heft().powi(3) + 1.6)
+}
+
+pub fn Handling.through_sleeve(self) -> F64 {
+  claim 0.0 <= result <= 1.0
+
+  @heft().powi(3) / (@heft().powi(3) + 4.0)
+}
 
 pub fn Handling.stalls_in_sleeves(self) -> Bool { @grams < sleeve_grams }
 
 // The speed that a rung bell adds.
-pub fn Handling.bell_shove(self) -> F64 { 3.6 / @heft().sqrt() }
+pub fn Handling.bell_shove(self) -> F64 {
+  claim 0.0 <= result <= 4.7
+
+  3.6 / @heft().sqrt()
+}
 
 // A coin falls out of a swing that's wider than this. The higher the heap, the sooner that is.
 pub fn Handling.spill_angle(self) -> F64 { max(70.0 - F64(@coin_count), 44.0) }

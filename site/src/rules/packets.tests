@@ -42,9 +42,10 @@ test "nothing hangs where the branches are too close to tell which one it's on" 
 }
 
 test "no two hangings on one route are within three meters" {
-  fixtures = Packet.all[each(0..6)].order().course.fixtures
-  side = each(Side.left, Side.right)
-  depths = fixtures.filter(it => it.is_on(List.filled(6, side))).map(it => it.depth)
+  wires = Packet.all[each(0..6)].order().course
+  var route = List<Side>()
+  for _ in wires.bays { route.push(each(Side.left, Side.right)) }
+  depths = wires.fixtures.filter(it => it.is_on(route)).map(it => it.depth)
   for i in 1..depths.size { expect depths[i] - depths[i - 1] >= 3.0 }
 }
 

@@ -15,6 +15,16 @@ pub type Track { pub readonly depth: F64, pub readonly route: List<Side> }
 
 pub fn Track.new() -> Track { Track { depth: 0.0, route: [] } }
 
+// The depth of the next fork, or of the end if every fork has been taken.
+pub spec fn Track.next_stop(self, course: Course) -> F64 {
+  if @route.size < course.bays.size { fork_depth(@route.size) } else { course.length() }
+}
+
+// The cup isn't beyond a fork at which it hasn't taken a branch, or off either end of the wire.
+pub spec fn Track.is_within(self, course: Course) -> Bool {
+  @route.size <= course.bays.size and 0.0 <= @depth <= @next_stop(course)
+}
+
 pub type Progress = rolled | forked(Side) | balked
 
 // Rolls on by up to `distance`. A fork stops the cup unless it's visibly leaning, so that the
@@ -28,6 +38,11 @@ pub fn Track.roll(edit self, course: Course, distance: F64, angle: F64) -> Progr
 
   // The cup never gets past a fork without having taken one of its branches.
   claim if @route.size == fork and fork < course.bays.size { not (@depth > fork_depth(fork)) }
+
+  // A short roll can't carry it through one fork and past the next.
+  claim if old @is_within(course) and 0.0 <= distance <= 0.95 {
+    @is_within(course) and old @depth <= @depth < old @depth + 1.0
+  }
 
   reach = @depth + distance
   if @route.size >= course.bays.size {
