@@ -120,6 +120,16 @@ pub fn Flight.is_stalled(self) -> Bool { @grip > 0.0 }
 
 fn Flight.has_arrived(self) -> Bool { @track.depth >= @order.course.length() }
 
+spec fn Flight.has_reached(self, fork: Size) -> Bool {
+  fork < @order.course.bays.size and @track.depth >= fork_depth(fork)
+}
+
+spec fn Flight.has_passed_sleeve_since(self, start: F64) -> Bool {
+  any it in @order.course.fixtures {
+    it.kind == :sleeve and start < it.depth <= @track.depth and it.is_on(@track.route)
+  }
+}
+
 // It's none until the flight is over. A customer walks out after twice her patience.
 pub fn Flight.outcome(self) -> Outcome? {
   // A customer is never called served while she's owed a farthing.
@@ -158,6 +168,31 @@ pub fn Flight.step(edit self, lean: Side?) {
     }
   }
 
+  // It records one more pose, which is where the cup is and how it hangs.
+  claim if not is_over {
+    @trace.last() is some(pose)
+      and identical(@trace, old @trace + [pose])
+      and identical((pose.depth, pose.angle), (@track.depth, @swing.angle))
+  }
+
+  // A cup that's at a fork takes a branch just when it leans that way. Otherwise it's balked.
+  spec fork = (old @track.route).size
+  claim if not is_over {
+    (@track.route == old @track.route + [Side.left])
+        == (@has_reached(fork) and @swing.angle <= -8.0)
+      and (@track.route == old @track.route + [Side.right])
+        == (@has_reached(fork) and @swing.angle >= 8.0)
+      and @is_balked == (@has_reached(fork) and @track.route.size == fork)
+  }
+
+  // Nor can it be held just short of one. Unless it's stalled, which takes a sleeve, it rolls on.
+  claim if not is_over and not old @is_stalled() {
+    @track.depth >= old @track.next_stop(@order.course)
+      or @track.depth >= old @track.depth + 0.0099 * old @speed + 0.0002
+  }
+
+  claim if @is_stalled() and not old @is_stalled() { @has_passed_sleeve_since(old @track.depth) }
+
   // The pose that's drawn for the tick in which the cup takes a branch leans toward that branch.
   claim if @track.route != old @track.route {
     @trace.last() is some(pose)
@@ -179,13 +214,22 @@ pub fn Flight.step(edit self, lean: Side?) {
   @gather_speed()
 
   start = @track.depth
-  prove 0.0 <= @speed * tick_seconds <= 0.95
+  proof roll_is_bounded(start, old @speed, @speed)
   progress = @track.roll(@order.course, @speed * tick_seconds, @swing.angle)
   proof more_bells_further_on(@order.course.fixtures, start, @track.depth)
   @follow(progress)
   @meet_fixtures_since(start)
   @spill_if_tipped()
   @trace.push(Pose { depth: @track.depth, across: @across(), angle: @swing.angle })
+}
+
+// Rounding can neither make a tick's roll long nor swallow it.
+proof fn roll_is_bounded(start: F64, speed_before: F64, speed: F64) {
+  require 0.0 <= start <= 3000.0, 0.0 <= speed_before <= 90.0, 0.0 <= speed <= 90.0
+  claim 0.0 <= speed * tick_seconds <= 0.95
+  claim if speed >= 0.993 * speed_before + 0.025 {
+    start + speed * tick_seconds >= start + 0.0099 * speed_before + 0.0002
+  }
 }
 
 fn Flight.side(self) -> Side? { @order.course.side_at(@track.depth, @track.route) }
@@ -195,11 +239,16 @@ fn Flight.across(self) -> F64 { @order.course.across(@track.depth, @side()) }
 fn Flight.note(edit self, what: Happening) { @incidents.push(Incident { tick: @ticks, what }) }
 
 fn Flight.sway(edit self, lean: Side?) {
+  claim identical(self, Flight { ..old self, swing: @swing })
+
   throw = @order.course.bend(@track.depth, @side()) * @speed * @speed
   @swing = @swing.after(tick_seconds, @handling(), lean?.sign else 0.0, throw)
 }
 
 fn Flight.gather_speed(edit self) {
+  claim identical(self, Flight { ..old self, speed: @speed, grip: @grip })
+  claim if not old @is_stalled() { not @is_stalled() and @speed >= 0.993 * old @speed + 0.025 }
+
   if @is_stalled() {
     @grip -= (@swing.rate.abs() + sleeve_slip) * tick_seconds
   } else {
@@ -221,6 +270,7 @@ fn Flight.meet_fixtures_since(edit self, start: F64) {
   claim identical(self, Flight { ..old self, speed: @speed, grip: @grip, incidents: @incidents })
   claim seen <= @incidents.size and identical(@incidents[..seen], old @incidents)
   claim spills_among(@incidents[seen..]).is_empty()
+  claim identical(@grip, old @grip) or @has_passed_sleeve_since(start)
   claim every fixture in @order.course.fixtures {
     if start < fixture.depth <= @track.depth and fixture.is_on(@track.route) {
       @incidents.get(seen) is some(incident) and is_meeting(incident.what, fixture)
@@ -255,6 +305,17 @@ fn Flight.meet(edit self, fixture: Fixture) {
 }
 
 fn Flight.spill_if_tipped(edit self) {
+  spec seen = (old @incidents).size
+  claim identical(self, Flight {
+    ..old self,
+    cargo: @cargo,
+    incidents: @incidents,
+    next_spill_tick: @next_spill_tick,
+  })
+
+  claim seen <= @incidents.size and identical(@incidents[..seen], old @incidents)
+  claim identical(@cargo.spills, old @cargo.spills + spills_among(@incidents[seen..]))
+
   if @swing.angle.abs() <= @handling().spill_angle() or @ticks < @next_spill_tick { return }
 
   // The coin carries on forward and outward as it falls.

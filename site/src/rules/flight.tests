@@ -67,6 +67,13 @@ test "silver stalls in a sleeve, and gets free sooner if it's swung" {
   expect not fly(:sleeve, coppers, _ => :left).incidents.any(it => it.what is :stalled(_))
 }
 
+test "a sleeve slips off by itself in under five seconds" {
+  idle = fly(:sleeve, silver, it => if it.track.route.is_empty() { :left } else { none })
+  stall = idle.incidents.first_where(it => it.what is :stalled(_)) else panic("it didn't stall")
+  expect idle.trace[stall.tick + 300].depth == idle.trace[stall.tick].depth
+  expect idle.trace[stall.tick + 450].depth > idle.trace[stall.tick].depth
+}
+
 test "muslin costs silver far more time than it costs coppers" {
   [silver_loss, copper_loss] = [silver, coppers].map(coins => {
     fly(:muslin, coins, _ => :left).ticks - fly(:muslin, coins, _ => :right).ticks

@@ -34,6 +34,30 @@ test "no one metal wins everywhere" {
   expect Packet.mutton.par() < min(time_in(:silver, :mutton), time_in(:copper, :mutton))
 }
 
+// The claims stop at the route, since the wire's curve is a sine.
+test "however it's flown, the cup leaves each fork on the side that it leaned to there" (
+  packet: Packet,
+  metal: till.Metal,
+  presses: List<(Side?, u8)>,
+  last_lean: Side,
+) {
+  sale = packet.order()
+  coins = sale.till.make_up(sale.change(), [], metal) else panic("the till can't make it")
+  var cup = flight.launch(sale, coins) else panic("that isn't the change")
+  for (lean, ticks) in presses {
+    for _ in 0..ticks { cup.step(lean) }
+  }
+
+  while cup.outcome() is none { cup.step(last_lean) }
+  for bay in 0..sale.course.bays.size {
+    fork = 14.0 + 28.0 * F64(bay)
+    beyond = cup.trace.first_where(it => it.depth >= fork + 2.0) else break
+    at_fork = cup.trace.first_where(it => it.depth >= fork and it.angle.abs() >= 8.0)
+      else panic("it passed a fork without leaning")
+    expect at_fork.depth < fork + 0.2 and beyond.across * at_fork.angle.sign() > 0.5
+  }
+}
+
 test "nothing hangs where the branches are too close to tell which one it's on" {
   wires = Packet.all[each(0..6)].order().course
   for fixture in wires.fixtures.filter(it => it.branch is not none) {

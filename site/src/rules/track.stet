@@ -17,6 +17,8 @@ pub fn Track.new() -> Track { Track { depth: 0.0, route: [] } }
 
 // The depth of the next fork, or of the end if every fork has been taken.
 pub spec fn Track.next_stop(self, course: Course) -> F64 {
+  claim result <= 3000.0
+
   if @route.size < course.bays.size { fork_depth(@route.size) } else { course.length() }
 }
 
