@@ -21,6 +21,34 @@ test "the best try outlasts newer ones, until it's beaten" {
   expect entries.tries.map(it => it.number) == [4, 5, 6, 7, 8] and entries.best()?.number == 8
 }
 
+test "the best try is kept even if an edited save gives another try its number" {
+  slow = Try { number: 1, coins: [], leans: [], ticks: 2000, outcome: :delivered }
+  var entries = Entries { tries: [slow, Try { ..slow, ticks: 1200 }, slow, slow, slow] }
+  entries.add_try(after_dawdling(400))
+  expect entries.best()?.ticks == 1200
+}
+
+// With so few kinds of try, there are often ties, and often none that's delivered.
+type Effort = brisk | slow | late | abandoned
+
+test "after any run of tries, the best is kept with the latest others, five in all" (
+  efforts: List<Effort>,
+) {
+  flights = [0, 400, 2000, 5000].map(after_dawdling)
+  var entries = Entries()
+  for index, effort in efforts {
+    entries.add_try(flights[Int(effort)])
+    so_far = efforts[..index + 1]
+    quickest = if so_far.has(:brisk) { Effort.brisk } else { Effort.slow }
+    best = so_far.find(quickest).map(at => at + 1)
+    var numbers = List.filled_by(so_far.size, at => at + 1)
+    numbers.sort_by(number => (best != number, -number))
+    numbers.truncate(5)
+    expect entries.tries.map(it => it.number) == numbers.sorted()
+    expect entries.best()?.number == best
+  }
+}
+
 test "a try that was short isn't the best, however quick" {
   short = Try { number: 1, coins: [], leans: [], ticks: 100, outcome: :short }
   expect Entries { tries: [short] }.best() is none
