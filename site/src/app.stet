@@ -3,6 +3,8 @@ import widgets/shortcuts { Command }
 import widgets/tabs
 import ./controls
 import ./game
+import ./records
+import ./sound
 import ./views/drawer { Drawer }
 import ./views/notices { Notices }
 import ./views/packet { SeedPacket }
@@ -10,6 +12,9 @@ import ./views/rack { Rack }
 import ./views/stage { Stage }
 import ./views/tools { Tools }
 import ./views/tries { Tries }
+
+// Nothing else writes to the browser's storage, so no handler can sweep the floor or drop a try.
+claim never uses Storage.set except [records.add_try, records.add_spill, sound.toggle]
 
 type Shortcut = let_fly | call_back
 

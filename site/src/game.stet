@@ -34,6 +34,12 @@ pub live is_exact = @sale.accepts(@coins)
 pub live outcome = @cup?.outcome()
 pub live is_flying = @cup is not none and @outcome is none
 
+// The cup on the wire is for the packet in hand, and was launched with the coins that were counted.
+tested claim if @cup is some(cup) { cup.order == @sale and cup.cargo.launched == @coins }
+
+// Whatever it has spilled is already on this packet's floor.
+tested claim if @cup is some(cup) { cup.cargo.spills.all(spill => @entries.floor.has(spill)) }
+
 // This is apart from `entries`, so that a spill doesn't have every try flown again.
 live tries = @entries.tries
 

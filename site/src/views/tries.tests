@@ -1,7 +1,21 @@
-import test_tabs { wait }
+import test_tabs { BrowserTab, wait }
 import ../player { finish, open_shop, send, swing_wildly, text_of }
 
 with test_tabs
+
+const one_penny = "On the floor for good: 1d (1 penny)."
+const two_pennies = "On the floor for good: 2d (2 pennies)."
+
+// Sends coppers in each tab, and swings them until just after a penny has left the cup. That's the
+// first to fall at Early Ribbon, and the second at Silver Bells.
+fn spill(tabs: [BrowserTab]) {
+  for tab in tabs { send(tab, "coppers") }
+  for (key, time) in [("left", 1200ms), ("right", 1200ms), ("left", 1200ms), ("right", 1s)] {
+    for tab in tabs { tab.key_down(key) }
+    wait(time)
+    for tab in tabs { tab.key_up(key) }
+  }
+}
 
 test "finished tries are listed and outlast a reload, but one that's called back isn't kept" {
   set_time_limit(3m)
@@ -35,6 +49,64 @@ test "spilled coins stay on the floor even if the page is reloaded in mid-flight
   // The till is made up again, so the order can still be filled in pennies.
   tab.click("Make up in coppers")
   expect text_of(tab, ".put-back b") == "0 | 0 | 18 | 0 | 0 | 0"
+}
+
+test "a coin that's still falling stays on the floor when the cup is called back" {
+  set_time_limit(3m)
+  tab = open_shop()
+  spill([tab])
+  each(tab.press("escape"), tab.click("Call back"))
+  wait(2s)
+  expect tab.is_enabled("Let fly") and text_of(tab, "#floor") == one_penny
+  tab.click("Empty the cup")
+  tab.reload()
+  expect text_of(tab, "#floor") == one_penny
+}
+
+test "changing packet in mid-flight leaves a spill on the floor of its own order" {
+  set_time_limit(3m)
+  tab = open_shop()
+  spill([tab])
+  tab.click("Silver Bells")
+  wait(2s)
+  expect text_of(tab, "#floor") == "Nothing is on the floor."
+  spill([tab])
+  expect text_of(tab, "#floor") == two_pennies
+  tab.click("Early Ribbon")
+  expect text_of(tab, "#floor") == one_penny
+}
+
+test "a second try adds its spills to the first's, and its receipt counts only its own" {
+  set_time_limit(3m)
+  tab = open_shop()
+  for total in ["3d (3 pennies)", "6d (6 pennies)"] {
+    send(tab, "coppers")
+    swing_wildly(tab)
+    expect finish(tab) == "Short change"
+    tab.key_up("left")
+    expect text_of(tab, "#receipt dl div").starts_with("In the cup 1s 3d | On the floor 3d |")
+    expect text_of(tab, "#floor") == "On the floor for good: {total}."
+  }
+}
+
+test "two tabs that spill at once keep each other's coins" {
+  set_time_limit(3m)
+  tabs = [open_shop(), open_shop()]
+  spill(tabs)
+  for tab in tabs { expect text_of(tab, "#floor") == two_pennies }
+}
+
+test "a coin that's spilled while the storage is full is saved with the next" {
+  set_time_limit(3m)
+  tab = open_shop()
+  for is_full in [true, false] {
+    tab.set_storage_full(is_full)
+    spill([tab])
+    tab.press("escape")
+  }
+
+  tab.reload()
+  expect text_of(tab, "#floor") == two_pennies
 }
 
 test "two tabs that fly at once keep each other's tries" {
