@@ -52,9 +52,13 @@ test "however it's flown, the cup leaves each fork on the side that it leaned to
   for bay in 0..sale.course.bays.size {
     fork = 14.0 + 28.0 * F64(bay)
     beyond = cup.trace.first_where(it => it.depth >= fork + 2.0) else break
-    at_fork = cup.trace.first_where(it => it.depth >= fork and it.angle.abs() >= 8.0)
+    tick = cup.trace.find_where(it => it.depth >= fork and it.angle.abs() >= 8.0)
       else panic("it passed a fork without leaning")
-    expect at_fork.depth < fork + 0.2 and beyond.across * at_fork.angle.sign() > 0.5
+    sign = cup.trace[tick].angle.sign()
+    expect cup.trace[tick].depth < fork + 0.2 and beyond.across * sign > 0.5
+
+    // The frame that first shows the branch may be drawn up to a tick earlier.
+    expect [0.5, 0.99].all(lag => cup.pose_at(F64(tick) - lag).angle * sign > 2.0)
   }
 }
 

@@ -1,0 +1,160 @@
+// These fly a cup by the rules, press the same keys on the page, and read the shop's pixels in the
+// very frame that takes a branch.
+import test_tabs { BrowserTab, TestColor, css, wait }
+import ../player { open_shop, send, text_of }
+import ../rules/cashier
+import ../rules/order { stopwatch }
+import ../rules/till { Metal }
+
+with test_tabs
+
+const brass = TestColor { r: 226, g: 173, b: 63, a: 255 }
+const gleam = TestColor { r: 255, g: 233, b: 163, a: 255 }
+const red = TestColor { r: 179, g: 48, b: 79, a: 255 }
+const dull_wire = TestColor { r: 191, g: 157, b: 92, a: 255 }
+
+// On a single wire, the cup hangs from this pixel, where a meter is 54 pixels.
+const hub_x = 350.0
+const hub_y = 203.0
+
+fn shows(tab: BrowserTab, x: F64, y: F64, color: TestColor) -> Bool {
+  tab.color_at(css("#shop"), x, y) == color
+}
+
+// The arrows that are lit over a cup that's at a fork. They fade as soon as it's past their middle,
+// so a lit one is only near its ink. An unlit one has less than half of that red.
+fn lit_arrows(tab: BrowserTab) -> List<Side> {
+  Side.all.filter(side => tab.color_at(css("#shop"), hub_x + side.sign * 33.0, 182.0).r > 240)
+}
+
+fn fly(packet: Packet, metal: Metal, steer: fn(Flight) -> Side?) -> Flight {
+  sale = packet.order()
+  coins = sale.till.make_up(sale.change(), [], metal) else panic("the till can't make it")
+  var flown = flight.launch(sale, coins) else panic("that isn't the change")
+  while flown.outcome() is none { flown.step(steer(flown)) }
+  flown
+}
+
+fn tick_of_fork(flown: Flight, bay: Int) -> Int {
+  flown.incidents.filter(it => it.what is :forked(_))[bay].tick
+}
+
+// A tab that's pressing a flight's keys, and has got as far as `tick`.
+type Rerun { tab: BrowserTab, flown: Flight, tick: Int = 0, held: Side? = none }
+
+fn Rerun.new(packet: Packet, metal: Metal, flown: Flight) -> Rerun {
+  tab = open_shop()
+  tab.click(packet.variety)
+  send(tab, if metal == :silver { "silver" } else { "coppers" })
+  Rerun { tab, flown }
+}
+
+fn Rerun.play_to(edit self, end: Int) {
+  while @tick < end {
+    lean = @flown.leans.last_where(it => it.tick <= @tick)?.side
+    if lean != @held {
+      if @held is some(side) { @tab.key_up(side.name) }
+      if lean is some(side) { @tab.key_down(side.name) }
+      @held = lean
+    }
+
+    // Frames are slow, so each is ten ticks wherever that fits.
+    next = min(@flown.leans.first_where(it => it.tick > @tick)?.tick else end, end)
+    gap = next - @tick
+    is_coarse = @tick % 10 == 0 and gap >= 10
+    ticks = if is_coarse { gap / 10 * 10 } else { min(gap, 10 - @tick % 10) }
+    @tab.set_frame_rate(if is_coarse { 10 } else { 100 })
+    wait(10ms * ticks)
+    @tick += ticks
+  }
+
+  expect text_of(@tab, "[role=timer]") == "{stopwatch(@flown.order.patience - end)} left"
+}
+
+// The angle of the red tip of a cup that's at a fork. Reading a pixel is slow, so this looks only
+// within 5° of where the tip should be, and is NaN if it's not there.
+fn Rerun.drawn_angle(self) -> F64 {
+  from = @flown.trace[@tick].angle.round() - 5.0
+  hits = List.filled_by(11, i => from + F64(i)).filter(degrees => {
+    angle = degrees.to_radians()
+    shows(@tab, hub_x + 78.0 * angle.sin(), hub_y + 78.0 * angle.cos(), red)
+  })
+
+  hits.sum() / F64(hits.size)
+}
+
+// Plays on until the branches are well apart. The cup's wheel is then to one side, on a wire that
+// gleams ahead of it, and the other wire is dull. The camera follows four fifths of the way.
+fn Rerun.expect_branch(edit self, bay: Int, side: Side) {
+  @play_to(@flown.trace.partition_point(it => it.depth < fork_depth(bay) + 2.5))
+  depth = @flown.trace[@tick].depth
+  [own, other] = [side, opposite(side)].map(
+    it => 54.0 * @flown.order.course.across(depth, it).abs()
+  ) else panic("there are two branches")
+  wheel_x = hub_x + side.sign * 0.2 * own
+  other_x = hub_x - side.sign * (other + 0.8 * own)
+  expect shows(@tab, wheel_x, hub_y - 4.0, brass) and not shows(@tab, hub_x, hub_y - 4.0, brass)
+  expect any x in 0..30 {
+    shows(@tab, wheel_x + side.sign * F64(x), hub_y - 15.0, gleam)
+  }
+
+  expect any x in -2..=2 { shows(@tab, other_x + F64(x), hub_y, dull_wire) }
+}
+
+fn opposite(side: Side) -> Side {
+  if side == :left { :right } else { :left }
+}
+
+test "a waiting cup is drawn at 8° as it takes a branch, and then on that branch" {
+  set_time_limit(3m)
+  (packet, bay, side) = each(
+    (Packet.ribbon, 0, Side.left),
+    (Packet.ribbon, 0, Side.right),
+    (Packet.muslin, 1, Side.right),
+  )
+  flown = fly(packet, :copper, it => {
+    if it.track.route.size != bay { return :left }
+    if it.ticks >= 400 + 700 * bay { side } else { none }
+  })
+
+  var page = Rerun(packet, :copper, flown)
+  page.play_to(tick_of_fork(flown, bay) - 1)
+  expect text_of(page.tab, "#prompt").starts_with("Stopped") and lit_arrows(page.tab) == []
+  page.play_to(tick_of_fork(flown, bay))
+  expect text_of(page.tab, "#prompt") == "" and lit_arrows(page.tab) == [side]
+  expect 7.0 <= page.drawn_angle() * side.sign <= 9.5
+  page.expect_branch(bay, side)
+}
+
+test "a cup that's swinging across as it meets a fork goes the way that it's drawn" {
+  set_time_limit(3m)
+
+  // It leans one way and then the other. If the key changes early enough, the cup has just swung
+  // through plumb, and otherwise it's about to, and goes against the key.
+  (first, change, side) =
+    each((Side.left, 143, Side.right), (Side.left, 151, Side.left), (Side.right, 151, Side.right))
+  flown = fly(:ribbon, :silver, it => if it.ticks < change { first } else { opposite(first) })
+  expect not flown.incidents.any(it => it.what == :balked)
+
+  var page = Rerun(:ribbon, :silver, flown)
+  page.play_to(tick_of_fork(flown, 0))
+  expect lit_arrows(page.tab) == [side] and 8.0 <= page.drawn_angle() * side.sign <= 10.0
+  page.expect_branch(0, side)
+}
+
+test "at every fork of the longest order, the canvas shows the lean and then the branch" {
+  set_time_limit(3m)
+  route = Packet.remnant.plan().route
+  flown = fly(:remnant, :copper, it => {
+    if it.ticks % 10 == 0 { cashier.steer(it, route) } else { it.leans.last()?.side }
+  })
+
+  var page = Rerun(:remnant, :copper, flown)
+  for bay, side in route {
+    page.play_to(tick_of_fork(flown, bay))
+    angle = page.drawn_angle()
+    expect angle * side.sign >= 7.0 and angle.is_near(flown.trace[page.tick].angle, 1.0)
+    expect lit_arrows(page.tab) == [side]
+    page.expect_branch(bay, side)
+  }
+}
