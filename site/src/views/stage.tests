@@ -13,6 +13,15 @@ fn drawn_lean(tab: BrowserTab) -> Text {
   spots.filter(it => tab.color_at(css("#shop"), it.1, it.2) == brass).map(it => it.0).join(" and ")
 }
 
+// Lets fly, looks at the cup before the first fork, and calls it back.
+fn lean_after_launch(tab: BrowserTab) -> Text {
+  tab.click("Let fly")
+  wait(1400ms)
+  lean = drawn_lean(tab)
+  tab.click("Call back")
+  lean
+}
+
 fn is_arrow_lit(tab: BrowserTab, x: F64) -> Bool {
   any y in 140..165 { tab.color_at(css("#shop"), x, F64(y)) == gleam }
 }
@@ -63,6 +72,24 @@ test "a finger leans the cup to the side that it has slid to, until its touch is
   tab.click("Let fly")
   wait(1400ms)
   expect drawn_lean(tab) == "plumb"
+}
+
+// Hiding the tab takes the focus from its window, and the page never hears the key come up.
+test "a held key is let go each time that the window loses the focus" {
+  set_time_limit(3m)
+  tab = open_shop()
+  tab.click("Make up in silver")
+  for key in ["left", "right"] {
+    tab.key_down(key)
+    expect lean_after_launch(tab) == key
+    tab.hide()
+    tab.show()
+    expect lean_after_launch(tab) == "plumb"
+  }
+
+  tab.key_up("left")
+  tab.key_down("left")
+  expect lean_after_launch(tab) == "left"
 }
 
 test "the customer doesn't lose patience while the tab is hidden" {
