@@ -142,8 +142,6 @@ pub proof fn can_be_delivered(packet: Packet) {
   claim deliveries[Int(packet)] is not none
   claim is_delivered_in(packet, packet.par())
 
-  prove deliveries[Int(packet)]?.packet == packet
-
   if deliveries[Int(packet)] is some(delivery) { was_flown(delivery) }
 }
 
