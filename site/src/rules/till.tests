@@ -1,5 +1,20 @@
 const drawer = Till { halfpennies: 2, pennies: 6, threepences: 2, sixpences: 1 }
 
+// The claims about a launch take the till's word for what it has.
+test "each kind of coin is counted from its own compartment" {
+  mixed = Till {
+    farthings: 1,
+    halfpennies: 2,
+    pennies: 3,
+    threepences: 4,
+    sixpences: 5,
+    shillings: 6,
+  }
+
+  kinds = [Coin.farthing, :halfpenny, :penny, :threepence, :sixpence, :shilling]
+  expect kinds.map(kind => mixed.stock(kind)) == [1, 2, 3, 4, 5, 6]
+}
+
 // 6d, 3d + 3d, and two ways each of finishing 3d or nothing in copper.
 expect drawer.ways_to_make(24, []).size == 6
 
