@@ -105,9 +105,12 @@ pub fn launch(order: Order, coins: [Coin]) -> Flight? {
     identical(flight.order, order) and flight.cargo.launched == coins
   }
 
-  // Every flight starts from the desk, with the clock at nought.
+  // Every flight starts free from the desk, with the clock at nought.
   claim if result is some(flight) {
-    flight.ticks == 0 and flight.track.depth == 0.0 and flight.track.route.is_empty()
+    flight.ticks == 0
+      and flight.track.depth == 0.0
+      and flight.track.route.is_empty()
+      and not flight.is_stalled()
   }
 
   if not order.accepts(coins) { return none }
