@@ -75,9 +75,13 @@ fn Rerun.play_to(edit self, end: Int) {
 // within 5° of where the tip should be, and is NaN if it's not there.
 fn Rerun.drawn_angle(self) -> F64 {
   from = @flown.trace[@tick].angle.round() - 5.0
-  hits = List.filled_by(11, i => from + F64(i)).filter(degrees => {
+  tip_among(@tab, List.filled_by(11, i => from + F64(i)))
+}
+
+fn tip_among(tab: BrowserTab, angles: [F64]) -> F64 {
+  hits = angles.filter(degrees => {
     angle = degrees.to_radians()
-    shows(@tab, hub_x + 78.0 * angle.sin(), hub_y + 78.0 * angle.cos(), red)
+    shows(tab, hub_x + 78.0 * angle.sin(), hub_y + 78.0 * angle.cos(), red)
   })
 
   hits.sum() / F64(hits.size)
@@ -157,4 +161,24 @@ test "at every fork of the longest order, the canvas shows the lean and then the
     expect lit_arrows(page.tab) == [side]
     page.expect_branch(bay, side)
   }
+}
+
+// The angle of the red tip of a cup that's near a fork and within 21° of plumb.
+fn angle_on_screen(tab: BrowserTab) -> F64 {
+  tip_among(tab, List.filled_by(15, i => 3.0 * F64(i) - 21.0))
+}
+
+// Silver at Early Ribbon, swung to one side and then hard back across the first fork.
+fn swung_back_from(side: Side, at: Int) -> Flight {
+  fly(:ribbon, :silver, it => if 90 <= it.ticks < at { side } else { opposite(side) })
+}
+
+test "on a slow screen, a cup that's swinging back is still seen to lean toward its branch" {
+  set_time_limit(3m)
+  flown = swung_back_from(:left, 150)
+  expect flown.track.route[0] == :left and 160 < tick_of_fork(flown, 0) < 170
+
+  var page = Rerun(:ribbon, :silver, flown)
+  page.play_to(170)
+  expect angle_on_screen(page.tab) <= -7.0
 }
