@@ -182,3 +182,17 @@ test "on a slow screen, a cup that's swinging back is still seen to lean toward 
   page.play_to(170)
   expect angle_on_screen(page.tab) <= -7.0
 }
+
+test "however long the frame that takes a branch is, it shows the cup leaning toward it" {
+  set_time_limit(3m)
+  flown = swung_back_from(each(Side.left, Side.right), each(143, 149))
+  side = flown.track.route[0]
+  var page = Rerun(:ribbon, :silver, flown)
+  page.play_to(tick_of_fork(flown, 0) - 1)
+
+  // The shorter frame ends between two ticks, and the longer one well after the fork.
+  milliseconds = each(5, 50)
+  page.tab.set_frame_rate(1000 / milliseconds)
+  wait(1ms * milliseconds)
+  expect angle_on_screen(page.tab) * side.sign >= 7.0
+}
