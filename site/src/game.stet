@@ -9,6 +9,7 @@ import ./rules/money { Coin }
 import ./rules/order { ticks_per_second }
 import ./rules/packets { Packet }
 import ./rules/till { Metal }
+import ./rules/track
 import ./sound
 
 // The clock runs on for this many ticks after a flight, so that the cup can come to rest.
@@ -143,6 +144,11 @@ fn catch_up() {
     // A coin is booked as it falls, so that calling the cup back or reloading can't unspill it.
     if incident.what is :spilled(spill) { records.add_spill(@packet, spill) }
     sound.of_incident(incident.what)
+
+    // A frame that would miss the lean that took a branch shows the fork's own tick instead.
+    if incident.what is :forked(side) and track.leaning(flying.pose_at(@clock).angle) != side {
+      @clock = F64(incident.tick)
+    }
   }
 
   if flying.outcome() is some(ending) {

@@ -163,9 +163,9 @@ test "at every fork of the longest order, the canvas shows the lean and then the
   }
 }
 
-// The angle of the red tip of a cup that's near a fork and within 21° of plumb.
-fn angle_on_screen(tab: BrowserTab) -> F64 {
-  tip_among(tab, List.filled_by(15, i => 3.0 * F64(i) - 21.0))
+// How far a cup that's near a fork is drawn to this side, up to 24°. It's NaN if it isn't there.
+fn drawn_lean_to(side: Side, tab: BrowserTab) -> F64 {
+  side.sign * tip_among(tab, List.filled_by(25, i => side.sign * F64(i)))
 }
 
 // Silver at Early Ribbon, swung to one side and then hard back across the first fork.
@@ -180,7 +180,7 @@ test "on a slow screen, a cup that's swinging back is still seen to lean toward 
 
   var page = Rerun(:ribbon, :silver, flown)
   page.play_to(170)
-  expect angle_on_screen(page.tab) <= -7.0
+  expect drawn_lean_to(:left, page.tab) >= 7.0
 }
 
 test "however long the frame that takes a branch is, it shows the cup leaning toward it" {
@@ -191,8 +191,8 @@ test "however long the frame that takes a branch is, it shows the cup leaning to
   page.play_to(tick_of_fork(flown, 0) - 1)
 
   // The shorter frame ends between two ticks, and the longer one well after the fork.
-  milliseconds = each(5, 50)
+  milliseconds = each(2, 50)
   page.tab.set_frame_rate(1000 / milliseconds)
   wait(1ms * milliseconds)
-  expect angle_on_screen(page.tab) * side.sign >= 7.0
+  expect drawn_lean_to(side, page.tab) >= 7.0
 }
