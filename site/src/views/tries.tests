@@ -121,3 +121,20 @@ test "two tabs that fly at once keep each other's tries" {
   for tab in tabs { expect finish(tab) == "Delivered" }
   for tab in tabs { expect text_of(tab, "#tries tbody b") == "2 | 1" }
 }
+
+// A test can't kill the browser. That can undo what's lately been saved in any area but :unsent.
+fn restart_after_crash(tab: BrowserTab) {
+  for key in tab.stored_keys(:local) { tab.store(:local, key, none, is_heard: false) }
+  tab.reload()
+}
+
+test "a try and its spills outlast a browser that's killed" {
+  set_time_limit(3m)
+  tab = open_shop()
+  send(tab, "coppers")
+  swing_wildly(tab)
+  expect finish(tab) == "Short change"
+  restart_after_crash(tab)
+  expect text_of(tab, "#tries tbody b") == "1"
+  expect text_of(tab, "#floor") == "On the floor for good: 3d (3 pennies)."
+}
