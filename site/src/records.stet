@@ -10,7 +10,11 @@ import ./rules/packets { Packet, Prize }
 data Saved { pages: Map<Text, Entries> = Map() }
 Saved is Json
 
-live saved = storage.slot("daybook", Saved {})
+// Earlier builds kept it here. It's only read, and the first save carries it over.
+live earlier = storage.slot("daybook", Saved {})
+
+// This is the one area that outlasts a browser that's killed.
+live saved = storage.slot("daybook", @earlier.value, area: :unsent)
 
 pub fn of(packet: Packet) -> Entries { @saved.value.pages.get(packet.name) else Entries() }
 

@@ -138,3 +138,17 @@ test "a try and its spills outlast a browser that's killed" {
   expect text_of(tab, "#tries tbody b") == "1"
   expect text_of(tab, "#floor") == "On the floor for good: 3d (3 pennies)."
 }
+
+test "what an earlier build saved is carried over once, for every order" {
+  set_time_limit(3m)
+  tab = open_shop()
+  ghost = `{"number":7,"coins":[],"leans":[],"ticks":1500,"outcome":"delivered"}`
+  page = `{"tries":[` + ghost + `],"floor":[{"coin":"penny","depth":5,"across":2}]}`
+  tab.store(:local, "daybook", `{"pages":{"ribbon":` + page + `,"bells":` + page + `}}`)
+  tab.reload()
+  spill([tab])
+  each(tab.reload(), restart_after_crash(tab))
+  expect text_of(tab, "#tries tbody b, #floor") == "7 | {two_pennies}"
+  tab.click("Silver Bells Second prize")
+  expect text_of(tab, "#tries tbody b, #floor") == "7 | {one_penny}"
+}
