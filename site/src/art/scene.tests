@@ -196,3 +196,27 @@ test "however long the frame that takes a branch is, it shows the cup leaning to
   wait(1ms * milliseconds)
   expect drawn_lean_to(side, page.tab) >= 7.0
 }
+
+// Whether a copper is drawn where this one lies. The carpet has far less red.
+fn Rerun.shows_on_floor(self, spill: Spill) -> Bool {
+  (x, y) = Camera(700.0, 320.0, @flown.trace[@tick]).point(spill.across, 0.0, spill.depth)
+  @tab.color_at(css("#shop"), x, y).r > 160
+}
+
+fn tick_of_first_spill(flown: Flight) -> Int {
+  flown.incidents.filter(it => it.what is :spilled(_))[0].tick
+}
+
+test "a coin stays on the floor while the next try drops another on the same spot" {
+  set_time_limit(3m)
+  flown = fly(:ribbon, :copper, it => if it.ticks / 120 % 2 == 0 { :left } else { :right })
+  frame = tick_of_first_spill(flown).ceil_div(10) * 10
+  var first = Rerun(:ribbon, :copper, flown)
+  first.play_to(frame)
+  expect not first.shows_on_floor(flown.cargo.spills[0])
+  first.tab.close()
+
+  var second = Rerun(:ribbon, :copper, flown)
+  second.play_to(frame)
+  expect second.shows_on_floor(flown.cargo.spills[0])
+}
