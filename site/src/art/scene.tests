@@ -220,3 +220,20 @@ test "a coin stays on the floor while the next try drops another on the same spo
   second.play_to(frame)
   expect second.shows_on_floor(flown.cargo.spills[0])
 }
+
+test "all through a flight, a coin is drawn on the floor just when one has landed there" {
+  set_time_limit(3m)
+  flown = fly(:ribbon, :copper, it => if it.ticks / 120 % 2 == 0 { :right } else { :left })
+  for is_second_try in [false, true] {
+    var page = Rerun(:ribbon, :copper, flown)
+    for beat in 0..4 {
+      page.play_to(tick_of_first_spill(flown).ceil_div(10) * 10 + 25 * beat)
+      for incident in flown.incidents.filter(it => it.tick <= page.tick) {
+        :spilled(spill) = incident.what else continue
+        expect page.shows_on_floor(spill) == (is_second_try or page.tick >= incident.tick + 60)
+      }
+    }
+
+    page.tab.close()
+  }
+}
