@@ -9,11 +9,10 @@ const falling_ticks = 60.0
 
 // Paints every coin on `floor`. One that `flight` dropped a moment ago is still in the air.
 pub fn paint(pen: Pen, camera: Camera, floor: [Spill], flight: Flight?, now: F64) {
-  for spill in floor {
+  in_the_air = flight.map(it => falls(floor, it, now)) else Map<Int, F64>()
+  for index, spill in floor {
     if not (camera.near_depth() < spill.depth < camera.far_depth()) { continue }
-    if flight is some(source)
-        and dropped_at(source, spill) is some(tick)
-        and now < tick + falling_ticks {
+    if flight is some(source) and in_the_air.get(index) is some(tick) {
       falling(pen, camera, spill, source.pose_at(tick), max(now - tick, 0.0) / falling_ticks)
     } else {
       camera.stand(pen, spill.across, 0.0, spill.depth, () => coin(pen, spill, 0.55))
@@ -21,8 +20,19 @@ pub fn paint(pen: Pen, camera: Camera, floor: [Spill], flight: Flight?, now: F64
   }
 }
 
-fn dropped_at(flight: Flight, spill: Spill) -> F64? {
-  flight.incidents.last_where(it => it.what == :spilled(spill)).map(it => F64(it.tick))
+// The tick at which each coin that's still falling was dropped, by its index in `floor`. An earlier
+// try may have left the same coin on the same spot, so only the last such is this flight's.
+fn falls(floor: [Spill], flight: Flight, now: F64) -> Map<Int, F64> {
+  var ticks = Map<Int, F64>()
+  for incident in flight.incidents {
+    if incident.what is :spilled(spill)
+        and now < F64(incident.tick) + falling_ticks
+        and floor.find_last_where(it => it == spill) is some(index) {
+      ticks[index] = F64(incident.tick)
+    }
+  }
+
+  ticks
 }
 
 // `share` is how much of the fall is over.
