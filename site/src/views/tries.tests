@@ -1,4 +1,4 @@
-import test_tabs { BrowserTab, wait }
+import test_tabs { BrowserTab, css, wait }
 import ../player { finish, open_shop, send, swing_wildly, text_of }
 
 with test_tabs
@@ -151,4 +151,22 @@ test "what an earlier build saved is carried over once, for every order" {
   expect text_of(tab, "#tries tbody b, #floor") == "7 | {two_pennies}"
   tab.click("Silver Bells Second prize")
   expect text_of(tab, "#tries tbody b, #floor") == "7 | {one_penny}"
+}
+
+// Saves tries at Early Ribbon under these numbers.
+fn save_tries(tab: BrowserTab, numbers: [Int]) {
+  rest = `"coins":["shilling","sixpence"],"leans":[],"ticks":1500,"outcome":"delivered"}`
+  tries = numbers.map(number => `{"number":` + "{number},{rest}").join(",")
+  tab.store(:unsent, "daybook", `{"pages":{"ribbon":{"tries":[` + tries + `]}}}`)
+}
+
+fn count_ghost_colors(tab: BrowserTab) -> Int {
+  numbers = tab.texts(css("#tries tbody b"))
+  Set.of(numbers.map(it => tab.attribute(css("#tries tbody b", text: it), "style"))).size
+}
+
+test "a best first try doesn't share its color with the seventh" {
+  tab = open_shop()
+  save_tries(tab, [1, 4, 5, 6, 7])
+  expect count_ghost_colors(tab) == 5
 }
