@@ -170,3 +170,14 @@ test "a best first try doesn't share its color with the seventh" {
   save_tries(tab, [1, 4, 5, 6, 7])
   expect count_ghost_colors(tab) == 5
 }
+
+test "the five ghosts have five colors, however old the best is" {
+  set_time_limit(3m)
+  tab = open_shop()
+  for best in 1..=6 {
+    for next in best + 1..=best + 7 {
+      save_tries(tab, [best, next, next + 1, next + 2, next + 3])
+      expect count_ghost_colors(tab) == 5
+    }
+  }
+}
