@@ -45,8 +45,12 @@ tested claim if @cup is some(cup) { cup.cargo.spills.all(spill => @entries.floor
 live tries = @entries.tries
 
 pub live replays = @tries.filter_map(it => {
-  Ghost { label: "{it.number}", color: inks.of_ghost(it.number), flight: try it.replay(@sale) }
+  Ghost { label: "{it.number}", color: color_of_try(it.number), flight: try it.replay(@sale) }
 })
+
+pub fn color_of_try(number: Int) -> Literal {
+  inks.of_ghost(number, @tries.last()?.number else number)
+}
 
 pub live picture = Scene {
   packet: @packet,

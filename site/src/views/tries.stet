@@ -1,7 +1,6 @@
 // The earlier tries at this order, and the account of what's on its floor.
 import fields
 import extra/data_table { column }
-import ../art/inks
 import ../game
 import ../rules/cargo { worth_on_floor }
 import ../rules/flight { Outcome }
@@ -38,7 +37,7 @@ pub view Tries() {
 
 view Cell(row: Row, field: Str) {
   match field {
-    "number" => <b style.background-color={inks.of_ghost(row.number)}>"{row.number}"</b>
+    "number" => <b style.background-color={game.color_of_try(row.number)}>"{row.number}"</b>
     "coins" => "{row.coins}"
     else => {
       "{stopwatch(row.ticks)} "
