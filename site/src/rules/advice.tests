@@ -29,3 +29,17 @@ test "the advice says which way to change the weight" {
   expect tips_for(:silver, :muslin, _ => :left)
     .has("This variety comes up sooner with more copper.")
 }
+
+fn flown_her_way(packet: Packet, coins: [money.Coin]) -> Flight {
+  cashier.fly(packet.order(), cashier.Plan { coins, route: packet.plan().route })
+    else panic("that isn't the change")
+}
+
+test "a handful that beats Miss Tippet's isn't told that it needs more copper" {
+  coins: List<money.Coin> = [
+    :shilling, :shilling, :penny, :penny, :halfpenny, :halfpenny, :halfpenny, :farthing,
+  ]
+  cup = flown_her_way(:remnant, coins)
+  expect cup.ticks < Packet.remnant.par()
+  expect after(cup, :remnant).map(tip => tip.heading) == ["True to type."]
+}
