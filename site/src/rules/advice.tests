@@ -43,3 +43,17 @@ test "a handful that beats Miss Tippet's isn't told that it needs more copper" {
   expect cup.ticks < Packet.remnant.par()
   expect after(cup, :remnant).map(tip => tip.heading) == ["True to type."]
 }
+
+test "whatever the handful, advice to change its weight leads to a quicker one" {
+  set_time_limit(2m)
+  packet = Packet.all[each(0..Packet.all.size)]
+  sale = packet.order()
+  flights = sale.till.ways_to_make(sale.change(), []).map(coins => flown_her_way(packet, coins))
+  for cup in flights.filter(it => it.outcome() == :delivered) {
+    quicker = flights.filter(it => it.outcome() == :delivered and it.ticks < cup.ticks)
+    gains = quicker.map(it => grams(it.cargo.launched) - grams(cup.cargo.launched))
+    headings = after(cup, packet).map(tip => tip.heading)
+    if headings.has("Feed well.") { expect gains.any(gain => gain > 5.0) }
+    if headings.has("Sow thinly.") { expect gains.any(gain => gain < -5.0) }
+  }
+}
