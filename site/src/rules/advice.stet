@@ -1,8 +1,9 @@
 // The growing advice on a packet's back, which is drawn from what happened in a flight.
 import ./cargo { worth_on_floor }
+import ./cashier { Plan }
 import ./flight { Flight, Happening }
 import ./handling { Handling, sleeve_grams }
-import ./money { grams, price }
+import ./money { Coin, grams, price }
 import ./packets { Packet }
 
 const most_tips = 3
@@ -60,12 +61,19 @@ fn on_sleeves(cup: Flight) -> Tip? {
 
 fn on_weight(cup: Flight, packet: Packet) -> Tip? {
   excess = grams(cup.cargo.launched) - grams(packet.plan().coins)
-  if excess.abs() <= near_enough_grams { return none }
+  if excess.abs() <= near_enough_grams or matches_par(cup.cargo.launched, packet) { return none }
   if excess > 0.0 {
     Tip { heading: "Sow thinly.", body: "This variety comes up sooner with less copper." }
   } else {
     Tip { heading: "Feed well.", body: "This variety comes up sooner with more copper." }
   }
+}
+
+// Miss Tippet's handful is a good one, but another may do as well in her hands.
+fn matches_par(coins: [Coin], packet: Packet) -> Bool {
+  cashier.fly(packet.order(), Plan { ..packet.plan(), coins }) is some(hers)
+    and hers.outcome() == :delivered
+    and hers.ticks <= packet.par()
 }
 
 fn on_bells(cup: Flight) -> Tip? {

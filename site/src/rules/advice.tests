@@ -1,4 +1,3 @@
-import ./cashier
 import ./course { Side }
 import ./till { Metal }
 
@@ -30,13 +29,13 @@ test "the advice says which way to change the weight" {
     .has("This variety comes up sooner with more copper.")
 }
 
-fn flown_her_way(packet: Packet, coins: [money.Coin]) -> Flight {
-  cashier.fly(packet.order(), cashier.Plan { coins, route: packet.plan().route })
+fn flown_her_way(packet: Packet, coins: [Coin]) -> Flight {
+  cashier.fly(packet.order(), Plan { coins, route: packet.plan().route })
     else panic("that isn't the change")
 }
 
 test "a handful that beats Miss Tippet's isn't told that it needs more copper" {
-  coins: List<money.Coin> = [
+  coins: List<Coin> = [
     :shilling, :shilling, :penny, :penny, :halfpenny, :halfpenny, :halfpenny, :farthing,
   ]
   cup = flown_her_way(:remnant, coins)
