@@ -92,6 +92,18 @@ test "a held key is let go each time that the window loses the focus" {
   expect lean_after_launch(tab) == "left"
 }
 
+// The menu takes the button's release, so the page never hears of it.
+test "a press on the shop that opens the browser's menu doesn't lean the next flight" {
+  tab = open_shop()
+  tab.click("Make up in silver")
+  tab.point_at(css("#shop"), 100.0, 200.0)
+  tab.pointer_down()
+  tab.fire_event(css("#shop"), "contextmenu")
+  tab.press("up")
+  wait(1400ms)
+  expect drawn_lean(tab) == "plumb"
+}
+
 test "the customer doesn't lose patience while the tab is hidden" {
   tab = open_shop()
   send(tab, "silver")
