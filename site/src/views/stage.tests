@@ -104,6 +104,28 @@ test "a press on the shop that opens the browser's menu doesn't lean the next fl
   expect drawn_lean(tab) == "plumb"
 }
 
+test "a held key is let go wherever the browser's menu opens" {
+  set_time_limit(3m)
+  tab = open_shop()
+  tab.click("Make up in silver")
+  for place in ["#shop", "#bill", "h1", "#tally"] {
+    tab.key_down("left")
+    tab.right_click(css(place))
+    expect lean_after_launch(tab) == "plumb"
+    tab.key_up("left")
+  }
+}
+
+// A phone asks for the menu whenever a finger is held still.
+test "the browser's menu doesn't open on the shop in flight, so a lean goes on" {
+  tab = open_shop()
+  send(tab, "silver")
+  tab.finger_down(css("#shop"), 100.0, 200.0)
+  tab.right_click(css("#shop"))
+  wait(1400ms)
+  expect drawn_lean(tab) == "left"
+}
+
 test "the customer doesn't lose patience while the tab is hidden" {
   tab = open_shop()
   send(tab, "silver")
