@@ -1,4 +1,5 @@
 // Which way the player is leaning, by keys or by fingers.
+import browser
 import ./rules/course { Side }
 
 // What's holding a lean: a key by its code, or a pointer by its id.
@@ -31,5 +32,13 @@ task release_on_blur {
   loop {
     await Window.wait_for(["blur"])
     @held = []
+  }
+}
+
+// Nor is one that's let go while the browser's menu is open.
+task release_on_menu {
+  loop {
+    request = await window.next_contextmenu()
+    if not request.default_prevented { @held = [] }
   }
 }
