@@ -59,6 +59,15 @@ test "letting go of the second key goes back to the first" {
   expect drawn_lean(tab) == "right"
 }
 
+test "after a click on the packet in hand, an arrow leans the cup and doesn't change the order" {
+  tab = open_shop()
+  send(tab, "silver")
+  tab.click("Early Ribbon")
+  tab.key_down("right")
+  wait(1400ms)
+  expect text_of(tab, "#front h2") == "‘Early Ribbon’" and drawn_lean(tab) == "right"
+}
+
 test "a finger leans the cup to the side that it has slid to, until its touch is interrupted" {
   tab = open_shop()
   send(tab, "silver")
