@@ -68,6 +68,23 @@ test "after a click on the packet in hand, an arrow leans the cup and doesn't ch
   expect text_of(tab, "#front h2") == "‘Early Ribbon’" and drawn_lean(tab) == "right"
 }
 
+test "wherever the focus is in a flight, the arrows lean the cup" {
+  set_time_limit(3m)
+  tab = open_shop()
+  tab.click("Make up in silver")
+  for (move, key) in [("tab", "left"), ("shift+tab", "right")] {
+    for stops in 1..=3 {
+      tab.click("Let fly")
+      for _ in 0..stops { tab.press(move) }
+      tab.key_down(key)
+      wait(1400ms)
+      expect drawn_lean(tab) == key
+      tab.key_up(key)
+      tab.click("Call back")
+    }
+  }
+}
+
 test "a finger leans the cup to the side that it has slid to, until its touch is interrupted" {
   tab = open_shop()
   send(tab, "silver")
