@@ -1,11 +1,13 @@
 // The rack of packets to choose a course from, with the prizes that they've won.
+import browser
 import widgets/tabs
 import ../game
 import ../records
 import ../rules/packets { Packet }
 
 pub view Rack() {
-  <nav>
+  // The rack takes an arrow key to mean another packet, so it can't keep the focus in a flight.
+  <nav on.focusin={if game.is_flying { document.element("section#stage").focus(prevent_scroll: true) }}>
     <tabs.Tabs
       id="packets"
       aria-label="Courses"
