@@ -7,7 +7,13 @@ import ../rules/packets { Packet }
 
 pub view Rack() {
   // The rack takes an arrow key to mean another packet, so it can't keep the focus in a flight.
-  <nav on.focusin={if game.is_flying { document.element("section#stage").focus(prevent_scroll: true) }}>
+  <nav
+    on.focusin={
+      if game.is_flying {
+        document.element("section#stage").focus(prevent_scroll: true)
+      }
+    }
+  >
     <tabs.Tabs
       id="packets"
       aria-label="Courses"

@@ -208,6 +208,14 @@ test "the page fits a phone" {
   expect not tab.overflows_horizontally(css("html"))
 }
 
+test "the whole shop shows on a phone that's held sideways" {
+  tab = open_shop()
+  tab.resize(667, 320)
+  send(tab, "silver")
+  shop = tab.bounding_box(css("#shop"))
+  expect shop.y > -1.0 and shop.y + shop.height < 321.0
+}
+
 test "random clicks and keys break nothing" {
   set_time_limit(3m)
   tab = open_shop()
