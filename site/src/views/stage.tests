@@ -216,6 +216,31 @@ test "the whole shop shows on a phone that's held sideways" {
   expect shop.y > -1.0 and shop.y + shop.height < 321.0
 }
 
+test "in a window of any shape, a flight is in view and nothing is written over the cup" {
+  set_time_limit(3m)
+  tab = open_shop()
+  tab.click("Make up in silver")
+  for width in [320, 390, 568, 700, 701, 1280] {
+    for height in [700, 375, 280] {
+      tab.resize(width, height)
+      tab.click("Let fly")
+      shop = tab.bounding_box(css("#shop"))
+      expect shop.y > -1.0 and shop.y + shop.height < F64(height + 1)
+
+      // The cup hangs from 63% of the way down the shop, and its tip reaches 90%.
+      cup = test_tabs.BoundingBox {
+        ..shop,
+        y: shop.y + 0.63 * shop.height,
+        height: 0.27 * shop.height,
+      }
+
+      notices = tab.bounding_boxes(css(".patience, .recall, #prompt span"))
+      expect notices.size == 3 and not notices.any(it => it.overlaps(cup))
+      tab.press("escape")
+    }
+  }
+}
+
 test "random clicks and keys break nothing" {
   set_time_limit(3m)
   tab = open_shop()
