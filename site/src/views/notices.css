@@ -52,7 +52,8 @@ dt, dd { margin: 0; color: inherit; font: inherit }
 
 .rosette { position: absolute; top: -30px; right: 2px; display: grid; place-content: center; width: 4em; height: 4em; font-size: .85em; line-height: 1; text-align: center; word-spacing: 4em; rotate: 10deg }
 
-#prompt { position: absolute; inset: auto 8px 8px; margin: 0; text-align: center; pointer-events: none }
+/* This has to fit under the cup's tip, in the last tenth of the shop's height. */
+#prompt { position: absolute; inset: auto 0 2px; margin: 0; line-height: 1.3; white-space: nowrap; text-align: center; pointer-events: none }
 #prompt span { display: inline-block; padding: 2px 14px; border-radius: 16px; background: #33231fdd; color: var(--gleam) }
 
 @media (max-width: 700px) {
@@ -62,5 +63,6 @@ dt, dd { margin: 0; color: inherit; font: inherit }
   h2 { font-size: 1.1rem }
   .recall { top: 62px; right: 8px; font-size: .8rem }
   .aside, kbd { display: none }
-  #prompt { font-size: .8rem }
+  #prompt { font-size: min(.8rem, 3.6vw) }
+  #prompt span { padding-inline: 8px }
 }

@@ -4,6 +4,7 @@ canvas {
   display: block;
   width: 100%;
   height: clamp(320px, 100svh - 300px, 680px);
+  max-height: 100svh;
   user-select: none;
   -webkit-user-select: none;
 }
