@@ -1,4 +1,4 @@
-import test_tabs
+import test_tabs { css }
 import ../player { open_shop, text_of }
 
 with test_tabs
@@ -44,4 +44,17 @@ test "the till is shut while the cup is away, and opens when it's called back" {
   expect tab.is_disabled("Add a penny")
   tab.press("escape")
   expect tab.is_enabled("Add a penny") and text_of(tab, "#tally") == "1s 6d exactly"
+}
+
+test "each compartment holds its coin and its count, at any width" {
+  set_time_limit(3m)
+  tab = open_shop()
+  tab.click("Make up in coppers")
+  var too_narrow = List<Int>()
+  for width in 326..1400 by 25 {
+    tab.resize(width, 620)
+    if tab.overflows_horizontally(css(".drawer li, .put-back")) { too_narrow.push(width) }
+  }
+
+  expect too_narrow == []
 }
