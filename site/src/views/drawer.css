@@ -15,6 +15,7 @@
 ul { display: grid; grid-template-columns: repeat(6, minmax(0, 1fr)); gap: 6px; margin: 0; padding: 0 }
 
 li {
+  container-type: inline-size;
   display: grid;
   grid-template-rows: 1fr auto auto;
   place-items: center;
@@ -81,11 +82,15 @@ li small { color: #d9c5a5 }
 .gauges label { display: grid; grid-template-columns: 4.2em 1fr; align-items: center; font-size: .9rem }
 meter { grid-column: auto; width: 100%; margin: 0 }
 
+@container (max-width: 4.8rem) {
+  .put-back span { display: none }
+}
+
 @media (max-width: 700px) {
   .drawer { grid-template-columns: minmax(0, 1fr); gap: 8px; padding: 8px 5px }
   ul { gap: 3px }
   .coin { width: calc(50% + var(--size) * 50%); font-size: 1rem }
-  .put-back span, kbd { display: none }
+  kbd { display: none }
   .gauges { display: flex; gap: 10px }
   .gauges label { flex: 1; grid-template-columns: 1fr; gap: 0 }
 }
