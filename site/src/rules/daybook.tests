@@ -28,6 +28,13 @@ test "the best try is kept even if an edited save gives another try its number" 
   expect entries.best()?.ticks == 1200
 }
 
+test "a try can be booked after an edited save has used up the numbers" {
+  last = Try { number: Int.max_value(), coins: [], leans: [], ticks: 2000, outcome: :delivered }
+  var entries = Entries { tries: [last] }
+  entries.add_try(after_dawdling(0))
+  expect entries.tries.map(it => it.number) == [last.number, 1]
+}
+
 // With so few kinds of try, there are often ties, and often none that's delivered.
 type Effort = brisk | slow | late | abandoned
 
