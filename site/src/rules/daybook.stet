@@ -71,6 +71,7 @@ spec fn kept_beside(latest: Try, earlier: [Try]) -> [Try] {
 
 // Notes a flight that's over. To make room, it forgets the oldest try that isn't the best.
 pub fn Entries.add_try(edit self, cup: Flight) {
+  claim never panics
   claim identical(@floor, old @floor)
   spec earlier = old @tries
   claim if cup.outcome() is some(ending) {
