@@ -84,7 +84,7 @@ pub fn Entries.add_try(edit self, cup: Flight) {
   }
 
   outcome = cup.outcome() else return
-  number = (@tries.last()?.number else 0) + 1
+  number = @tries.last()?.number.checked_add(1) else 1
   @tries.push(Try {
     number,
     coins: cup.cargo.launched,
