@@ -12,12 +12,19 @@ const lead = 2.8
 
 // Her whole flight. It's none if the plan's coins can't be launched.
 pub fn fly(order: Order, plan: Plan) -> Flight? {
+  claim terminates
+  claim never panics
   claim if result is some(flown) {
     identical(flown.order, order) and flown.cargo.launched == plan.coins
   }
 
   var cup = try flight.launch(order, plan.coins)
-  while cup.outcome() is none { cup.step(steer(cup, plan.route)) }
+  while cup.outcome() is none {
+    decreases 2 * order.patience - cup.ticks
+
+    cup.step(steer(cup, plan.route))
+  }
+
   cup
 }
 

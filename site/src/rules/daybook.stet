@@ -14,9 +14,17 @@ pub Try is Json
 
 // It's none if the coins aren't the order's change, as they may not be in a save that was edited.
 pub fn Try.replay(self, order: Order) -> Flight? {
+  claim terminates
+  claim never panics
+  claim if result is some(ghost) {
+    identical(ghost.order, order) and ghost.cargo.launched == @coins
+  }
+
   var cup = try flight.launch(order, @coins)
   var lean: Side? = none, next = 0
   while cup.outcome() is none {
+    decreases 2 * order.patience - cup.ticks
+
     if @leans.get(next) is some(change) and change.tick <= cup.ticks {
       lean = change.side
       next += 1
