@@ -163,6 +163,13 @@ pub fn Flight.step(edit self, lean: Side?) {
   claim seen <= @incidents.size and identical(@incidents[..seen], old @incidents)
   claim identical(@cargo.spills, old @cargo.spills + spills_among(@incidents[seen..]))
 
+  // A ghost is flown from the leans, so each change of key is recorded, with its tick.
+  claim if not is_over and lean != (old @leans).last()?.side {
+    @leans == old @leans + [Lean { tick: old @ticks, side: lean }]
+  } else {
+    @leans == old @leans
+  }
+
   // A tick goes less than a meter, so it meets every hanging that it passes on its route.
   claim old @track.depth <= @track.depth < old @track.depth + 1.0
   claim every fixture in @order.course.fixtures {
@@ -176,6 +183,15 @@ pub fn Flight.step(edit self, lean: Side?) {
     @trace.last() is some(pose)
       and identical(@trace, old @trace + [pose])
       and identical((pose.depth, pose.angle), (@track.depth, @swing.angle))
+  }
+
+  // That pose is on the wire of the branch that was taken.
+  claim if not is_over {
+    @trace.last() is some(pose)
+      and identical(
+        pose.across,
+        @order.course.across(@track.depth, @order.course.side_at(@track.depth, @track.route)),
+      )
   }
 
   // A cup that's at a fork takes a branch just when it leans that way. Otherwise it's balked.
@@ -318,6 +334,11 @@ fn Flight.spill_if_tipped(edit self) {
 
   claim seen <= @incidents.size and identical(@incidents[..seen], old @incidents)
   claim identical(@cargo.spills, old @cargo.spills + spills_among(@incidents[seen..]))
+
+  // A coin falls just when the cup is swung past its red marks, unless one has only just fallen.
+  spec is_within_marks = old @swing.angle.abs() <= old @handling().spill_angle()
+  spec is_loose = not (old @cargo.aboard).is_empty() and old @ticks >= old @next_spill_tick
+  claim (@cargo.spills.size > (old @cargo.spills).size) == (is_loose and not is_within_marks)
 
   if @swing.angle.abs() <= @handling().spill_angle() or @ticks < @next_spill_tick { return }
 
