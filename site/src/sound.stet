@@ -10,7 +10,11 @@ pub live is_on = @setting.value
 // A browser allows sound only after a click or a key, so this is made for the first tone.
 var audio: AudioContext? = none
 
-pub fn toggle() { @setting.set(not @is_on) }
+pub fn toggle() {
+  claim before Storage.set(_, key, _) { key != "daybook" }
+
+  @setting.set(not @is_on)
+}
 
 // `delay` and `length` are in seconds.
 fn tone(hertz: F64, length: F64, loudness: F64, delay: F64 = 0.0) {
