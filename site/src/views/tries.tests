@@ -109,6 +109,31 @@ test "a coin that's spilled while the storage is full is saved with the next" {
   expect text_of(tab, "#floor") == two_pennies
 }
 
+// Finishes a try at Early Ribbon that spills three pennies.
+fn fly_short(tab: BrowserTab) {
+  send(tab, "coppers")
+  swing_wildly(tab)
+  expect finish(tab) == "Short change"
+  tab.key_up("left")
+}
+
+test "a try that couldn't be saved outlasts another tab's save, and is saved with the next" {
+  set_time_limit(3m)
+  (first, second) = (open_shop(), open_shop())
+  first.set_storage_full(true)
+  fly_short(first)
+  first.set_storage_full(false)
+  fly_short(second)
+  expect text_of(first, "#tries tbody b, #floor")
+    == "2 | 1 | On the floor for good: 6d (6 pennies)."
+  fly_short(first)
+  for tab in [first, second] {
+    tab.reload()
+    expect text_of(tab, "#tries tbody b, #floor")
+      == "3 | 2 | 1 | On the floor for good: 9d (9 pennies)."
+  }
+}
+
 test "two tabs that fly at once keep each other's tries" {
   set_time_limit(3m)
   tabs = [open_shop(), open_shop()]
