@@ -134,6 +134,35 @@ test "a try that couldn't be saved outlasts another tab's save, and is saved wit
   }
 }
 
+fn pennies_on_floor(tab: BrowserTab) -> Int? {
+  account = text_of(tab, "#floor")
+  if account == "Nothing is on the floor." { return 0 }
+  (try account.cut('(').1).cut(' ').0.to_int()
+}
+
+test "whichever saves fail, a tab shows its own coins and all that are saved, and none twice" {
+  set_time_limit(3m)
+  tabs = [open_shop(), open_shop()]
+  var spilled = [0, 0], saved = [0, 0]
+  for turn, is_full in [each(false, true), each(false, true), false, false] {
+    spiller = turn % 2
+    for tab in tabs { tab.set_storage_full(is_full) }
+    spill([tabs[spiller]])
+    tabs[spiller].press("escape")
+    spilled[spiller] += 1
+    if not is_full { saved[spiller] = spilled[spiller] }
+    for own, tab in tabs {
+      expect pennies_on_floor(tab) is some(shown)
+        and spilled[own] + saved[1 - own] <= shown <= spilled.sum()
+    }
+  }
+
+  for tab in tabs {
+    tab.reload()
+    expect pennies_on_floor(tab) == 4
+  }
+}
+
 test "two tabs that fly at once keep each other's tries" {
   set_time_limit(3m)
   tabs = [open_shop(), open_shop()]
