@@ -13,8 +13,9 @@ import ./views/stage { Stage }
 import ./views/tools { Tools }
 import ./views/tries { Tries }
 
-// Nothing else writes to the browser's storage, so no handler can sweep the floor or drop a try.
-claim never uses Storage.set except [records.add_try, records.add_spill, sound.toggle]
+// Nothing else writes a stored text, so an earlier build's daybook stays as it is. Today's is in
+// stored files, which package.stet leaves to records.stet alone.
+claim never uses Storage.set except [Storage.set_file, sound.toggle]
 
 type Shortcut = let_fly | call_back
 

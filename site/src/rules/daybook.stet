@@ -5,6 +5,7 @@ import ./course { Side }
 import ./flight { Flight, Lean, Outcome }
 import ./money { Coin }
 import ./order { Order }
+import ./packets { Packet }
 
 const most_tries = 5
 
@@ -50,8 +51,6 @@ pub type Entries { pub readonly tries: List<Try> = [], pub readonly floor: List<
     }
   }
 
-pub Entries is Json
-
 pub fn Entries.new() -> Entries { Entries {} }
 
 spec fn is_unbeaten(one: Try, tries: [Try]) -> Bool {
@@ -77,39 +76,98 @@ spec fn kept_beside(latest: Try, earlier: [Try]) -> [Try] {
   }
 }
 
-// Notes a flight that's over. To make room, it forgets the oldest try that isn't the best.
-pub fn Entries.add_try(edit self, cup: Flight) {
+// The next try on this page. It's none until the flight is over.
+pub fn Entries.try_of(self, cup: Flight) -> Try? {
   claim never panics
-  claim identical(@floor, old @floor)
-  spec earlier = old @tries
-  claim if cup.outcome() is some(ending) {
-    @tries.last() is some(latest)
-      and (latest.coins, latest.leans) == (cup.cargo.launched, cup.leans)
-      and (latest.ticks, latest.outcome) == (cup.ticks, ending)
-      and @tries == kept_beside(latest, earlier) + [latest]
-  } else {
-    @tries == earlier
+  claim (result is none) == (cup.outcome() is none)
+  claim if result is some(latest) {
+    (latest.coins, latest.leans) == (cup.cargo.launched, cup.leans)
+      and latest.ticks == cup.ticks
+      and cup.outcome() == latest.outcome
   }
 
-  outcome = cup.outcome() else return
-  number = @tries.last()?.number.checked_add(1) else 1
-  @tries.push(Try {
-    number,
+  Try {
+    number: @next_number(),
     coins: cup.cargo.launched,
     leans: cup.leans,
     ticks: cup.ticks,
-    outcome,
-  })
+    outcome: try cup.outcome(),
+  }
+}
 
+fn Entries.next_number(self) -> Int { @tries.last()?.number.checked_add(1) else 1 }
+
+// To make room, this forgets the oldest try that isn't the best.
+fn Entries.add_try(edit self, tried: Try) {
+  claim never panics
+  claim identical(@floor, old @floor)
+  claim @tries.last() is some(latest)
+    and latest == Try { ..tried, number: latest.number }
+    and @tries == kept_beside(latest, old @tries) + [latest]
+
+  // Tabs that can't see each other's tries pick the same number, and the later try moves up.
+  @tries.push(Try { ..tried, number: max(tried.number, @next_number()) })
   if @tries.size > most_tries {
     _ = @tries.remove(if @best() == @tries[0] { 1 } else { 0 })
   }
 }
 
 // Nothing else writes to the floor, so a coin that lands there stays.
-pub fn Entries.add_spill(edit self, spill: Spill) {
+fn Entries.add_spill(edit self, spill: Spill) {
   claim identical(@floor, old @floor + [spill])
   claim @tries == old @tries
 
   @floor.push(spill)
+}
+
+pub type Note = tried(Try) | spilled(Spill)
+pub Note is Json
+
+// One try or spill, which is saved by itself and never changed. `time` is in milliseconds.
+pub data Line { packet: Packet, time: Int, note: Note }
+pub Line is Json
+
+// Every tab sorts the lines alike, whatever order they reached it in.
+pub fn oldest_first(lines: Map<Text, Line>) -> List<Line> {
+  places = lines.map((key, line) => {
+    (line.time, if line.note is :tried(tried) { tried.number } else { 0 }, copy key)
+  })
+
+  places.sorted().map(place => lines[place.2])
+}
+
+spec fn spills_at(packet: Packet, lines: [Line]) -> [Spill] {
+  lines.flat_map(it => if it.packet == packet and it.note is :spilled(spill) {
+    [spill]
+  } else {
+    []
+  })
+}
+
+// One order's page, from every order's lines, which come oldest first.
+pub fn page(packet: Packet, lines: [Line]) -> Entries {
+  // Each coin is on its own order's floor, just once.
+  claim identical(result.floor, spills_at(packet, lines))
+
+  // Whichever tab flew the best try, its time is on the page.
+  claim every line in lines { is_matched(line, packet, result.tries) }
+
+  var entries = Entries()
+  for line in lines {
+    if line.packet != packet { continue }
+    match line.note {
+      :tried(tried) => entries.add_try(tried)
+      :spilled(spill) => entries.add_spill(spill)
+    }
+  }
+
+  entries
+}
+
+// If the line is a delivery of this order, one of the tries is as quick.
+spec fn is_matched(line: Line, packet: Packet, tries: [Try]) -> Bool {
+  :tried(tried) = line.note else return true
+  line.packet != packet
+    or tried.outcome != :delivered
+    or any kept in tries { kept.outcome == :delivered and kept.ticks <= tried.ticks }
 }

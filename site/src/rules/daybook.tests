@@ -1,5 +1,4 @@
 import ./cashier
-import ./packets { Packet }
 import ./till
 
 // Miss Tippet's flight, if she dawdles for this many ticks first.
@@ -13,25 +12,27 @@ fn after_dawdling(ticks: Int) -> Flight {
   cup
 }
 
+fn Entries.book(edit self, cup: Flight) { @add_try(@try_of(cup) else panic("it isn't over")) }
+
 test "the best try outlasts newer ones, until it's beaten" {
   var entries = Entries()
-  for ticks in [400, 300, 500, 5000, 2000, 600, 700] { entries.add_try(after_dawdling(ticks)) }
+  for ticks in [400, 300, 500, 5000, 2000, 600, 700] { entries.book(after_dawdling(ticks)) }
   expect entries.tries.map(it => it.number) == [2, 4, 5, 6, 7] and entries.best()?.number == 2
-  entries.add_try(after_dawdling(0))
+  entries.book(after_dawdling(0))
   expect entries.tries.map(it => it.number) == [4, 5, 6, 7, 8] and entries.best()?.number == 8
 }
 
 test "the best try is kept even if an edited save gives another try its number" {
   slow = Try { number: 1, coins: [], leans: [], ticks: 2000, outcome: :delivered }
   var entries = Entries { tries: [slow, Try { ..slow, ticks: 1200 }, slow, slow, slow] }
-  entries.add_try(after_dawdling(400))
+  entries.book(after_dawdling(400))
   expect entries.best()?.ticks == 1200
 }
 
 test "a try can be booked after an edited save has used up the numbers" {
   last = Try { number: Int.max_value(), coins: [], leans: [], ticks: 2000, outcome: :delivered }
   var entries = Entries { tries: [last] }
-  entries.add_try(after_dawdling(0))
+  entries.book(after_dawdling(0))
   expect entries.tries.map(it => it.number) == [last.number, 1]
 }
 
@@ -44,7 +45,7 @@ test "after any run of tries, the best is kept with the latest others, five in a
   flights = [0, 400, 2000, 5000].map(after_dawdling)
   var entries = Entries()
   for index, effort in efforts {
-    entries.add_try(flights[Int(effort)])
+    entries.book(flights[Int(effort)])
     so_far = efforts[..index + 1]
     quickest = if so_far.has(:brisk) { Effort.brisk } else { Effort.slow }
     best = so_far.find(quickest).map(at => at + 1)
@@ -54,6 +55,23 @@ test "after any run of tries, the best is kept with the latest others, five in a
     expect entries.tries.map(it => it.number) == numbers.sorted()
     expect entries.best()?.number == best
   }
+}
+
+test "whatever numbers and times other tabs gave, all agree on the tries, and keep the best" (
+  flown: List<(Bool, u8, u8)>,
+) {
+  coins = Packet.ribbon.plan().coins
+  var keyed = List<(Text, Line)>()
+  for key, (is_later, number, delay) in flown {
+    tried = Try { number, coins, leans: [], ticks: 1200 + Int(delay), outcome: :delivered }
+    time = if is_later { 1 } else { 0 }
+    keyed.push(("{key}", Line { packet: :ribbon, time, note: :tried(tried) }))
+  }
+
+  entries = page(:ribbon, oldest_first(Map.of(keyed, it => it)))
+  expect entries == page(:ribbon, oldest_first(Map.of(keyed.reversed(), it => it)))
+  expect Set.of(entries.tries.map(it => it.number)).size == min(flown.size, 5)
+  expect entries.best()?.ticks == flown.map(it => 1200 + Int(it.2)).min()
 }
 
 test "a try that was short isn't the best, however quick" {
@@ -75,8 +93,8 @@ test "a ghost flies just as its try did, even after being saved" (
 
   while cup.outcome() is none { cup.step(:left) }
   var entries = Entries()
-  entries.add_try(cup)
-  expect json.decode<Entries>(json.encode(entries)).tries[0].replay(sale) == cup
+  entries.book(cup)
+  expect json.decode<Try>(json.encode(entries.tries[0])).replay(sale) == cup
 }
 
 // Three tries at each order, as a player's browser would have saved them: Miss Tippet's way, silver

@@ -1,5 +1,7 @@
+import json
 import test_tabs { BrowserTab, css, wait }
 import ../player { finish, open_shop, send, swing_wildly, text_of }
+import ../rules/daybook { Line, Try }
 
 with test_tabs
 
@@ -207,11 +209,47 @@ test "what an earlier build saved is carried over once, for every order" {
   expect text_of(tab, "#tries tbody b, #floor") == "7 | {one_penny}"
 }
 
-// Saves tries at Early Ribbon under these numbers.
+test "two tabs that find an earlier build's save together carry it over whole, and once" {
+  set_time_limit(3m)
+  tries = [(2, 1300), (6, 1500), (7, 1400), (9, 1700), (10, 1600)].map(((number, ticks)) => {
+    json.fill(
+      `{"number":?,"coins":["shilling","sixpence"],"leans":[],"ticks":?,"outcome":"delivered"}`,
+      number,
+      ticks,
+    )
+  })
+
+  floor = [5, 6, 7, 5, 6, 7].map(it => json.fill(`{"coin":"penny","depth":?,"across":2}`, it))
+  page = `{"tries":[` + tries.join(",") + `],"floor":[` + floor.join(",") + `]}`
+
+  // Both tabs hear of the save at once.
+  tabs = [open_shop(), open_shop()]
+  tabs[0].store(:unsent, "daybook", `{"pages":{"ribbon":` + page + `}}`)
+  for tab in tabs {
+    tab.reload()
+    expect text_of(tab, "#tries tbody b") == "10 | 9 | 7 | 6 | 2"
+    expect tab.texts(css("#tries tbody td:last-child")).map(it => it.first_bytes(5)).join(" ")
+      == "16.00 17.00 14.00 15.00 13.00"
+    expect text_of(tab, "#floor") == "On the floor for good: 6d (6 pennies)."
+  }
+}
+
+// Saves tries at Early Ribbon under these numbers, in place of those that it saved before.
 fn save_tries(tab: BrowserTab, numbers: [Int]) {
-  rest = `"coins":["shilling","sixpence"],"leans":[],"ticks":1500,"outcome":"delivered"}`
-  tries = numbers.map(number => `{"number":` + "{number},{rest}").join(",")
-  tab.store(:unsent, "daybook", `{"pages":{"ribbon":{"tries":[` + tries + `]}}}`)
+  for index, number in numbers {
+    tried = Try {
+      number,
+      coins: [:shilling, :sixpence],
+      leans: [],
+      ticks: 1500,
+      outcome: :delivered,
+    }
+
+    line = Line { packet: :ribbon, time: index, note: :tried(tried) }
+    tab.store_file("lines/{index}", json.encode(line).bytes)
+  }
+
+  expect tab.texts(css("#tries tbody b")) == numbers.reversed().map(it => "{it}")
 }
 
 fn count_ghost_colors(tab: BrowserTab) -> Int {
