@@ -234,6 +234,40 @@ test "two tabs that find an earlier build's save together carry it over whole, a
   }
 }
 
+const saved_penny = `{"coin":"penny","depth":5,"across":2}`
+const saved_groat = `{"coin":"groat","depth":6,"across":2}`
+
+fn saved_try(number: Int, coins: [Text], ticks: Int) -> Text {
+  json.fill(
+    `{"number":?,"coins":?,"leans":[],"ticks":?,"outcome":"delivered"}`,
+    number,
+    coins,
+    ticks,
+  )
+}
+
+fn saved_page(tries: [Text], floor: [Text]) -> Text {
+  `{"tries":[` + tries.join(",") + `],"floor":[` + floor.join(",") + `]}`
+}
+
+fn saved_daybook(ribbon: Str, bells: Str) -> Text {
+  `{"pages":{"ribbon":` + ribbon + `,"bells":` + bells + `}}`
+}
+
+fn tells_of_damage(tab: BrowserTab) -> Bool { tab.screen().contains("couldn’t be read") }
+
+test "a coin with no such name and a try with no such time cost only themselves" {
+  tab = open_shop()
+  expect not tells_of_damage(tab)
+  ribbon = saved_page([saved_try(1, ["penny"], -5)], [saved_penny])
+  tab.store(:unsent, "daybook", saved_daybook(ribbon, saved_page([], [saved_penny, saved_groat])))
+  tab.reload()
+  expect text_of(tab, "#floor") == one_penny and tells_of_damage(tab)
+  expect tab.count(css("#tries tbody tr, .rosette")) == 0
+  tab.click("Silver Bells")
+  expect text_of(tab, "#floor") == one_penny
+}
+
 // Saves tries at Early Ribbon under these numbers, in place of those that it saved before.
 fn save_tries(tab: BrowserTab, numbers: [Int]) {
   for index, number in numbers {
