@@ -152,6 +152,9 @@ pub fn page(packet: Packet, lines: [Line]) -> Entries {
   // Whichever tab flew the best try, its time is on the page.
   claim every line in lines { is_matched(line, packet, result.tries) }
 
+  // No try is listed that couldn't have been flown.
+  claim every kept in result.tries { kept.ticks > 0 and packet.order().accepts(kept.coins) }
+
   var entries = Entries()
   for line in lines {
     if line.packet != packet { continue }

@@ -268,6 +268,53 @@ test "a coin with no such name and a try with no such time cost only themselves"
   expect text_of(tab, "#floor") == one_penny
 }
 
+test "whatever is wrong with an earlier build's entry, the rest shows and nothing is destroyed" {
+  set_time_limit(3m)
+  silver: List<Text> = ["shilling", "sixpence"]
+  (bad_try, bad_spill): (Text?, Text?) = each(
+    (none, saved_groat),
+    (none, `{"coin":"penny"}`),
+    (none, `{"coin":{"name":"penny"},"depth":5,"across":2}`),
+    (none, `{"coin":"penny,"depth":5,`),
+    ("null", "7"),
+    (saved_try(2, ["groat"], 1300), none),
+    (saved_try(2, ["penny"], 1300), none),
+    (saved_try(2, ["sixpence", "sixpence", "sixpence"], 1300), none),
+    (saved_try(2, silver, 0), none),
+  )
+  tries = [some(saved_try(1, silver, 1500)), bad_try, saved_try(3, silver, 1600)]
+  floor: List<Text?> = [saved_penny, bad_spill, saved_penny]
+  ribbon = saved_page(tries.filter_map(it => it), floor.filter_map(it => it))
+  save = saved_daybook(ribbon, saved_page([], [saved_penny]))
+  area = each(test_tabs.TabStorageArea.local, :unsent)
+
+  tab = open_shop()
+  tab.store(area, "daybook", save)
+  tab.reload()
+  expect text_of(tab, "#tries tbody b, #floor") == "3 | 1 | {two_pennies}" and tells_of_damage(tab)
+  tab.click("Silver Bells")
+  expect text_of(tab, "#floor") == one_penny and tab.stored(area, "daybook") == save
+}
+
+test "whatever is wrong with a line, the rest shows and a save doesn't destroy it" {
+  set_time_limit(3m)
+  note = each(
+    `{"spilled":` + saved_groat,
+    `{"spilled":{"coin":"pen`,
+    `{"tried":` + saved_try(2, ["penny"], 1300),
+    `{"tried":` + saved_try(2, ["shilling", "sixpence"], 0),
+  )
+  line = `{"packet":"ribbon","time":1,"note":` + note + `}}`
+  tab = open_shop()
+  save_tries(tab, [1])
+  expect not tells_of_damage(tab)
+  tab.store_file("lines/bad", line.bytes)
+  spill([tab])
+  tab.reload()
+  expect text_of(tab, "#tries tbody b, #floor") == "1 | {one_penny}" and tells_of_damage(tab)
+  expect tab.stored_file("lines/bad")?.text() == line
+}
+
 // Saves tries at Early Ribbon under these numbers, in place of those that it saved before.
 fn save_tries(tab: BrowserTab, numbers: [Int]) {
   for index, number in numbers {
