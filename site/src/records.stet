@@ -11,12 +11,25 @@ import ./rules/packets { Packet, Prize }
 // These outlast a browser that's killed. One that can't be saved stays, and goes with the next.
 live saved = storage.records<Line>("lines")
 
-// Where earlier builds kept the daybook. These are only read.
-live first_build = storage.slot("daybook", Saved {})
-live second_build = storage.slot("daybook", Saved {}, area: :unsent)
+// Where two earlier builds kept the daybook, and set aside one that they couldn't read. These are
+// only read.
+live first = storage.slot("daybook", Saved {}, from_text: read_old)
+live first_aside = storage.slot("daybook.unread", Saved {}, from_text: read_old)
+live second = storage.slot("daybook", Saved {}, from_text: read_old, area: :unsent)
+live second_aside = storage.slot("daybook.unread", Saved {}, from_text: read_old, area: :unsent)
+live old_saves = [@first.value, @first_aside.value, @second.value, @second_aside.value]
+
+fn read_old(text: Str) -> Saved? { old_daybook.read(text) }
 
 live lines = daybook.oldest_first(@saved.all)
 live pages = Packet.all.map(packet => daybook.page(packet, @lines))
+
+pub live has_unreadable = @saved.is_unavailable
+  or not @saved.unreadable.is_empty()
+  or @lines.any(it => not it.is_sound())
+  or @has_damaged_old_save
+
+live has_damaged_old_save = @old_saves.any(it => it.is_damaged())
 
 pub fn of(packet: Packet) -> Entries { @pages[Int(packet)] }
 
@@ -41,9 +54,9 @@ pub fn save(key: Str, take line: Line) {
 
 task carry_over {
   run while not @saved.is_loading
-  restart on @first_build.value, @second_build.value
+  restart on @old_saves
 
-  for earlier in [@first_build.value, @second_build.value] {
+  for earlier in @old_saves {
     for key, line in earlier.lines() { save(key, line) }
   }
 }

@@ -13,7 +13,7 @@ const most_tries = 5
 pub data Try { number: Int, coins: List<Coin>, leans: List<Lean>, ticks: Int, outcome: Outcome }
 pub Try is Json
 
-// It's none if the coins aren't the order's change, as they may not be in a save that was edited.
+// It's none if the coins aren't the order's change.
 pub fn Try.replay(self, order: Order) -> Flight? {
   claim terminates
   claim never panics
@@ -127,6 +127,12 @@ pub Note is Json
 pub data Line { packet: Packet, time: Int, note: Note }
 pub Line is Json
 
+// A save that was edited may have a try that nobody could have flown.
+pub fn Line.is_sound(self) -> Bool {
+  :tried(tried) = @note else return true
+  tried.ticks > 0 and @packet.order().accepts(tried.coins)
+}
+
 // Every tab sorts the lines alike, whatever order they reached it in.
 pub fn oldest_first(lines: Map<Text, Line>) -> List<Line> {
   places = lines.map((key, line) => {
@@ -153,11 +159,11 @@ pub fn page(packet: Packet, lines: [Line]) -> Entries {
   claim every line in lines { is_matched(line, packet, result.tries) }
 
   // No try is listed that couldn't have been flown.
-  claim every kept in result.tries { kept.ticks > 0 and packet.order().accepts(kept.coins) }
+  claim every kept in result.tries { could_be_flown(kept, packet) }
 
   var entries = Entries()
   for line in lines {
-    if line.packet != packet { continue }
+    if line.packet != packet or not line.is_sound() { continue }
     match line.note {
       :tried(tried) => entries.add_try(tried)
       :spilled(spill) => entries.add_spill(spill)
@@ -167,10 +173,15 @@ pub fn page(packet: Packet, lines: [Line]) -> Entries {
   entries
 }
 
-// If the line is a delivery of this order, one of the tries is as quick.
+spec fn could_be_flown(tried: Try, packet: Packet) -> Bool {
+  tried.ticks > 0 and flight.launch(packet.order(), tried.coins) is not none
+}
+
+// If the line is a sound delivery of this order, one of the tries is as quick.
 spec fn is_matched(line: Line, packet: Packet, tries: [Try]) -> Bool {
   :tried(tried) = line.note else return true
   line.packet != packet
     or tried.outcome != :delivered
+    or not could_be_flown(tried, packet)
     or any kept in tries { kept.outcome == :delivered and kept.ticks <= tried.ticks }
 }

@@ -2,6 +2,7 @@
 import fields
 import extra/data_table { column }
 import ../game
+import ../records
 import ../rules/cargo { worth_on_floor }
 import ../rules/flight { Outcome }
 import ../rules/money { describe, price }
@@ -24,6 +25,11 @@ pub view Tries() {
 
   <section id="tries">
     <h2>"Your ghosts"</h2>
+    if records.has_unreadable {
+      <p class="failed" role="alert">
+        "Something in the saved tries and spills couldn’t be read, and has been left out."
+      </p>
+    }
     if @rows.is_empty() {
       <p>"None yet. Each try that you finish will race beside the next."</p>
     } else {

@@ -198,9 +198,9 @@ test "a try and its spills outlast a browser that's killed" {
 test "what an earlier build saved is carried over once, for every order" {
   set_time_limit(3m)
   tab = open_shop()
-  ghost = `{"number":7,"coins":[],"leans":[],"ticks":1500,"outcome":"delivered"}`
-  page = `{"tries":[` + ghost + `],"floor":[{"coin":"penny","depth":5,"across":2}]}`
-  tab.store(:local, "daybook", `{"pages":{"ribbon":` + page + `,"bells":` + page + `}}`)
+  ribbon = saved_page([saved_try(7, ["shilling", "sixpence"], 1500)], [saved_penny])
+  bells = saved_page([saved_try(7, ["shilling", "sixpence", "penny"], 1500)], [saved_penny])
+  tab.store(:local, "daybook", saved_daybook(ribbon, bells))
   tab.reload()
   spill([tab])
   each(tab.reload(), restart_after_crash(tab))
@@ -313,6 +313,18 @@ test "whatever is wrong with a line, the rest shows and a save doesn't destroy i
   tab.reload()
   expect text_of(tab, "#tries tbody b, #floor") == "1 | {one_penny}" and tells_of_damage(tab)
   expect tab.stored_file("lines/bad")?.text() == line
+}
+
+test "a save that an earlier build set aside as unreadable comes back beside its new one" {
+  tab = open_shop()
+  area = each(test_tabs.TabStorageArea.local, :unsent)
+  silver: List<Text> = ["shilling", "sixpence"]
+  before = saved_page([saved_try(1, silver, 1300)], [saved_penny, saved_groat])
+  since = saved_page([saved_try(1, silver, 1500)], [`{"coin":"penny","depth":9,"across":1}`])
+  tab.store(area, "daybook.unread", saved_daybook(before, `{}`))
+  tab.store(area, "daybook", saved_daybook(since, `{}`))
+  tab.reload()
+  expect text_of(tab, "#tries tbody b, #floor") == "2 | 1 | {two_pennies}"
 }
 
 // Saves tries at Early Ribbon under these numbers, in place of those that it saved before.
