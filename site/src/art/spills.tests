@@ -1,0 +1,30 @@
+import json
+import test_tabs { BrowserTab, css, wait }
+import ../player { open_shop }
+
+with test_tabs
+
+// At the desk, this lies at (420, 234).
+const penny = Spill { coin: :penny, depth: 5.0, across: 2.0 }
+
+// Brings Early Ribbon's floor up to these coins, and counts how much of the carpet round the penny
+// is covered. The carpet has far less red than any coin.
+fn cover_of(floor: [Spill], tab: BrowserTab) -> Int {
+  tab.store(:unsent, "daybook", json.fill(`{"pages":{"ribbon":{"floor":?}}}`, floor))
+  wait(200ms)
+  var covered = 0
+  for x in 399..=441 by 3 {
+    for y in 219..=240 by 3 {
+      if tab.color_at(css("#shop"), F64(x), F64(y)).r > 100 { covered += 1 }
+    }
+  }
+
+  covered
+}
+
+test "two pennies on one spot look like more than one" {
+  set_time_limit(3m)
+  tab = open_shop()
+  lone = cover_of([penny], tab)
+  expect lone > 0 and cover_of([penny, penny], tab) >= lone * 4 / 3
+}
