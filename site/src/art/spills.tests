@@ -1,6 +1,6 @@
 import json
 import test_tabs { BrowserTab, css, wait }
-import ../player { open_shop }
+import ../player { open_shop, text_of }
 
 with test_tabs
 
@@ -27,4 +27,18 @@ test "two pennies on one spot look like more than one" {
   tab = open_shop()
   lone = cover_of([penny], tab)
   expect lone > 0 and cover_of([penny, penny], tab) >= lone * 4 / 3
+}
+
+test "coins that lie together grow with their number up to a limit, and the account stays exact" {
+  set_time_limit(3m)
+  tab = open_shop()
+  other = each(penny, Spill { coin: :halfpenny, depth: 4.95, across: 1.99 })
+  covers = [1, 2, 3, 6, 12, 3000].map(size => cover_of([penny] + List.filled(size - 1, other), tab))
+  expect covers[0] < covers[1] < covers[2] < covers[3] < covers[4] and covers[4] == covers[5]
+  expect text_of(tab, "#floor")
+    == if other == penny {
+      "On the floor for good: 250s (3,000 pennies)."
+    } else {
+      "On the floor for good: 125s ½d (1 penny, 2,999 halfpennies)."
+    }
 }
