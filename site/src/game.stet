@@ -1,6 +1,7 @@
 // The order in hand, the coins that are counted out for it, and the flight.
 import ./art/inks
 import ./art/scene { Ghost, Scene }
+import ./art/spills
 import ./controls
 import ./records
 import ./rules/cashier
@@ -52,6 +53,10 @@ pub fn color_of_try(number: Int) -> Literal {
   inks.of_ghost(number, @tries.last()?.number else number)
 }
 
+// These are apart from `picture`, so that the floor isn't gathered again for each frame.
+live falls: List<spills.Fall> = if @cup is some(cup) { spills.falls(cup, @clock) } else { [] }
+live heaps = spills.landed(@entries.floor, @falls)
+
 pub live picture = Scene {
   packet: @packet,
   course: @sale.course,
@@ -59,7 +64,7 @@ pub live picture = Scene {
   flight: @cup,
   tick: @clock,
   ghosts: @ghosts,
-  floor: @entries.floor,
+  floor: @heaps,
 }
 
 pub fn choose(chosen: Packet) {

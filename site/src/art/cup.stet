@@ -5,7 +5,7 @@ import ./pen { Pen }
 
 const hanger = "M0 0V42M-42 92C-42 56-18 42 0 42C18 42 42 56 42 92"
 
-table radius(coin: Coin) -> F64 {
+pub table radius(coin: Coin) -> F64 {
   :farthing   => 8.5
   :halfpenny  => 10.5
   :penny      => 13.0

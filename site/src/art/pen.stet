@@ -93,3 +93,25 @@ pub fn Pen.faded(self, opacity: F64, draw: fn()) {
   draw()
   @context.global_alpha = before
 }
+
+// A small picture that's drawn once, since stamping it is far quicker than drawing it again.
+pub type Stamp { canvas: HTMLCanvasElement, width: F64, height: F64 }
+
+const stamp_pixels_per_unit = 2
+
+// `draw` works from the picture's center.
+pub fn Stamp.new(width: Int, height: Int, draw: fn(Pen)) -> Stamp {
+  canvas = document.create_element("canvas")
+  canvas.width = width * stamp_pixels_per_unit
+  canvas.height = height * stamp_pixels_per_unit
+  if on_blank(canvas, F64(width)) is some(ink) {
+    ink.placed((F64(width) / 2.0, F64(height) / 2.0), 1.0, 0.0, () => draw(ink))
+  }
+
+  Stamp { canvas, width: F64(width), height: F64(height) }
+}
+
+pub fn Pen.stamp(self, stamp: Stamp, center: Point, scale: F64) {
+  (width, height) = (stamp.width * scale, stamp.height * scale)
+  @context.draw_image(stamp.canvas, center.0 - width / 2.0, center.1 - height / 2.0, width, height)
+}

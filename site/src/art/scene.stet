@@ -1,5 +1,4 @@
 // Paints one frame of the shop, from its far end forward.
-import ../rules/cargo { Spill }
 import ../rules/course { Course, Fixture, Side, fork_depth }
 import ../rules/flight { Flight, Incident, Pose }
 import ../rules/handling { Handling }
@@ -9,6 +8,7 @@ import ../rules/track
 import ./camera { Camera, wire_height }
 import ./cup
 import ./hangings
+import ./heaps { Heap }
 import ./pen { Pen }
 import ./people
 import ./room
@@ -28,7 +28,7 @@ pub data Scene {
   coins: List<Coin>,
   flight: Flight?,
   ghosts: List<Ghost>,
-  floor: List<Spill>,
+  floor: List<Heap>,
 }
 
 // A dying wobble that starts at 1.

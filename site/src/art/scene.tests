@@ -2,6 +2,7 @@
 // very frame that takes a branch.
 import test_tabs { BrowserTab, TestColor, css, wait }
 import ../player { open_shop, send, text_of }
+import ../rules/cargo { Spill }
 import ../rules/cashier
 import ../rules/order { stopwatch }
 import ../rules/till { Metal }

@@ -25,8 +25,11 @@ fn cover_of(floor: [Spill], tab: BrowserTab) -> Int {
 test "two pennies on one spot look like more than one" {
   set_time_limit(3m)
   tab = open_shop()
-  lone = cover_of([penny], tab)
-  expect lone > 0 and cover_of([penny, penny], tab) >= lone * 4 / 3
+
+  // A red mark crosses that part of the carpet.
+  bare = cover_of([], tab)
+  lone = cover_of([penny], tab) - bare
+  expect lone > 0 and cover_of([penny, penny], tab) - bare >= lone * 4 / 3
 }
 
 test "coins that lie together grow with their number up to a limit, and the account stays exact" {
