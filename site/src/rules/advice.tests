@@ -56,3 +56,11 @@ test "whatever the handful, advice to change its weight leads to a quicker one" 
     if headings.has("Sow thinly.") { expect gains.any(gain => gain < -5.0) }
   }
 }
+
+test "a try that's late by its route is told so, and isn't called healthy" {
+  plan = Plan { ..Packet.rambler.plan(), route: [:left, :left, :right, :right, :left] }
+  cup = cashier.fly(Packet.rambler.order(), plan) else panic("that isn't the change")
+  expect cup.outcome() == :late and cup.ticks == 3034
+  expect after(cup, :rambler).map(tip => "{tip.heading} {tip.body}")
+    == ["Late to flower. Arrived 1.34 sec over. Miss Tippet takes other branches."]
+}
