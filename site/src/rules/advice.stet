@@ -13,8 +13,15 @@ const near_enough_grams = 20.0
 
 pub data Tip { key heading: Text, body: Text }
 
+spec fn is_praise(tip: Tip) -> Bool {
+  tip.heading == "True to type." or tip.heading == "A healthy plant."
+}
+
 // What cost the most comes first.
 pub fn after(cup: Flight, packet: Packet) -> List<Tip> {
+  // Only a delivery is praised.
+  claim every tip in result { cup.outcome() == :delivered or not is_praise(tip) }
+
   found = [on_spills(cup), on_forks(cup), on_sleeves(cup), on_weight(cup, packet), on_bells(cup)]
   var tips = found.filter_map(tip => tip)
   tips.truncate(most_tips)

@@ -64,3 +64,30 @@ test "a try that's late by its route is told so, and isn't called healthy" {
   expect after(cup, :rambler).map(tip => "{tip.heading} {tip.body}")
     == ["Late to flower. Arrived 1.34 sec over. Miss Tippet takes other branches."]
 }
+
+test "by any route, a try that isn't delivered is only told its faults, and lateness first" {
+  set_time_limit(2m)
+  packet = Packet.all[each(0..Packet.all.size)]
+  (sale, hers) = (packet.order(), packet.plan())
+  faults = [
+    "Late to flower.", "Shelter from wind.", "Train early.", "Tender.", "Sow thinly.", "Feed well.",
+    "Pick often.",
+  ]
+  dawdle = each(0, 900, 5000)
+  for turns in 0..(1 << hers.route.size) {
+    route = List.filled_by(hers.route.size, fork => Side.all[(turns >> fork) % 2])
+    var cup = flight.launch(sale, hers.coins) else panic("that isn't the change")
+    while cup.outcome() is none {
+      cup.step(if cup.ticks < dawdle { none } else { cashier.steer(cup, route) })
+    }
+
+    tips = after(cup, packet)
+    if cup.outcome() != :delivered { expect tips.all(tip => faults.has(tip.heading)) }
+    expect (tips[0].heading == "Late to flower.") == (cup.outcome() == :late) and tips.size <= 3
+    if cup.outcome() == :late {
+      over = cup.ticks - sale.patience
+      expect tips[0].body.contains(" {over / 100}.{(over % 100).zero_pad(2)} sec over")
+      expect tips[0].body.contains("other branches") == (cup.track.route != hers.route)
+    }
+  }
+}
