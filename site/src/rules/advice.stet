@@ -4,6 +4,7 @@ import ./cashier { Plan }
 import ./flight { Flight, Happening }
 import ./handling { Handling, sleeve_grams }
 import ./money { Coin, grams, price }
+import ./order { stopwatch }
 import ./packets { Packet }
 
 const most_tips = 3
@@ -17,15 +18,22 @@ spec fn is_praise(tip: Tip) -> Bool {
   tip.heading == "True to type." or tip.heading == "A healthy plant."
 }
 
-// What cost the most comes first.
+// Lateness comes first, and then what cost the most.
 pub fn after(cup: Flight, packet: Packet) -> List<Tip> {
   // Only a delivery is praised.
   claim every tip in result { cup.outcome() == :delivered or not is_praise(tip) }
 
-  found = [on_spills(cup), on_forks(cup), on_sleeves(cup), on_weight(cup, packet), on_bells(cup)]
+  found = [
+    on_lateness(cup, packet),
+    on_spills(cup),
+    on_forks(cup),
+    on_sleeves(cup),
+    on_weight(cup, packet),
+    on_bells(cup),
+  ]
   var tips = found.filter_map(tip => tip)
   tips.truncate(most_tips)
-  if not tips.is_empty() { return tips }
+  if not tips.is_empty() or cup.outcome() != :delivered { return tips }
   if cup.track.route == packet.plan().route {
     [Tip { heading: "True to type.", body: "The right seed, up the right canes." }]
   } else {
@@ -35,6 +43,13 @@ pub fn after(cup: Flight, packet: Packet) -> List<Tip> {
 
 fn count(cup: Flight, matches: fn(Happening) -> Bool) -> Int {
   cup.incidents.count(incident => matches(incident.what))
+}
+
+fn on_lateness(cup: Flight, packet: Packet) -> Tip? {
+  if cup.outcome() != :late { return none }
+  var body = "Arrived {stopwatch(cup.ticks - cup.order.patience)} over."
+  if cup.track.route != packet.plan().route { body.add(" Miss Tippet takes other branches.") }
+  Tip { heading: "Late to flower.", body }
 }
 
 fn on_spills(cup: Flight) -> Tip? {

@@ -70,6 +70,9 @@ fn contents(wires: Course) -> Text {
 }
 
 view Back() {
+  // While there's a receipt, the advice is on that flight, even if another tab has flown since.
+  live advised = if game.outcome is none { game.replays.last()?.flight } else { game.cup }
+
   task plot {
     restart on game.replays
 
@@ -91,8 +94,8 @@ view Back() {
       "Your swings. Leaves are forks, flowers are bells, and coins spill past the red dashes."
     </p>
     <ul>
-      if game.replays.last() is some(latest) {
-        for tip in advice.after(latest.flight, game.packet) {
+      if @advised is some(cup) {
+        for tip in advice.after(cup, game.packet) {
           <li><b>{tip.heading}</b> " {tip.body}"</li>
         }
       } else {

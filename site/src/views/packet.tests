@@ -1,5 +1,9 @@
+import json
 import test_tabs { css, wait }
 import ../player { finish, open_shop, send, text_of }
+import ../rules/cashier
+import ../rules/daybook { Entries, Line }
+import ../rules/packets { Packet }
 
 with test_tabs
 
@@ -47,4 +51,20 @@ test "a finished flight is plotted on the back, on the side that it leaned to" {
   wait(1s)
   expect any x in 105..122 { tab.color_at(css("#swings"), F64(x), 140.0).a > 0 }
   expect every x in 178..195 { tab.color_at(css("#swings"), F64(x), 140.0).a == 0 }
+}
+
+test "a late try's receipt isn't joined by praise for another tab's delivery" {
+  set_time_limit(3m)
+  tab = open_shop()
+  send(tab, "coppers")
+  wait(10s)
+  tab.key_down("left")
+  expect finish(tab) == "Late"
+
+  hers = cashier.fly(Packet.ribbon.order(), Packet.ribbon.plan()) else panic("it wasn't launched")
+  tried = Entries().try_of(hers) else panic("it isn't over")
+  line = Line { packet: :ribbon, time: Int.max_value(), note: :tried(tried) }
+  tab.store_file("lines/hers", json.encode(line).bytes)
+  expect text_of(tab, "#tries tbody small") == "best | late"
+  expect text_of(tab, "#back li b") == "Late to flower. | Train early. | Sow thinly."
 }
