@@ -91,3 +91,9 @@ test "by any route, a try that isn't delivered is only told its faults, and late
     }
   }
 }
+
+test "a high heap that spills on one held key is told of Miss Tippet's lower one" {
+  expect tips_for(:copper, :rambler, _ => :left)[0]
+    == "Shed 2d by swinging past 44°. A lower heap swings further before it spills: "
+      + "Miss Tippet’s 12 coins hold to 58°."
+}
