@@ -97,3 +97,26 @@ test "a high heap that spills on one held key is told of Miss Tippet's lower one
     == "Shed 2d by swinging past 44°. A lower heap swings further before it spills: "
       + "Miss Tippet’s 12 coins hold to 58°."
 }
+
+test "whatever the handful, a spill is told of a lower heap just when Miss Tippet's is lower" {
+  set_time_limit(2m)
+  packet = Packet.all[each(0..Packet.all.size)]
+  (sale, hers) = (packet.order(), packet.plan().coins.size)
+  var spilled = 0
+  for coins in sale.till.ways_to_make(sale.change(), []) {
+    var cup = flight.launch(sale, coins) else panic("that isn't the change")
+    while cup.outcome() is none {
+      cup.step(if cup.swing.rate > 0.0 { :right } else { :left })
+    }
+
+    if cup.cargo.spills.is_empty() { continue }
+    spilled += 1
+    tips = after(cup, packet)
+    expect tips.size <= 3 and tips[0].body.contains("Ease off between leans.")
+    for words in ["lower heap", "{hers} coins hold to {70 - hers}°"] {
+      expect tips[0].body.contains(words) == (coins.size > hers)
+    }
+  }
+
+  expect spilled > 0
+}
