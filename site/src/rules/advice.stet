@@ -25,7 +25,7 @@ pub fn after(cup: Flight, packet: Packet) -> List<Tip> {
 
   found = [
     on_lateness(cup, packet),
-    on_spills(cup),
+    on_spills(cup, packet),
     on_forks(cup),
     on_sleeves(cup),
     on_weight(cup, packet),
@@ -52,15 +52,25 @@ fn on_lateness(cup: Flight, packet: Packet) -> Tip? {
   Tip { heading: "Late to flower.", body }
 }
 
-fn on_spills(cup: Flight) -> Tip? {
+fn on_spills(cup: Flight, packet: Packet) -> Tip? {
   if cup.cargo.spills.is_empty() { return none }
   shed = price(worth_on_floor(cup.cargo.spills))
-  limit = Handling(cup.cargo.launched).spill_angle().to_fixed(0)
-  Tip {
-    heading: "Shelter from wind.",
-    body: "Shed {shed} by swinging past {limit}°. Ease off between leans.",
+  var body = "Shed {shed} by swinging past {limit_for(cup.cargo.launched)}."
+  hers = packet.plan().coins
+  is_high = cup.cargo.launched.size > hers.size
+  if is_high {
+    body.add(" A lower heap swings further before it spills: ")
+    body.add("Miss Tippet’s {hers.size} coins hold to {limit_for(hers)}.")
   }
+
+  if not is_high or cup.leans.count(it => it.side is not none) > 1 {
+    body.add(" Ease off between leans.")
+  }
+
+  Tip { heading: "Shelter from wind.", body }
 }
+
+fn limit_for(coins: [Coin]) -> Text { "{Handling(coins).spill_angle().to_fixed(0)}°" }
 
 fn on_forks(cup: Flight) -> Tip? {
   balks = count(cup, what => what == :balked)
