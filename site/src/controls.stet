@@ -21,7 +21,9 @@ pub fn slide(holder: Holder, side: Side) {
 
 pub fn release(holder: Holder) { @held.retain(it => it.0 != holder) }
 
-pub table side_of_key(code: Str) -> Side? {
+pub fn side_of(event: KeyEvent) -> Side? { side_of_key(event.code) }
+
+table side_of_key(code: Str) -> Side? {
   "ArrowLeft" or "KeyA"  => :left
   "ArrowRight" or "KeyD" => :right
   else                   => none
