@@ -59,6 +59,18 @@ test "letting go of the second key goes back to the first" {
   expect drawn_lean(tab) == "right"
 }
 
+test "a lean ends when its key is let go, even if Shift has changed meanwhile" {
+  tab = open_shop()
+  tab.click("Make up in silver")
+  starts_shifted = each(false, true)
+  if starts_shifted { tab.key_down("shift") }
+  tab.key_down("a")
+  if starts_shifted { tab.key_up("shift") } else { tab.key_down("shift") }
+  expect lean_after_launch(tab) == "left"
+  tab.key_up("a")
+  expect lean_after_launch(tab) == "plumb"
+}
+
 test "after a click on the packet in hand, an arrow leans the cup and doesn't change the order" {
   tab = open_shop()
   send(tab, "silver")
