@@ -21,12 +21,13 @@ pub fn slide(holder: Holder, side: Side) {
 
 pub fn release(holder: Holder) { @held.retain(it => it.0 != holder) }
 
-pub fn side_of(event: KeyEvent) -> Side? { side_of_key(event.code) }
+// A key leans by what's marked on it, but is held by its code, which Shift can't change.
+pub fn side_of(event: KeyEvent) -> Side? { side_of_key(event.key) }
 
-table side_of_key(code: Str) -> Side? {
-  "ArrowLeft" or "KeyA"  => :left
-  "ArrowRight" or "KeyD" => :right
-  else                   => none
+table side_of_key(key: Str) -> Side? {
+  "ArrowLeft" or "a" or "A"  => :left
+  "ArrowRight" or "d" or "D" => :right
+  else                       => none
 }
 
 // A key that's let go in another window is never reported.
