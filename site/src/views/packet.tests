@@ -24,6 +24,16 @@ test "choosing the packet that's already chosen keeps the count" {
   expect text_of(tab, "#tally") == "1s 6d exactly"
 }
 
+test "a reload keeps the packet in hand with an empty cup, and another tab flies on" {
+  (tab, other) = (open_shop(), open_shop())
+  send(other, "silver")
+  tab.click("Silver Bells")
+  tab.click("Add a shilling")
+  tab.reload()
+  expect text_of(tab, "#tally, #front h2") == "Count 1s 7d into the cup | ‘Silver Bells’"
+  expect text_of(other, "#front h2") == "‘Early Ribbon’" and other.is_visible("Call back")
+}
+
 test "the cup's bead climbs the arch" {
   tab = open_shop()
   tab.resize(1280, 620)
