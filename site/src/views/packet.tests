@@ -34,6 +34,19 @@ test "a reload keeps the packet in hand with an empty cup, and another tab flies
   expect text_of(other, "#front h2") == "‘Early Ribbon’" and other.is_visible("Call back")
 }
 
+test "whichever packets two tabs choose, each has its own after a reload" {
+  set_time_limit(3m)
+  tabs = [open_shop(), open_shop()]
+  for turn in 0..Packet.all.size {
+    chosen = [Packet.all[turn], Packet.all[(turn + 1) % Packet.all.size]]
+    for index, tab in tabs { tab.click(chosen[index].variety) }
+    for index, tab in tabs {
+      tab.reload()
+      expect text_of(tab, "#front h2") == "‘{chosen[index].variety}’"
+    }
+  }
+}
+
 test "the cup's bead climbs the arch" {
   tab = open_shop()
   tab.resize(1280, 620)
