@@ -15,7 +15,7 @@ import ./views/tries { Tries }
 
 // Nothing else writes a stored text, so an earlier build's daybook stays as it is. Today's is in
 // stored files, which package.stet leaves to records.stet alone.
-claim never uses Storage.set except [Storage.set_file, sound.toggle]
+claim never uses Storage.set except [Storage.set_file, game.remember, sound.toggle]
 
 type Shortcut = let_fly | call_back
 

@@ -19,7 +19,7 @@ const settling_ticks = 300
 // A hidden tab gets no frames. Counting a long gap as this many milliseconds pauses the flight.
 const longest_frame = 100.0
 
-pub var packet = Packet.ribbon
+pub var packet = remembered_packet() else Packet.ribbon
 pub var coins: List<Coin> = []
 pub var cup: Flight? = none
 pub var is_racing_cashier = false
@@ -72,7 +72,17 @@ pub fn choose(chosen: Packet) {
   empty_cup()
   @packet = chosen
   @is_racing_cashier = false
+  remember(chosen)
 }
+
+// Each tab keeps its own packet. If storage is full, a reload only goes back to an earlier one.
+pub fn remember(chosen: Packet) {
+  claim before Storage.set(area, _, _) { area == :tab }
+
+  _ = Storage.set(:tab, "packet", chosen.name)
+}
+
+fn remembered_packet() -> Packet? { Packet.from_name(try Storage.get(:tab, "packet")) }
 
 // Any change to the coins brings the cup back to the desk.
 fn count_out(take handful: List<Coin>) {
