@@ -1,4 +1,4 @@
-import test_tabs { wait }
+import test_tabs { BoundingBox, BrowserTab, css, wait }
 import ../player { finish, open_shop, send, swing_wildly, text_of }
 
 with test_tabs
@@ -41,4 +41,32 @@ test "the receipt accounts for what was spilled" {
   expect text_of(tab, "#receipt dl div")
     .starts_with("In the cup 1s 3d | On the floor 3d | Sent 1s 6d")
   expect text_of(tab, "#back li").starts_with("Shelter from wind. Shed 3d by swinging past 52°.")
+}
+
+// Each mark runs for 12° from the spill angle, on an arc that's 27% of the shop's height from where
+// the cup hangs.
+fn expect_bill_and_marks(tab: BrowserTab, spill_angle: F64) {
+  wait(200ms)
+  (shop, bill) = (tab.bounding_box(css("#shop")), tab.bounding_box(css("#bill")))
+  expect bill.x >= shop.x and bill.x + bill.width <= shop.x + shop.width
+  expect bill.y >= shop.y and bill.y + bill.height <= shop.y + shop.height
+  expect not bill.overlaps(tab.bounding_box(css(".patience")))
+  for sign in [-1.0, 1.0] {
+    for along in [0.0, 6.0, 12.0] {
+      angle = (sign * (spill_angle + along)).to_radians()
+      x = shop.width / 2.0 + 0.273 * shop.height * angle.sin()
+      y = shop.height * (0.634 + 0.273 * angle.cos())
+      mark = BoundingBox { x: shop.x + x - 4.0, y: shop.y + y - 4.0, width: 8.0, height: 8.0 }
+      expect tab.color_at(css("#shop"), x, y).r > 160 and not bill.overlaps(mark)
+    }
+  }
+}
+
+test "the bill hides neither red mark, with an empty cup or a full one" {
+  (width, height) = each((726, 1100), (390, 800), (1366, 768))
+  tab = open_shop()
+  tab.resize(width, height)
+  expect_bill_and_marks(tab, 70.0)
+  tab.click("Make up in coppers")
+  expect_bill_and_marks(tab, 52.0)
 }
