@@ -70,3 +70,17 @@ test "the bill hides neither red mark, with an empty cup or a full one" {
   tab.click("Make up in coppers")
   expect_bill_and_marks(tab, 52.0)
 }
+
+test "in a window of any shape, the longest bill and both marks show, however high the heap" {
+  set_time_limit(3m)
+  tab = open_shop()
+  (packet, count, spill_angle) =
+    each(("Grand Remnant", "Empty the cup", 70.0), ("Farthing Rambler", "Make up in coppers", 44.0))
+  for label in [packet, "Ask Miss Tippet", count] { tab.click(label) }
+  for width in [320, 390, 568, 700, 701, 800, 930, 1051, 1200, 1320, 1920] {
+    for height in [280, 375, 620, 750, 860, 1100] {
+      tab.resize(width, height)
+      expect_bill_and_marks(tab, spill_angle)
+    }
+  }
+}
