@@ -56,9 +56,18 @@ dt, dd { margin: 0; color: inherit; font: inherit }
 #prompt { position: absolute; inset: auto 0 2px; margin: 0; line-height: 1.3; white-space: nowrap; text-align: center; pointer-events: none }
 #prompt span { display: inline-block; padding: 2px 14px; border-radius: 16px; background: #33231fdd; color: var(--gleam) }
 
+/* The red marks are in the lowest third of the shop, and reach 28% of its height from the middle.
+   Where that leaves no room in the corner, the bill lies on its side above them. */
+@container (width < 770px) or (height < 300px) or ((width < 900px) and (aspect-ratio < 1.7)) {
+  #bill { bottom: max(36%, 100% - 190px); gap: 3px; width: min(370px, 100% - 10px); padding-block: 6px }
+  #bill dl { display: flex; justify-content: space-between }
+  #bill dl div { gap: .4em; border: 0 }
+}
+
 @media (max-width: 700px) {
   .patience { top: 8px; right: 8px; left: auto; width: 100px; font-size: .8rem }
   .slip { right: 5px; bottom: 6px; gap: 4px; width: 138px; padding: 6px 8px; font-size: .8rem }
+  #bill { bottom: max(36%, 100% - 170px); width: min(290px, 100% - 10px) }
   .slip button { min-height: 32px; padding-block: 0; font-size: .85rem }
   h2 { font-size: 1.1rem }
   .recall { top: 62px; right: 8px; font-size: .8rem }

@@ -1,10 +1,15 @@
-#stage { position: relative; outline: none }
+#stage {
+  position: relative;
+  height: clamp(320px, 100svh - 300px, 680px);
+  max-height: 100svh;
+  outline: none;
+  container-type: size;
+}
 
 canvas {
   display: block;
   width: 100%;
-  height: clamp(320px, 100svh - 300px, 680px);
-  max-height: 100svh;
+  height: 100%;
   user-select: none;
   -webkit-user-select: none;
 }
@@ -13,5 +18,5 @@ canvas {
 .flying { touch-action: none; cursor: pointer }
 
 @media (max-width: 700px) {
-  canvas { height: 84vw }
+  #stage { height: 84vw }
 }
