@@ -24,6 +24,8 @@ fn read_old(text: Str) -> Saved? { old_daybook.read(text) }
 live lines = daybook.oldest_first(@saved.all)
 live pages = Packet.all.map(packet => daybook.page(packet, @lines))
 
+pub live is_loading = @saved.is_loading
+
 pub live has_unreadable = @saved.is_unavailable
   or not @saved.unreadable.is_empty()
   or @lines.any(it => not it.is_sound())

@@ -30,14 +30,16 @@ pub view Tries() {
         "Something in the saved tries and spills couldn’t be read, and has been left out."
       </p>
     }
-    if @rows.is_empty() {
+    if records.is_loading {
+      <p>"Opening the daybook…"</p>
+    } else if @rows.is_empty() {
       <p>"None yet. Each try that you finish will race beside the next."</p>
     } else {
       <data_table.Table table={@table} label="Your ghosts">
         view cell(row, field) { <Cell row={row} field={field}/> }
       </data_table.Table>
     }
-    <Floor/>
+    if not records.is_loading { <Floor/> }
   </section>
 }
 
