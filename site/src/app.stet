@@ -31,8 +31,7 @@ const all_commands: List<Command<Shortcut>> = [
 live commands = all_commands.filter(it => it.id != :let_fly or game.is_exact)
 
 fn press_key(event: KeyEvent) {
-  if controls.side_of(event) is some(side)
-      and not (event.ctrl or event.alt or event.meta) {
+  if controls.side_of(event) is some(side) and not (event.ctrl or event.alt or event.meta) {
     controls.press(:key(event.code), side)
     if game.is_flying { event.prevent_default() }
   }

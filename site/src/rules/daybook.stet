@@ -135,11 +135,15 @@ pub fn Line.is_sound(self) -> Bool {
 
 // Every tab sorts the lines alike, whatever order they reached it in.
 pub fn oldest_first(lines: Map<Text, Line>) -> List<Line> {
-  places = lines.map((key, line) => {
-    (line.time, if line.note is :tried(tried) { tried.number } else { 0 }, copy key)
-  })
+  claim is_permutation(result, lines.values())
 
-  places.sorted().map(place => lines[place.2])
+  var keyed = lines.map((key, line) => (place_of(key, line), copy line))
+  keyed.sort_with((a, b) => a.0 < b.0)
+  keyed.map(it => it.1)
+}
+
+fn place_of(key: Str, line: Line) -> (Int, Int, Text) {
+  (line.time, if line.note is :tried(tried) { tried.number } else { 0 }, key)
 }
 
 spec fn spills_at(packet: Packet, lines: [Line]) -> [Spill] {
