@@ -50,7 +50,7 @@ fn add(packet: Packet, take note: Note) {
 }
 
 // A key that's taken is left as it is.
-pub fn save(key: Str, take line: Line) {
+fn save(key: Str, take line: Line) {
   if not @saved.all.has(key) and not @saved.unreadable.has(key) { @saved.set(key, line) }
 }
 

@@ -11,7 +11,7 @@ pub live is_on = @setting.value
 var audio: AudioContext? = none
 
 pub fn toggle() {
-  claim before Storage.set(_, key, _) { key != "daybook" }
+  claim before Storage.set(_, key, _) { key != "daybook" and key != "daybook.unread" }
 
   @setting.set(not @is_on)
 }

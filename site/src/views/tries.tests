@@ -178,7 +178,7 @@ test "two tabs that fly at once keep each other's tries" {
   for tab in tabs { expect text_of(tab, "#tries tbody b") == "2 | 1" }
 }
 
-// A test can't kill the browser. That can undo what's lately been saved in any area but :unsent.
+// A test can't kill the browser. That can undo what's lately been saved in the :local area.
 fn restart_after_crash(tab: BrowserTab) {
   for key in tab.stored_keys(:local) { tab.store(:local, key, none, is_heard: false) }
   tab.reload()
@@ -212,25 +212,21 @@ test "what an earlier build saved is carried over once, for every order" {
 test "two tabs that find an earlier build's save together carry it over whole, and once" {
   set_time_limit(3m)
   tries = [(2, 1300), (6, 1500), (7, 1400), (9, 1700), (10, 1600)].map(((number, ticks)) => {
-    json.fill(
-      `{"number":?,"coins":["shilling","sixpence"],"leans":[],"ticks":?,"outcome":"delivered"}`,
-      number,
-      ticks,
-    )
+    saved_try(number, ["shilling", "sixpence"], ticks)
   })
 
   floor = [5, 6, 7, 5, 6, 7].map(it => json.fill(`{"coin":"penny","depth":?,"across":2}`, it))
-  page = `{"tries":[` + tries.join(",") + `],"floor":[` + floor.join(",") + `]}`
 
   // Both tabs hear of the save at once.
   tabs = [open_shop(), open_shop()]
-  tabs[0].store(:unsent, "daybook", `{"pages":{"ribbon":` + page + `}}`)
+  tabs[0].store(:unsent, "daybook", saved_daybook(saved_page(tries, floor), `{}`))
   for tab in tabs {
     tab.reload()
     expect text_of(tab, "#tries tbody b") == "10 | 9 | 7 | 6 | 2"
     expect tab.texts(css("#tries tbody td:last-child")).map(it => it.first_bytes(5)).join(" ")
       == "16.00 17.00 14.00 15.00 13.00"
     expect text_of(tab, "#floor") == "On the floor for good: 6d (6 pennies)."
+    expect not tells_of_damage(tab)
   }
 }
 
