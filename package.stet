@@ -4,6 +4,6 @@ stet 56 sha384:658c0ceddce032c2ec93ad0d6c2df790ca35b82e3f3ce2910de0543e517042ed5
 limits site
   may connect to self
   // The daybook's lines are stored files, so no other code can sweep the floor or drop a try.
-  only site/src/records.stet may use Storage.set_file
+  only site/src/saves.stet may use Storage.set_file
 
 ui site/

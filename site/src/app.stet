@@ -4,6 +4,7 @@ import widgets/tabs
 import ./controls
 import ./game
 import ./records
+import ./saves
 import ./sound
 import ./views/drawer { Drawer }
 import ./views/notices { Notices }
@@ -14,8 +15,11 @@ import ./views/tools { Tools }
 import ./views/tries { Tries }
 
 // Nothing else writes a stored text, so an earlier build's daybook stays as it is. Today's is in
-// stored files, which package.stet leaves to records.stet alone.
+// stored files, which package.stet leaves to saves.stet alone.
 claim never uses Storage.set except [Storage.set_file, game.remember, sound.toggle]
+
+// Only booking and carrying over write a try or a spill.
+claim never uses saves.add_line except [records.add_try, records.add_spill, records.carry_over]
 
 type Shortcut = let_fly | call_back
 

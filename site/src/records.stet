@@ -7,9 +7,7 @@ import ./rules/daybook { Entries, Line, Note }
 import ./rules/flight { Flight }
 import ./rules/old_daybook { Saved }
 import ./rules/packets { Packet, Prize }
-
-// These outlast a browser that's killed. One that can't be saved stays, and goes with the next.
-live saved = storage.records<Line>("lines")
+import ./saves
 
 // Where two earlier builds kept the daybook, and set aside one that they couldn't read. These are
 // only read.
@@ -21,15 +19,13 @@ live old_saves = [@first.value, @first_aside.value, @second.value, @second_aside
 
 fn read_old(text: Str) -> Saved? { old_daybook.read(text) }
 
-live lines = daybook.oldest_first(@saved.all)
+live lines = daybook.oldest_first(saves.lines)
 live pages = Packet.all.map(packet => daybook.page(packet, @lines))
 
-pub live is_loading = @saved.is_loading
+pub live is_loading = saves.is_loading
 
-pub live has_unreadable = @saved.is_unavailable
-  or not @saved.unreadable.is_empty()
-  or @lines.any(it => not it.is_sound())
-  or @has_damaged_old_save
+pub live has_unreadable =
+  saves.has_unreadable_line or @lines.any(it => not it.is_sound()) or @has_damaged_old_save
 
 live has_damaged_old_save = @old_saves.any(it => it.is_damaged())
 
@@ -46,19 +42,14 @@ pub fn add_spill(packet: Packet, spill: Spill) { add(packet, :spilled(spill)) }
 fn add(packet: Packet, take note: Note) {
   // A new line comes last, even if the clock has been put back.
   time = max(Clock.now().ms(), @lines.last()?.time else 0)
-  save(page.uuid(), Line { packet, time, note })
-}
-
-// A key that's taken is left as it is.
-fn save(key: Str, take line: Line) {
-  if not @saved.all.has(key) and not @saved.unreadable.has(key) { @saved.set(key, line) }
+  saves.add_line(page.uuid(), Line { packet, time, note })
 }
 
 task carry_over {
-  run while not @saved.is_loading
+  run while not @is_loading
   restart on @old_saves
 
   for earlier in @old_saves {
-    for key, line in earlier.lines() { save(key, line) }
+    for key, line in earlier.lines() { saves.add_line(key, line) }
   }
 }

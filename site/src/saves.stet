@@ -1,0 +1,17 @@
+// The browser's stored files, which can only be read and added to. Anything in this module could
+// remove one, so it's kept to this, and app.stet says who may call it.
+import storage
+import ./rules/daybook { Line }
+
+// These outlast a browser that's killed. One that can't be saved stays, and goes with the next.
+live saved_lines = storage.records<Line>("lines")
+
+pub live lines = @saved_lines.all
+pub live is_loading = @saved_lines.is_loading
+pub live has_unreadable_line = @saved_lines.is_unavailable or not @saved_lines.unreadable.is_empty()
+
+// A key that's taken is left as it is.
+pub fn add_line(key: Str, take line: Line) {
+  if @saved_lines.all.has(key) or @saved_lines.unreadable.has(key) { return }
+  @saved_lines.set(key, line)
+}
