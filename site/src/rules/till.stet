@@ -59,3 +59,42 @@ pub fn Till.make_up(self, sum: Int, start: [Coin], metal: Metal) -> List<Coin>? 
     (worth(other_metal), coins.size)
   })
 }
+
+pub fn Till.of(coins: [Coin]) -> Till {
+  claim every kind: Coin { result.stock(kind) == count_of(coins, kind) }
+
+  Till.counted(kind => count_of(coins, kind))
+}
+
+fn Till.counted(count: fn(Coin) -> Int) -> Till {
+  Till {
+    farthings: u8(count(:farthing)),
+    halfpennies: u8(count(:halfpenny)),
+    pennies: u8(count(:penny)),
+    threepences: u8(count(:threepence)),
+    sixpences: u8(count(:sixpence)),
+    shillings: u8(count(:shilling)),
+  }
+}
+
+// All of its coins, from the largest down.
+pub fn Till.coins(self) -> List<Coin> {
+  claim every kind: Coin { count_of(result, kind) == @stock(kind) }
+
+  Coin.all.reversed().flat_map(kind => List.filled(@stock(kind), kind))
+}
+
+pub fn Till.worth(self) -> Int { worth(@coins()) }
+
+pub fn Till.plus(self, more: Till) -> Till {
+  claim every kind: Coin { result.stock(kind) == @stock(kind) + more.stock(kind) }
+
+  Till.counted(kind => @stock(kind) + more.stock(kind))
+}
+
+// The coins that it has and `other` lacks.
+pub fn Till.beyond(self, other: Till) -> Till {
+  claim every kind: Coin { result.stock(kind) == max(@stock(kind) - other.stock(kind), 0) }
+
+  Till.counted(kind => max(@stock(kind) - other.stock(kind), 0))
+}
