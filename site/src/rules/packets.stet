@@ -1,5 +1,6 @@
 // The six orders, each of which is printed as a packet of sweet peas.
 import json { Json }
+import ./books { float }
 import ./cashier { Plan }
 import ./layouts
 import ./money { Coin }
@@ -79,6 +80,9 @@ pub fn Packet.order(self) -> Order {
     }
   }
 }
+
+// The order as it's flown in a day's trading. No till in a day holds more of a coin than the float.
+pub fn Packet.day_order(self) -> Order { Order { ..@order(), till: float } }
 
 // How Miss Tippet fills the order.
 pub fn Packet.plan(self) -> Plan {
