@@ -34,3 +34,22 @@ pub fn quickest(packet: Packet, till: Till) -> List<Coin>? {
 
   none
 }
+
+// A proof sees a constant's value and not how it was worked out, so this type says what it means.
+type Trial { packet: Packet }
+  claim delivers(@packet, @packet.plan().coins)
+
+const trials: List<Trial?> = Packet.all.map(try_usual)
+
+fn try_usual(packet: Packet) -> Trial? {
+  if delivers(packet, packet.plan().coins) { Trial { packet } } else { none }
+}
+
+// Her usual handful is always a way out, once the till has its coins.
+pub proof fn usual_is_delivered(packet: Packet) {
+  claim delivers(packet, packet.plan().coins)
+
+  if trials[Int(packet)] is some(trial) { was_tried(trial) }
+}
+
+proof fn was_tried(trial: Trial) { claim delivers(trial.packet, trial.packet.plan().coins) }

@@ -1,0 +1,172 @@
+// A day's trading: the six orders in turn, one flight each, from one till.
+import json { Json }
+import ./books { Books, float }
+import ./cargo { Spill }
+import ./daybook { Try }
+import ./flight { Flight, Lean, Outcome }
+import ./money { Coin, count_of, worth }
+import ./notebook
+import ./order { ticks_per_second }
+import ./packets { Packet, Prize }
+import ./till { Till }
+
+pub const trip_ticks = 10 * ticks_per_second
+
+// How one customer was served. `fetched` came from the safe as she stepped up, and `outcome` is
+// none if the cup was called back.
+pub data Visit {
+  packet: Packet,
+  fetched: List<Coin>,
+  coins: List<Coin>,
+  spilled: List<Coin>,
+  leans: List<Lean>,
+  ticks: Int,
+  outcome: Outcome?,
+}
+
+pub Visit is Json
+
+fn Visit.has_arrived(self) -> Bool { @outcome is some(:delivered | :late | :short) }
+
+// What her flight adds to the day's time.
+pub fn Visit.time(self) -> Int {
+  if @outcome is some(:delivered | :late) { @ticks } else { 2 * Int(@packet.order().patience) }
+}
+
+fn time_to_fetch(coins: [Coin]) -> Int {
+  if coins.is_empty() { 0 } else { trip_ticks }
+}
+
+// It's none if the cup was called back.
+pub fn Visit.replay(self) -> Flight? {
+  Try { number: 0, coins: @coins, leans: @leans, ticks: @ticks, outcome: try @outcome }.replay(
+    @packet.day_order()
+  )
+}
+
+// A save that was edited may have an ending that doesn't go with its time or its spills.
+fn Visit.is_sound(self) -> Bool {
+  patience = Int(@packet.order().patience)
+  match @outcome {
+    some(:delivered) => @spilled.is_empty() and 0 < @ticks <= patience
+    some(:late) => @spilled.is_empty() and patience < @ticks <= 2 * patience
+    some(:short) => not @spilled.is_empty()
+    some(:abandoned) | none => true
+  }
+}
+
+// A customer at the counter, before any coin is counted out for her. `choice` is Miss Tippet's.
+pub type Turn {
+  pub readonly packet: Packet,
+  pub readonly fetched: List<Coin>,
+  pub readonly books: Books,
+  pub readonly choice: List<Coin>,
+}
+
+pub fn Turn.launch(self, coins: [Coin]) -> Flight? {
+  if not @books.till.can_supply(coins) { return none }
+  flight.launch(@packet.day_order(), coins)
+}
+
+// The books while these coins are being counted, or flown.
+pub fn Turn.books_with(self, coins: [Coin], spills: [Spill]) -> Books {
+  var now = copy @books
+  now.count_out(coins)
+  now.spill(spills.map(it => it.coin))
+  now
+}
+
+// A cup that's still flying counts as called back.
+pub fn Turn.ended_by(self, cup: Flight) -> Visit {
+  Visit {
+    packet: @packet,
+    fetched: @fetched,
+    coins: cup.cargo.launched,
+    spilled: cup.cargo.spills.map(it => it.coin),
+    leans: cup.leans,
+    ticks: cup.ticks,
+    outcome: cup.outcome(),
+  }
+}
+
+// The day as its latest customer left it.
+pub type Day { pub readonly visits: List<Visit> = [], pub readonly books: Books = Books() }
+
+pub fn Day.new() -> Day { Day {} }
+
+// It's none unless a day could have gone that way.
+pub fn Day.of(visits: [Visit]) -> Day? {
+  var day = Day()
+  for visit in visits {
+    if not day.serve(visit) { return none }
+  }
+
+  day
+}
+
+// Those who haven't been served, in turn.
+pub fn Day.waiting(self) -> List<Packet> { Packet.all[@visits.size..] }
+
+pub fn Day.is_over(self) -> Bool { @visits.size == Packet.all.size }
+
+// The coins of Miss Tippet's usual handful that the till hasn't got.
+fn lacking(packet: Packet, till: Till) -> List<Coin> {
+  Till.of(packet.plan().coins).beyond(till).coins()
+}
+
+// The next customer steps up, and Miss Tippet goes to the safe if she has to.
+pub fn Day.turn(self) -> Turn? {
+  packet = try Packet.all.get(@visits.size)
+  if notebook.quickest(packet, @books.till) is some(choice) {
+    return Turn { packet, fetched: [], books: @books, choice }
+  }
+
+  fetched = lacking(packet, @books.till)
+  var topped_up = copy @books
+  topped_up.fetch(fetched)
+
+  // The notebook has her usual handful, but that isn't left to it.
+  choice = notebook.quickest(packet, topped_up.till) else packet.plan().coins
+  Turn { packet, fetched, books: topped_up, choice }
+}
+
+// Books the next customer's visit. It returns false if that couldn't have happened.
+pub fn Day.serve(edit self, visit: Visit) -> Bool {
+  if Packet.all.get(@visits.size) != visit.packet or not visit.is_sound() { return false }
+  if not visit.fetched.is_empty() and visit.fetched != lacking(visit.packet, @books.till) {
+    return false
+  }
+
+  var after = copy @books
+  after.fetch(visit.fetched)
+  if worth(visit.coins) != visit.packet.order().change() or not after.till.can_supply(visit.coins) {
+    return false
+  }
+
+  after.count_out(visit.coins)
+  if not after.cup.can_supply(visit.spilled) { return false }
+  after.spill(visit.spilled)
+  if visit.has_arrived() { after.hand_over() } else { after.take_back() }
+  @books = after
+  @visits.push(visit)
+  true
+}
+
+// The day's time as this many customers had left.
+pub fn Day.time_after(self, customers: Size) -> Int {
+  @visits[..customers].sum(it => time_to_fetch(it.fetched) + it.time())
+}
+
+pub fn Day.time(self) -> Int { @time_after(@visits.size) }
+
+pub fn Day.time_at(self, turn: Turn) -> Int { @time() + time_to_fetch(turn.fetched) }
+
+// The slowest day that wins each of the first two prizes.
+pub const first_prize_ticks = 125 * ticks_per_second
+pub const second_prize_ticks = 140 * ticks_per_second
+
+pub fn Day.prize(self) -> Prize? {
+  if not @is_over() or @visits.any(it => it.outcome != :delivered) { return none }
+  if @time() <= first_prize_ticks { return :first }
+  if @time() <= second_prize_ticks { :second } else { :third }
+}

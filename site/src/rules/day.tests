@@ -1,0 +1,222 @@
+import random
+import ./cashier { Plan }
+import ./days { after_asking, after_sending, farthingless, send, thrifty, turn_of }
+import ./money { price }
+import ./order { Order }
+
+const coppers = List.filled(18, Coin.penny)
+
+test "a thrifty day wins first prize without the safe" {
+  day = after_sending(thrifty)
+  expect day.visits.map(it => it.time()) == [1358, 2504, 1201, 2073, 2121, 2917]
+  expect day.time() == 12174 and day.prize() == :first and day.turn() is none
+  expect day.books.from_safe == Till {}
+  expect [day.books.with_customers, day.books.till].map(it => price(it.worth()))
+    == ["9s 7¼d", "4¾d"]
+}
+
+test "asking Miss Tippet every time costs a trip to the safe, and wins second prize" {
+  day = after_asking(6)
+  expect day.visits[0].coins == List.filled(3, Coin.sixpence)
+  expect day.visits.map(it => it.time()) == [1184, 2503, 1201, 2073, 2559, 2865]
+  expect day.visits[5].fetched == [Coin.sixpence, :threepence, :farthing]
+  expect day.time() == 13385 and day.prize() == :second
+  expect [day.books.from_safe, day.books.with_customers, day.books.till].map(
+    it => price(it.worth())
+  ) == ["9¼d", "9s 7¼d", "1s 2d"]
+}
+
+test "she fetches a farthing when the change can't be made" {
+  day = after_sending(farthingless)
+  expect day.visits.map(it => it.time()) == [1486, 2507, 1202]
+  expect turn_of(day).fetched == [Coin.farthing] and day.time_at(turn_of(day)) == 6195
+  expect price(turn_of(day).books.till.worth()) == "5s 7¾d"
+}
+
+test "she goes to the safe when every handful would be late, and a late one wins no prize" {
+  var day = after_sending([
+    Till { pennies: 18 },
+    Till { pennies: 11, halfpennies: 9 },
+    Till { sixpences: 1, threepences: 1, pennies: 10 },
+  ])
+  expect not day.books.till.ways_to_make(97, []).is_empty()
+  expect turn_of(day).fetched == List.filled(3, Coin.penny) and turn_of(day).books.till.pennies == 6
+
+  before = day.time_at(turn_of(day))
+  send(edit day, [:shilling, :shilling, :farthing])
+  expect day.visits[3].outcome == :late and day.time() == before + 2457
+  while day.turn() is some(turn) { send(edit day, turn.choice) }
+  expect day.is_over() and day.prize() is none
+}
+
+// Mrs Pym's coppers, swung until this many have fallen.
+fn spilling(pennies: Int) -> Flight {
+  var cup = turn_of(Day()).launch(coppers) else panic("that can't be launched")
+  while cup.cargo.spills.size < pennies {
+    cup.step(if cup.ticks / 120 % 2 == 0 { :left } else { :right })
+  }
+
+  cup
+}
+
+fn after_flight(cup: Flight) -> Day {
+  Day.of([turn_of(Day()).ended_by(cup)]) else panic("the flight was refused")
+}
+
+test "a customer keeps short change, and it costs twice her patience" {
+  var cup = spilling(3)
+  while cup.outcome() is none { cup.step(cashier.steer(cup, Packet.ribbon.plan().route)) }
+  day = after_flight(cup)
+  expect day.books.with_customers == Till { pennies: 15 } and day.books.spilled.pennies == 3
+  expect day.time() == 4800 and day.books.till.pennies == 24
+}
+
+test "a cup that's called back, or given up on, returns what it hasn't spilled" {
+  var cup = spilling(1)
+  if each(false, true) {
+    for _ in 0..4800 { cup.step(none) }
+    expect cup.outcome() == :abandoned
+  }
+
+  day = after_flight(cup)
+  expect day.books.till == Till { ..float, pennies: 42 - u8(cup.cargo.spills.size) }
+  expect day.books.with_customers == Till {} and day.time() == 4800
+  expect turn_of(day).packet == :muslin
+}
+
+test "the silver that Mrs Pym was given can't be launched again" {
+  turn = turn_of(after_asking(1))
+  silver: List<Coin> = [:sixpence, :sixpence, :threepence, :halfpenny]
+  expect turn.packet.day_order().accepts(silver) and turn.launch(silver) is none
+}
+
+test "the prizes go up to 125 and 140 seconds" {
+  (ticks, prize) = each((12500, Prize.first), (12501, :second), (14000, :second), (14001, :third))
+  var visits = copy after_sending(thrifty).visits, extra = ticks - 12174
+  for edit visit in visits {
+    delay = min(extra, visit.packet.order().patience - visit.ticks)
+    visit.ticks += delay
+    extra -= delay
+  }
+
+  expect Day.of(visits)?.time() == ticks and Day.of(visits)?.prize() == prize
+  expect Day.of(visits[..5]) is some(unfinished) and unfinished.prize() is none
+}
+
+test "one late or short cup costs the prize, however quick the rest were" {
+  var visits = copy after_sending(thrifty).visits
+  visits[2] = each(
+    Visit { ..visits[2], outcome: :late, ticks: 1901 },
+    Visit { ..visits[2], outcome: :short, spilled: [:penny] },
+  )
+  expect Day.of(visits) is some(day) and day.is_over() and day.prize() is none
+}
+
+test "a visit that couldn't have happened is refused" {
+  visits = after_sending(thrifty).visits
+  first = visits[0]
+  wrong = each(
+    Visit { ..first, packet: :muslin },
+    Visit { ..first, coins: [:shilling] },
+    Visit { ..first, coins: List.filled(36, Coin.halfpenny) },
+    Visit { ..first, fetched: List.filled(300, Coin.shilling) },
+    Visit { ..first, spilled: [:penny] },
+    Visit { ..first, spilled: List.filled(300, Coin.penny), outcome: :short },
+    Visit { ..first, outcome: :short },
+    Visit { ..first, outcome: :late },
+    Visit { ..first, outcome: :late, ticks: Int.max_value() },
+    Visit { ..first, ticks: 0 },
+    Visit { ..first, ticks: 2401 },
+  )
+  expect Day.of([first]) is not none and Day.of([wrong]) is none
+  expect Day.of(visits + [first]) is none
+}
+
+// A plain model of the ticket. It keeps the till as a heap of coins, and never looks in the
+// notebook. `times` saves flying a handful twice.
+type Model { heap: List<Coin> = [], clock: Int = 0, times: Map<(Packet, List<Coin>), Int?> = Map() }
+
+fn Model.quickest(edit self, packet: Packet) -> List<Coin>? {
+  sale = Order { ..packet.order(), till: Till.of(@heap) }
+  var timed = List<(Int, List<Coin>)>()
+  for coins in sale.till.ways_to_make(sale.change(), []) {
+    if not @times.has((packet, coins)) {
+      cup = cashier.fly(sale, Plan { ..packet.plan(), coins }) else panic("the till has those")
+      @times[(packet, coins)] = if cup.outcome() == :delivered { some(cup.ticks) } else { none }
+    }
+
+    if @times[(packet, coins)] is some(ticks) { timed.push((ticks, coins)) }
+  }
+
+  timed.min_by(it => (it.0, it.1.size))?.1
+}
+
+// Returns what was fetched.
+fn Model.step_up(edit self, packet: Packet) -> List<Coin> {
+  if @quickest(packet) is not none { return [] }
+  var fetched = List<Coin>()
+  for kind in Coin.all.reversed() {
+    while count_of(@heap, kind) < count_of(packet.plan().coins, kind) {
+      fetched.push(kind)
+      @heap.push(kind)
+    }
+  }
+
+  @clock += 1000
+  fetched
+}
+
+fn Model.settle(edit self, cup: Flight) {
+  has_arrived = cup.track.depth >= cup.order.course.length()
+  for coin in cup.cargo.launched {
+    _ = @heap.remove(@heap.find(coin) else panic("it's not there"))
+  }
+
+  if not has_arrived { @heap.extend(cup.cargo.aboard) }
+  is_whole = has_arrived and cup.cargo.spills.is_empty()
+  @clock += if is_whole { cup.ticks } else { 2 * Int(cup.order.patience) }
+}
+
+// Swings to and fro for a while, and then calls the cup back, leaves it alone, or steers it home.
+fn fly_anyhow(turn: Turn, edit dice: random.Rng) -> Flight {
+  ways = turn.books.till.ways_to_make(turn.packet.order().change(), [])
+  var cup = turn.launch(ways[dice.below(ways.size)]) else panic("the till has those coins")
+  for tick in 0..dice.below(8) * 120 {
+    cup.step(if tick / 120 % 2 == 0 { :left } else { :right })
+  }
+
+  finish = dice.below(6)
+  route = turn.packet.plan().route
+  while finish > 0 and cup.outcome() is none {
+    cup.step(if finish > 1 { cashier.steer(cup, route) } else { none })
+  }
+
+  cup
+}
+
+test "two hundred days that are played anyhow all go as the model does" {
+  set_time_limit(3m)
+  var model = Model {}, dice = random.new(1), seen = Set<(Outcome?, Bool)>()
+  for _ in 0..200 {
+    var day = Day()
+    model.heap = float.coins()
+    model.clock = 0
+    for index, packet in Packet.all {
+      turn = turn_of(day)
+      expect turn.fetched == model.step_up(packet) and turn.choice == model.quickest(packet)
+      expect turn.books.till == Till.of(model.heap) and day.time_at(turn) == model.clock
+
+      cup = fly_anyhow(turn, edit dice)
+      model.settle(cup)
+      expect day.serve(turn.ended_by(cup))
+      expect day.books.till == Till.of(model.heap) and day.time() == model.clock
+      expect day.visits[index].replay() == if cup.outcome() is none { none } else { some(cup) }
+      seen.add((cup.outcome(), turn.fetched.is_empty()))
+    }
+
+    expect Day.of(json.decode<List<Visit>>(json.encode(day.visits))) == day
+  }
+
+  // Each of the five endings came up, both after a trip to the safe and without one.
+  expect seen.size == 10
+}
