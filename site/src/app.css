@@ -14,10 +14,19 @@ h1 i { color: var(--stem); font-weight: normal }
 
 aside { display: grid; grid-template-columns: repeat(auto-fit, min(340px, 100%)); gap: 12px 22px; place-content: center; align-items: start }
 
-.counter { overflow: hidden; border: 5px solid #4d281e; border-radius: 10px; background: #4d281e; box-shadow: var(--lifted) }
+.counter { container-type: inline-size; overflow: hidden; border: 5px solid #4d281e; border-radius: 10px; background: #4d281e; box-shadow: var(--lifted) }
+
+/* The shop gives up as much height as the queue takes, so that the till stays in view. */
+.counter:has(:global(#queue)) { --queue-height: 54px }
+.counter:has(:global(#safe span)) { --queue-height: 80px }
 
 @media (max-width: 1050px) {
   main { padding: 8px }
   .course { grid-template-columns: minmax(0, 1fr) }
   h1 { font-size: 1.5rem }
+}
+
+@media (max-width: 700px) {
+  header { row-gap: 5px }
+  .course { margin-top: 6px }
 }

@@ -6,10 +6,13 @@ import ./game
 import ./records
 import ./saves
 import ./sound
+import ./trading
 import ./views/drawer { Drawer }
 import ./views/notices { Notices }
 import ./views/packet { SeedPacket }
+import ./views/queue { Queue }
 import ./views/rack { Rack }
+import ./views/shop_sign { ShopSign }
 import ./views/stage { Stage }
 import ./views/tools { Tools }
 import ./views/tries { Tries }
@@ -52,11 +55,13 @@ view Page() {
   <main class="light" on.keydown={press_key(event)} on.keyup={controls.release(:key(event.code))}>
     <header>
       <h1>"Exact Change " <i>"by Wire"</i></h1>
+      <ShopSign/>
       <Rack/>
       <Tools/>
     </header>
     <tabs.Panel id="packets" class="course">
       <div class="counter">
+        if trading.is_open { <Queue/> }
         <Stage><Notices/></Stage>
         <Drawer/>
       </div>

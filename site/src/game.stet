@@ -4,7 +4,9 @@ import ./art/scene { Ghost, Scene }
 import ./art/spills
 import ./controls
 import ./records
-import ./rules/cashier
+import ./rules/books { Books }
+import ./rules/cashier { Plan }
+import ./rules/day { Turn }
 import ./rules/flight { Flight }
 import ./rules/money { Coin }
 import ./rules/order { ticks_per_second }
@@ -12,6 +14,7 @@ import ./rules/packets { Packet }
 import ./rules/till { Metal }
 import ./rules/track
 import ./sound
+import ./trading
 
 // The clock runs on for this many ticks after a flight, so that the cup can come to rest.
 const settling_ticks = 300
@@ -19,7 +22,11 @@ const settling_ticks = 300
 // A hidden tab gets no frames. Counting a long gap as this many milliseconds pauses the flight.
 const longest_frame = 100.0
 
-pub var packet = remembered_packet() else Packet.ribbon
+var chosen_packet = remembered_packet() else Packet.ribbon
+
+// In a day, the customer at the counter. She stays until her receipt is put away.
+pub var turn: Turn? = none
+
 pub var coins: List<Coin> = []
 pub var cup: Flight? = none
 pub var is_racing_cashier = false
@@ -30,11 +37,27 @@ var ghosts: List<Ghost> = []
 // The ticks since the launch, with their fraction.
 var clock = 0.0
 
-pub live sale = @packet.order()
+pub live packet = if trading.is_open { @turn?.packet else Packet.remnant } else { @chosen_packet }
+pub live sale = if trading.is_open { @packet.day_order() } else { @packet.order() }
+live till = @turn?.books.till else @sale.till
 pub live entries = records.of(@packet)
 pub live is_exact = @sale.accepts(@coins)
 pub live outcome = @cup?.outcome()
 pub live is_flying = @cup is not none and @outcome is none
+
+// In a day, the customer whose flight is still to be booked.
+live unserved = if @outcome is none { @turn } else { none }
+pub live is_till_shut = trading.is_open and @unserved is none
+
+pub live day_time =
+  if @unserved is some(turn) { trading.today.time_at(turn) } else { trading.today.time() }
+
+// Where the day's coins are at this moment.
+pub live day_books: Books =
+  @unserved?.books_with(@coins, @cup?.cargo.spills else []) else trading.today.books
+
+// How Miss Tippet would fill the order from this till.
+live her_plan = Plan { ..@packet.plan(), coins: @turn?.choice else @packet.plan().coins }
 
 // The cup on the wire is for the packet in hand, and was launched with the coins that were counted.
 tested claim if @cup is some(cup) { cup.order == @sale and cup.cargo.launched == @coins }
@@ -42,12 +65,17 @@ tested claim if @cup is some(cup) { cup.order == @sale and cup.cargo.launched ==
 // Whatever it has spilled is already on this packet's floor.
 tested claim if @cup is some(cup) { cup.cargo.spills.all(spill => @entries.floor.has(spill)) }
 
+// In a day, the coins that are counted or flying came from the till as the day has left it.
+tested claim if @unserved is some(turn) { trading.today.turn() == turn and @till.can_supply(@coins) }
+
 // This is apart from `entries`, so that a spill doesn't have every try flown again.
 live tries = @entries.tries
 
-pub live replays = @tries.filter_map(it => {
+live try_replays = @tries.filter_map(it => {
   Ghost { label: "{it.number}", color: color_of_try(it.number), flight: try it.replay(@sale) }
 })
+
+pub live replays = if trading.is_open { trading.replays(@packet) } else { @try_replays }
 
 pub fn color_of_try(number: Int) -> Literal {
   inks.of_ghost(number, @tries.last()?.number else number)
@@ -68,11 +96,26 @@ pub live picture = Scene {
 }
 
 pub fn choose(chosen: Packet) {
-  if chosen == @packet { return }
-  empty_cup()
-  @packet = chosen
-  @is_racing_cashier = false
+  if chosen == @packet and not trading.is_open { return }
+  call_back()
+  trading.set_aside()
+  @chosen_packet = chosen
+  step_up()
   remember(chosen)
+}
+
+pub fn open_day() {
+  if trading.is_open { return }
+  trading.open()
+  step_up()
+}
+
+// Clears the desk for a new order, which in a day is the next customer's.
+fn step_up() {
+  clear_wire()
+  @coins = []
+  @is_racing_cashier = false
+  @turn = if trading.is_open { trading.today.turn() } else { none }
 }
 
 // Each tab keeps its own packet. If storage is full, a reload only goes back to an earlier one.
@@ -91,7 +134,7 @@ fn count_out(take handful: List<Coin>) {
 }
 
 pub fn add_coin(coin: Coin) {
-  if @sale.till.left(coin, @coins) == 0 { return }
+  if @till.left(coin, @coins) == 0 { return }
   count_out(@coins + [coin])
   sound.clink(coin)
 }
@@ -105,26 +148,27 @@ pub fn empty_cup() { count_out([]) }
 
 // Finishes the count. If there's nothing to finish, or no way to, it starts from an empty cup.
 pub fn make_up(metal: Metal) {
-  (till, change) = (@sale.till, @sale.change())
-  topped_up = if @is_exact { none } else { till.make_up(change, @coins, metal) }
+  change = @sale.change()
+  topped_up = if @is_exact { none } else { @till.make_up(change, @coins, metal) }
   count_out(
-    topped_up else till.make_up(change, [], metal) else panic("every till can make its change")
+    topped_up else @till.make_up(change, [], metal) else panic("every till can make its change")
   )
   sound.pour(@coins)
 }
 
-// Miss Tippet counts out her own handful, and flies as a ghost until another packet is chosen.
+// Miss Tippet counts out her own handful, and flies as a ghost until there's another order.
 pub fn ask_cashier() {
-  count_out(@packet.plan().coins)
+  count_out(@her_plan.coins)
   sound.pour(@coins)
   @is_racing_cashier = true
 }
 
 pub fn let_fly() {
-  if @is_flying { return }
-  @cup = flight.launch(@sale, @coins) else return
+  if @is_flying or @is_till_shut { return }
+  launched = if @turn is some(turn) { turn.launch(@coins) } else { flight.launch(@sale, @coins) }
+  @cup = launched else return
   @ghosts = @replays
-  if @is_racing_cashier and cashier.fly(@sale, @packet.plan()) is some(hers) {
+  if @is_racing_cashier and cashier.fly(@sale, @her_plan) is some(hers) {
     @ghosts.push(Ghost { label: "T", color: "#fff", flight: hers })
   }
 
@@ -134,8 +178,17 @@ pub fn let_fly() {
   Window.scroll_into_view("shop")
 }
 
-// Brings the cup back to the desk.
+// Brings the cup back to the desk. In a day that was her one flight, so the next customer steps up.
 pub fn call_back() {
+  if @cup is some(cup) and @turn is some(turn) {
+    if @is_flying { trading.serve(turn.ended_by(cup)) }
+    step_up()
+  } else {
+    clear_wire()
+  }
+}
+
+fn clear_wire() {
   @cup = none
   @ghosts = []
   @clock = 0.0
@@ -171,7 +224,12 @@ fn catch_up() {
   }
 
   if flying.outcome() is some(ending) {
-    records.add_try(@packet, flying)
+    if @turn is some(turn) {
+      trading.serve(turn.ended_by(flying))
+    } else {
+      records.add_try(@packet, flying)
+    }
+
     sound.of_outcome(ending)
   }
 

@@ -1,5 +1,10 @@
 // What the page tests do as a player.
 import test_tabs { BrowserTab, css, open_tab, wait }
+import ./rules/cashier { Plan }
+import ./rules/course { Side }
+import ./rules/flight { Flight }
+import ./rules/money { Coin }
+import ./rules/packets { Packet }
 
 // Ten frames a second is the fewest at which the flight keeps up with the clock, and a small window
 // is quicker to paint. The shop is then 700 pixels by 320.
@@ -40,3 +45,69 @@ pub fn swing_wildly(tab: BrowserTab) {
 
   tab.key_down("left")
 }
+
+fn lean_in(flown: Flight, tick: Int) -> Side? { flown.leans.last_where(it => it.tick <= tick)?.side }
+
+// Presses a flight's keys from one tick to another, each at its very tick.
+pub fn press_keys(tab: BrowserTab, flown: Flight, from: Int, end: Int) {
+  var tick = from
+  while tick < end {
+    (held, lean) = (lean_in(flown, tick - 1), lean_in(flown, tick))
+    if lean != held {
+      if held is some(side) { tab.key_up(side.name) }
+      if lean is some(side) { tab.key_down(side.name) }
+    }
+
+    // Frames are slow, so each is ten ticks wherever that fits.
+    gap = min(flown.leans.first_where(it => it.tick > tick)?.tick else end, end) - tick
+    is_coarse = tick % 10 == 0 and gap >= 10
+    ticks = if is_coarse { gap / 10 * 10 } else { min(gap, 10 - tick % 10) }
+    tab.set_frame_rate(if is_coarse { 10 } else { 100 })
+    wait(10ms * ticks)
+    tick += ticks
+  }
+}
+
+pub fn open_day() -> BrowserTab {
+  tab = open_shop()
+  tab.click("Open for the day")
+  tab
+}
+
+pub fn count_in(tab: BrowserTab, coins: [Coin]) {
+  for coin in coins { tab.click("Add a {coin.name}") }
+}
+
+// Lets fly the coins that have been counted in a day, and steers them as Miss Tippet would. That
+// takes many frames, so the window is tiny meanwhile.
+pub fn steer_home(tab: BrowserTab, packet: Packet, coins: [Coin]) {
+  hers = cashier.fly(packet.day_order(), Plan { coins, route: packet.plan().route })
+    else panic("that isn't the change")
+  tab.click("Let fly")
+  tab.resize(320, 100)
+  press_keys(tab, hers, 0, hers.ticks)
+  if lean_in(hers, hers.ticks) is some(side) { tab.key_up(side.name) }
+
+  // The next flight has to start on a tenth of a second, as the frames do.
+  wait(10ms * (10 - hers.ticks % 10))
+  tab.set_frame_rate(10)
+  tab.resize(726, 620)
+}
+
+// Sends Mrs Pym 18 pennies, and swings them until just after one has left the cup.
+pub fn spill_a_penny(tab: BrowserTab) {
+  send(tab, "coppers")
+  for (key, time) in [("left", 1200ms), ("right", 1200ms), ("left", 1200ms), ("right", 1s)] {
+    tab.key_down(key)
+    wait(time)
+    tab.key_up(key)
+  }
+}
+
+// How many of each coin the drawer shows, from the farthing up.
+pub fn drawer_of(tab: BrowserTab) -> Text {
+  tab.texts(css(".drawer small")).join(" ").replace(" left", "")
+}
+
+// The customer at the counter, and the day's time.
+pub fn counter_of(tab: BrowserTab) -> Text { text_of(tab, "#clock b, .patience b") }

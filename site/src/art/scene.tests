@@ -1,7 +1,7 @@
 // These fly a cup by the rules, press the same keys on the page, and read the shop's pixels in the
 // very frame that takes a branch.
 import test_tabs { BrowserTab, TestColor, css, wait }
-import ../player { open_shop, send, text_of }
+import ../player { open_shop, press_keys, send, text_of }
 import ../rules/cargo { Spill }
 import ../rules/cashier
 import ../rules/order { stopwatch }
@@ -41,7 +41,7 @@ fn tick_of_fork(flown: Flight, bay: Int) -> Int {
 }
 
 // A tab that's pressing a flight's keys, and has got as far as `tick`.
-type Rerun { tab: BrowserTab, flown: Flight, tick: Int = 0, held: Side? = none }
+type Rerun { tab: BrowserTab, flown: Flight, tick: Int = 0 }
 
 fn Rerun.new(packet: Packet, metal: Metal, flown: Flight) -> Rerun {
   tab = open_shop()
@@ -51,24 +51,8 @@ fn Rerun.new(packet: Packet, metal: Metal, flown: Flight) -> Rerun {
 }
 
 fn Rerun.play_to(edit self, end: Int) {
-  while @tick < end {
-    lean = @flown.leans.last_where(it => it.tick <= @tick)?.side
-    if lean != @held {
-      if @held is some(side) { @tab.key_up(side.name) }
-      if lean is some(side) { @tab.key_down(side.name) }
-      @held = lean
-    }
-
-    // Frames are slow, so each is ten ticks wherever that fits.
-    next = min(@flown.leans.first_where(it => it.tick > @tick)?.tick else end, end)
-    gap = next - @tick
-    is_coarse = @tick % 10 == 0 and gap >= 10
-    ticks = if is_coarse { gap / 10 * 10 } else { min(gap, 10 - @tick % 10) }
-    @tab.set_frame_rate(if is_coarse { 10 } else { 100 })
-    wait(10ms * ticks)
-    @tick += ticks
-  }
-
+  press_keys(@tab, @flown, @tick, end)
+  @tick = max(@tick, end)
   expect text_of(@tab, "[role=timer]") == "{stopwatch(@flown.order.patience - end)} left"
 }
 

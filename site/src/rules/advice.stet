@@ -93,7 +93,7 @@ fn on_sleeves(cup: Flight) -> Tip? {
 
 fn on_weight(cup: Flight, packet: Packet) -> Tip? {
   excess = grams(cup.cargo.launched) - grams(packet.plan().coins)
-  if excess.abs() <= near_enough_grams or matches_par(cup.cargo.launched, packet) { return none }
+  if excess.abs() <= near_enough_grams or matches_par(cup, packet) { return none }
   if excess > 0.0 {
     Tip { heading: "Sow thinly.", body: "This variety comes up sooner with less copper." }
   } else {
@@ -102,8 +102,8 @@ fn on_weight(cup: Flight, packet: Packet) -> Tip? {
 }
 
 // Miss Tippet's handful is a good one, but another may do as well in her hands.
-fn matches_par(coins: [Coin], packet: Packet) -> Bool {
-  cashier.fly(packet.order(), Plan { ..packet.plan(), coins }) is some(hers)
+fn matches_par(cup: Flight, packet: Packet) -> Bool {
+  cashier.fly(cup.order, Plan { ..packet.plan(), coins: cup.cargo.launched }) is some(hers)
     and hers.outcome() == :delivered
     and hers.ticks <= packet.par()
 }

@@ -34,6 +34,13 @@ fn flown_her_way(packet: Packet, coins: [Coin]) -> Flight {
     else panic("that isn't the change")
 }
 
+test "a quick handful that only a day's till can make isn't told to change its weight" {
+  coins: List<Coin> = [:sixpence, :threepence, :penny, :farthing, :farthing, :farthing]
+  cup = cashier.fly(Packet.rambler.day_order(), Plan { ..Packet.rambler.plan(), coins })
+    else panic("that isn't the change")
+  expect cup.ticks <= Packet.rambler.par() and on_weight(cup, :rambler) is none
+}
+
 test "a handful that beats Miss Tippet's isn't told that it needs more copper" {
   coins: List<Coin> = [
     :shilling, :shilling, :penny, :penny, :halfpenny, :halfpenny, :halfpenny, :farthing,

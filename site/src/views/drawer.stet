@@ -2,9 +2,10 @@
 import ../game
 import ../rules/handling { Handling }
 import ../rules/money { Coin, count_of, price, worth }
+import ../trading
 
 pub view Drawer() {
-  <fieldset class="drawer" aria-label="The till" disabled={game.is_flying}>
+  <fieldset class="drawer" aria-label="The till" disabled={game.is_flying or game.is_till_shut}>
     <div class="counting">
       <ul>
         for coin in Coin.all { <Compartment coin={coin}/> }
@@ -19,14 +20,16 @@ pub view Drawer() {
       </div>
     </div>
     <div class="launcher">
-      <p id="tally" role="status">{tally(worth(game.coins), game.sale.change())}</p>
+      <p id="tally" role="status">
+        if game.is_till_shut { "The till is shut" } else { {tally(worth(game.coins), game.sale.change())} }
+      </p>
       <Gauges cup={Handling(game.coins)}/>
       <button
         class="primary"
         aria-label="Let fly"
         disabled={not game.is_exact}
         on.click={game.let_fly()}
-      >
+        >
         "Let fly" <kbd>"↑"</kbd>
       </button>
     </div>
@@ -45,8 +48,11 @@ fn tally(counted: Int, due: Int) -> Text {
 }
 
 view Compartment(coin: Coin) {
-  live in_cup = count_of(game.coins, coin)
-  live in_till = game.sale.till.left(coin, game.coins)
+  live (in_cup, in_till) = if trading.is_open {
+    (game.day_books.cup.stock(coin), game.day_books.till.stock(coin))
+  } else {
+    (count_of(game.coins, coin), game.sale.till.left(coin, game.coins))
+  }
 
   <li>
     <button
@@ -55,7 +61,7 @@ view Compartment(coin: Coin) {
       aria-label="Add a {coin.name}"
       disabled={@in_till == 0}
       on.click={game.add_coin(coin)}
-    >
+      >
       {price(coin.farthings)}
     </button>
     <small>"{@in_till} left"</small>
@@ -64,7 +70,7 @@ view Compartment(coin: Coin) {
       aria-label="Put back a {coin.name}"
       disabled={@in_cup == 0}
       on.click={game.put_back(coin)}
-    >
+      >
       <b>"{@in_cup}"</b> <span>" picked"</span> " −"
     </button>
   </li>

@@ -4,6 +4,7 @@ import ../rules/cargo { worth_on_floor }
 import ../rules/flight { Flight, Outcome }
 import ../rules/money { price, worth }
 import ../rules/order { stopwatch }
+import ../trading
 
 live prompt = if game.is_flying and game.cup is some(cup) { prompt_for(cup) } else { none }
 
@@ -92,14 +93,27 @@ view Receipt(cup: Flight, outcome: Outcome) {
       <div class="total"><dt>"Sent"</dt><dd>{price(worth(cup.cargo.launched))}</dd></div>
       <div><dt>"Time"</dt><dd>{stopwatch(cup.ticks)}</dd></div>
     </dl>
-    if outcome == :delivered and game.packet.prize_for(cup.ticks) is some(prize) {
-      <b class="rosette {prize.name}">{prize.title}</b>
+    if trading.is_open { <InDay/> } else { <OnItsOwn ticks={cup.ticks} outcome={outcome}/> }
+  </div>
+}
+
+view OnItsOwn(ticks: Int, outcome: Outcome) {
+  if outcome == :delivered and game.packet.prize_for(ticks) is some(prize) {
+    <b class="rosette {prize.name}">{prize.title}</b>
+  }
+  <div class="choices">
+    <button on.click={game.let_fly()}>"Fly again"</button>
+    if outcome == :delivered and game.packet.next() is some(next) {
+      <button class="primary" on.click={game.choose(next)}>"Next order"</button>
     }
-    <div class="choices">
-      <button on.click={game.let_fly()}>"Fly again"</button>
-      if outcome == :delivered and game.packet.next() is some(next) {
-        <button class="primary" on.click={game.choose(next)}>"Next order"</button>
-      }
-    </div>
+  </div>
+}
+
+view InDay() {
+  if game.outcome is some(:short | :abandoned) and trading.today.visits.last() is some(visit) {
+    <p id="forfeit">"That counts as {stopwatch(visit.time())}."</p>
+  }
+  <div class="choices">
+    <button class="primary" autofocus on.click={game.call_back()}>"Next customer"</button>
   </div>
 }

@@ -1,4 +1,4 @@
-nav { flex: 0 1 560px; min-width: 0 }
+nav { flex: 1 1 400px; min-width: 0; max-width: 560px }
 
 nav :global([role=tablist]) { display: grid; grid-template-columns: repeat(6, minmax(0, 1fr)); gap: 7px; width: 100%; padding: 0; overflow: visible; border: 0; background: none; box-shadow: none }
 
@@ -22,7 +22,7 @@ span { max-width: 4.2em; font-size: .88rem; font-style: italic; line-height: 1.0
 b { position: absolute; top: -11px; right: -2px; width: 18px; font-size: .75rem; line-height: 18px; text-align: center }
 
 @media (max-width: 1050px) {
-  nav { flex-basis: 100%; order: 1 }
+  nav { flex-basis: 100%; order: 1; max-width: none }
   nav :global([role=tablist]) { gap: 4px }
   span { font-size: .8rem }
 }

@@ -4,6 +4,7 @@ import widgets/tabs
 import ../game
 import ../records
 import ../rules/packets { Packet }
+import ../trading
 
 pub view Rack() {
   // The rack takes an arrow key to mean another packet, so it can't keep the focus in a flight.
@@ -17,11 +18,12 @@ pub view Rack() {
     <tabs.Tabs
       id="packets"
       aria-label="Courses"
-      items={Packet.all}
-      selected={game.packet}
-      on.select={game.choose(value)}
+      items={Packet.all.map(it => some(it))}
+      selected={if trading.is_open { none } else { some(game.packet) }}
+      on.select={if value is some(packet) { game.choose(packet) }}
     >
-      view label(packet) {
+      view label(item) {
+        packet = item else return
         <span>{packet.variety}</span>
         if records.prize(packet) is some(prize) {
           <b class="rosette {prize.name}" role="img" aria-label={prize.title}>"{Int(prize) + 1}"</b>

@@ -1,6 +1,6 @@
 #stage {
   position: relative;
-  height: clamp(320px, 100svh - 300px, 680px);
+  height: clamp(320px, 100svh - 300px - var(--queue-height, 0px), 680px);
   max-height: 100svh;
   outline: none;
   container-type: size;

@@ -1,0 +1,99 @@
+import test_tabs { css, wait }
+import ../player {
+  count_in, counter_of, drawer_of, finish, open_day, open_shop, send, spill_a_penny, steer_home,
+  swing_wildly, text_of,
+}
+import ../rules/money { Coin }
+
+with test_tabs
+
+test "a day opens with the float and six customers, and counting is untimed" {
+  tab = open_day()
+  expect tab.texts(css("#queue li")) == [
+    "Mrs Pym 1s 6d", "Miss Lavender 1s 3½d", "Nanny Oakes 1s 7d", "Lady Thrupp 2s ¼d",
+    "Widow Finch 10¾d", "The Mayoress 2s 3¾d",
+  ]
+  expect drawer_of(tab) == "4 10 42 4 4 3"
+  count_in(tab, [:shilling, :shilling, :shilling])
+  wait(5s)
+  expect tab.is_disabled("Add a shilling") and tab.is_disabled("Let fly")
+  expect counter_of(tab) == "0.00 sec | Mrs Pym" and text_of(tab, "#safe span") == ""
+
+  // With no cup on the wire, there's nothing to call back.
+  tab.press("escape")
+  expect counter_of(tab) == "0.00 sec | Mrs Pym" and drawer_of(tab) == "4 10 42 4 4 0"
+}
+
+test "Mrs Pym has one flight and keeps her silver, and her packet gains no try or prize" {
+  set_time_limit(3m)
+  tab = open_day()
+  tab.click("Ask Miss Tippet")
+  expect text_of(tab, ".put-back b") == "0 | 0 | 0 | 0 | 3 | 0" and tab.count(css("#rival")) == 1
+  steer_home(tab, :ribbon, List.filled(3, Coin.sixpence))
+  expect text_of(tab, "#receipt h2") == "Delivered" and counter_of(tab) == "11.84 sec | Mrs Pym"
+  expect text_of(tab, "#back li b") == "True to type."
+  expect text_of(tab, "#receipt button") == "Next customer" and tab.count(css(".rosette")) == 0
+  tab.press("up")
+  expect tab.is_disabled("Add a penny") and tab.count(css("#receipt")) == 1
+
+  tab.click("Next customer")
+  expect counter_of(tab) == "11.84 sec | Miss Lavender" and drawer_of(tab) == "4 10 42 4 1 3"
+  expect text_of(tab, "#queue .gone") == "Mrs Pym Delivered" and tab.count(css("#rival")) == 0
+  count_in(tab, [:sixpence])
+  expect tab.is_disabled("Add a sixpence")
+  tab.click("Make up in silver")
+  expect text_of(tab, ".put-back b") == "0 | 1 | 0 | 3 | 1 | 0"
+
+  tab.click("Early Ribbon")
+  expect tab.count(css("#tries tbody tr, .rosette, #queue")) == 0
+  expect drawer_of(tab) == "4 4 18 2 2 1"
+}
+
+test "short change stays with the customer, and its spills on her order's floor" {
+  set_time_limit(3m)
+  tab = open_day()
+  send(tab, "coppers")
+  swing_wildly(tab)
+  expect finish(tab) == "Short change" and text_of(tab, "#forfeit") == "That counts as 48.00 sec."
+  expect counter_of(tab) == "48.00 sec | Mrs Pym" and drawer_of(tab) == "4 10 24 4 4 3"
+  expect text_of(tab, "#floor") == "On the floor for good: 3d (3 pennies)."
+  tab.click("Early Ribbon")
+  expect text_of(tab, "#floor") == "On the floor for good: 3d (3 pennies)."
+}
+
+test "the coins go back in the till when a customer gives up" {
+  set_time_limit(3m)
+  tab = open_day()
+  send(tab, "silver")
+  expect drawer_of(tab) == "4 10 42 4 3 2"
+  expect finish(tab) == "Too late" and drawer_of(tab) == "4 10 42 4 4 3"
+  expect counter_of(tab) == "48.00 sec | Mrs Pym"
+}
+
+test "calling the cup back, or leaving in mid-flight, loses the customer but not her coins" {
+  set_time_limit(3m)
+  tab = open_day()
+  spill_a_penny(tab)
+  expect text_of(tab, ".put-back b") == "0 | 0 | 17 | 0 | 0 | 0"
+  way = each("Call back", "Early Ribbon", "Silver Bells")
+  tab.click(way)
+  if way != "Call back" { tab.click("Back to the day") }
+  expect counter_of(tab) == "48.00 sec | Miss Lavender" and drawer_of(tab) == "4 10 41 4 4 3"
+  expect text_of(tab, "#queue .gone") == "Mrs Pym Called back"
+  tab.click("Early Ribbon")
+  expect text_of(tab, "#floor") == "On the floor for good: 1d (1 penny)."
+}
+
+test "opening the day in mid-try calls that cup back, and costs the day nothing" {
+  tab = open_shop()
+  send(tab, "silver")
+  wait(1s)
+  tab.click("Open for the day")
+  expect counter_of(tab) == "0.00 sec | Mrs Pym" and drawer_of(tab) == "4 10 42 4 4 3"
+}
+
+test "the keyboard can reach the packets from the day" {
+  tab = open_day()
+  tab.press("tab")
+  expect tab.is_focused("Early Ribbon") and tab.count(css("#queue")) == 1
+}
