@@ -12,6 +12,9 @@ header { display: flex; flex-wrap: wrap; gap: 8px 18px; align-items: center }
 h1 { margin: 0 auto 0 0; color: var(--red); font-size: 1.9rem; white-space: nowrap }
 h1 i { color: var(--stem); font-weight: normal }
 
+.lost-day { margin: 10px 0 0; padding: 6px 12px; border-left: 5px solid; border-radius: 4px; background: var(--paper); color: var(--red) }
+main :global(dialog.confirm) { border: 4px double var(--red); background: var(--paper); color: var(--ink) }
+
 aside { display: grid; grid-template-columns: repeat(auto-fit, min(340px, 100%)); gap: 12px 22px; place-content: center; align-items: start }
 
 .counter { container-type: inline-size; overflow: hidden; border: 5px solid #4d281e; border-radius: 10px; background: #4d281e; box-shadow: var(--lifted) }

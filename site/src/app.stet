@@ -1,4 +1,5 @@
 // Exact Change by Wire: count out a customer's change, and swing it across the shop to her.
+import widgets/dialog
 import widgets/shortcuts { Command }
 import widgets/tabs
 import ./controls
@@ -14,12 +15,13 @@ import ./views/queue { Queue }
 import ./views/rack { Rack }
 import ./views/shop_sign { ShopSign }
 import ./views/stage { Stage }
+import ./views/takings { Takings }
 import ./views/tools { Tools }
 import ./views/tries { Tries }
 
 // Nothing else writes a stored text, so an earlier build's daybook stays as it is. Today's is in
 // stored files, which package.stet leaves to saves.stet alone.
-claim never uses Storage.set except [Storage.set_file, game.remember, sound.toggle]
+claim never uses Storage.set except [Storage.set_file, game.remember, trading.keep, sound.toggle]
 
 // Only booking and carrying over write a try or a spill.
 claim never uses saves.add_line except [records.add_try, records.add_spill, records.carry_over]
@@ -59,6 +61,9 @@ view Page() {
       <Rack/>
       <Tools/>
     </header>
+    if trading.is_unreadable {
+      <p class="lost-day" role="alert">"This tab’s day couldn’t be read, and has been left out."</p>
+    }
     <tabs.Panel id="packets" class="course">
       <div class="counter">
         if trading.is_open { <Queue/> }
@@ -67,8 +72,9 @@ view Page() {
       </div>
       <aside>
         <SeedPacket/>
-        <Tries/>
+        if trading.is_open { <Takings/> } else { <Tries/> }
       </aside>
     </tabs.Panel>
+    <dialog.ConfirmDialog/>
   </main>
 }

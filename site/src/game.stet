@@ -6,7 +6,6 @@ import ./controls
 import ./records
 import ./rules/books { Books }
 import ./rules/cashier { Plan }
-import ./rules/day { Turn }
 import ./rules/flight { Flight }
 import ./rules/money { Coin }
 import ./rules/order { ticks_per_second }
@@ -25,7 +24,7 @@ const longest_frame = 100.0
 var chosen_packet = remembered_packet() else Packet.ribbon
 
 // In a day, the customer at the counter. She stays until her receipt is put away.
-pub var turn: Turn? = none
+pub var turn = trading.next_turn()
 
 pub var coins: List<Coin> = []
 pub var cup: Flight? = none
@@ -110,12 +109,17 @@ pub fn open_day() {
   step_up()
 }
 
+pub fn start_fresh_day() {
+  trading.start_afresh()
+  step_up()
+}
+
 // Clears the desk for a new order, which in a day is the next customer's.
 fn step_up() {
   clear_wire()
   @coins = []
   @is_racing_cashier = false
-  @turn = if trading.is_open { trading.today.turn() } else { none }
+  @turn = trading.next_turn()
 }
 
 // Each tab keeps its own packet. If storage is full, a reload only goes back to an earlier one.
@@ -167,6 +171,7 @@ pub fn let_fly() {
   if @is_flying or @is_till_shut { return }
   launched = if @turn is some(turn) { turn.launch(@coins) } else { flight.launch(@sale, @coins) }
   @cup = launched else return
+  note_flight()
   @ghosts = @replays
   if @is_racing_cashier and cashier.fly(@sale, @her_plan) is some(hers) {
     @ghosts.push(Ghost { label: "T", color: "#fff", flight: hers })
@@ -234,4 +239,9 @@ fn catch_up() {
   }
 
   @cup = flying
+  if flying.incidents[seen..].any(it => it.what is :spilled(_)) { note_flight() }
+}
+
+fn note_flight() {
+  if @unserved is some(turn) and @cup is some(cup) { trading.note_flight(turn.ended_by(cup)) }
 }

@@ -1,10 +1,13 @@
 // What the page tests do as a player.
+import json
 import test_tabs { BrowserTab, css, open_tab, wait }
 import ./rules/cashier { Plan }
 import ./rules/course { Side }
+import ./rules/day { Visit }
 import ./rules/flight { Flight }
 import ./rules/money { Coin }
 import ./rules/packets { Packet }
+import ./trading { Kept }
 
 // Ten frames a second is the fewest at which the flight keeps up with the clock, and a small window
 // is quicker to paint. The shop is then 700 pixels by 320.
@@ -72,6 +75,12 @@ pub fn open_day() -> BrowserTab {
   tab = open_shop()
   tab.click("Open for the day")
   tab
+}
+
+// Puts in this tab a day that has gone this far.
+pub fn resume(tab: BrowserTab, visits: [Visit]) {
+  tab.store(:tab, "day", json.encode(Kept { visits, is_open: true }), is_heard: false)
+  tab.reload()
 }
 
 pub fn count_in(tab: BrowserTab, coins: [Coin]) {

@@ -1,21 +1,63 @@
 // This tab's day, which is either in hand or set aside.
+import json { Json }
+import storage
 import ./art/scene { Ghost }
-import ./rules/day { Day, Visit }
+import ./rules/day { Day, Turn, Visit }
 import ./rules/packets { Packet }
 
-pub var today = Day()
-pub var is_open = false
+pub data Kept { visits: List<Visit>, is_open: Bool }
+pub Kept is Json
 
-pub fn open() { @is_open = true }
+live kept = storage.slot("day", Kept { visits: [], is_open: false }, from_text: read, area: :tab)
 
-pub fn set_aside() { @is_open = false }
+fn read(text: Str) -> Kept? {
+  found = try json.try_decode<Kept>(text)
+  if Day.of(found.visits) is none { none } else { found }
+}
+
+pub live is_unreadable = @kept.is_unreadable
+
+pub var today = Day.of(@kept.value.visits) else panic("only a day that can be read is let in")
+pub var is_open = @kept.value.is_open
+
+// It's none while the day is set aside, and once it's over.
+pub fn next_turn() -> Turn? {
+  if @is_open { @today.turn() } else { none }
+}
+
+// Keeps what a reload is to find.
+pub fn keep(visits: [Visit]) {
+  claim before Storage.set(area, _, _) { area == :tab }
+
+  @kept.set(Kept { visits, is_open: @is_open })
+}
+
+pub fn open() {
+  @is_open = true
+  keep(@today.visits)
+}
+
+pub fn set_aside() {
+  if not @is_open { return }
+  @is_open = false
+  keep(@today.visits)
+}
+
+pub fn start_afresh() {
+  @today = Day()
+  open()
+}
+
+// A reload calls the cup back, so a flight is kept as if that had happened already.
+pub fn note_flight(so_far: Visit) { keep(@today.visits + [so_far]) }
+
+pub fn serve(visit: Visit) {
+  if not @today.serve(visit) { panic("a flight from the day's own till can be booked") }
+  keep(@today.visits)
+}
 
 // Today's flight of this order, once it has finished.
 pub fn replays(packet: Packet) -> List<Ghost> {
   flown = @today.visits.get(Int(packet))?.replay() else return []
   [Ghost { label: "Now", color: "#8fd3f4", flight: flown }]
-}
-
-pub fn serve(visit: Visit) {
-  if not @today.serve(visit) { panic("a flight from the day's own till can be booked") }
 }

@@ -1,8 +1,9 @@
 import test_tabs { css, wait }
 import ../player {
-  count_in, counter_of, drawer_of, finish, open_day, open_shop, send, spill_a_penny, steer_home,
-  swing_wildly, text_of,
+  count_in, counter_of, drawer_of, finish, open_day, open_shop, resume, send, spill_a_penny,
+  steer_home, swing_wildly, text_of,
 }
+import ../rules/days { after_sending, farthingless }
 import ../rules/money { Coin }
 
 with test_tabs
@@ -75,13 +76,27 @@ test "calling the cup back, or leaving in mid-flight, loses the customer but not
   tab = open_day()
   spill_a_penny(tab)
   expect text_of(tab, ".put-back b") == "0 | 0 | 17 | 0 | 0 | 0"
-  way = each("Call back", "Early Ribbon", "Silver Bells")
-  tab.click(way)
-  if way != "Call back" { tab.click("Back to the day") }
+  way = each("Call back", "reload", "Early Ribbon", "Silver Bells")
+  if way == "reload" { tab.reload() } else { tab.click(way) }
+  if way is "Early Ribbon" | "Silver Bells" { tab.click("Back to the day") }
   expect counter_of(tab) == "48.00 sec | Miss Lavender" and drawer_of(tab) == "4 10 41 4 4 3"
   expect text_of(tab, "#queue .gone") == "Mrs Pym Called back"
   tab.click("Early Ribbon")
   expect text_of(tab, "#floor") == "On the floor for good: 1d (1 penny)."
+}
+
+test "the trip to the safe is told and timed as the next customer steps up, and not before" {
+  set_time_limit(3m)
+  tab = open_shop()
+  resume(tab, after_sending(farthingless[..2]).visits)
+  count_in(tab, farthingless[2].coins())
+  steer_home(tab, :bells, farthingless[2].coins())
+  expect counter_of(tab) == "51.95 sec | Nanny Oakes" and drawer_of(tab) == "0 9 21 4 3 1"
+  expect text_of(tab, "#safe span") == ""
+  tab.click("Next customer")
+  expect counter_of(tab) == "61.95 sec | Lady Thrupp" and drawer_of(tab) == "1 9 21 4 3 1"
+  expect text_of(tab, "#safe span")
+    == "Miss Tippet fetched 1 farthing from the safe, which added 10.00 sec."
 }
 
 test "opening the day in mid-try calls that cup back, and costs the day nothing" {

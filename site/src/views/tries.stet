@@ -25,11 +25,7 @@ pub view Tries() {
 
   <section id="tries">
     <h2>"Your ghosts"</h2>
-    if records.has_unreadable {
-      <p class="failed" role="alert">
-        "Something in the saved tries and spills couldn’t be read, and has been left out."
-      </p>
-    }
+    <Unreadable/>
     if records.is_loading {
       <p>"Opening the daybook…"</p>
     } else if @rows.is_empty() {
@@ -56,7 +52,15 @@ view Cell(row: Row, field: Str) {
   }
 }
 
-view Floor() {
+pub view Unreadable() {
+  if records.has_unreadable {
+    <p class="failed" role="alert">
+      "Something in the saved tries and spills couldn’t be read, and has been left out."
+    </p>
+  }
+}
+
+pub view Floor() {
   spills = game.entries.floor
 
   <p id="floor">
