@@ -20,6 +20,7 @@
 }
 
 body {
+  min-height: 100dvh;
   color: var(--ink);
   font-variant-numeric: lining-nums tabular-nums;
   background: repeating-linear-gradient(90deg, #ece0c4 0 22px, #e7d9ba 22px 26px);

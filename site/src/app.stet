@@ -9,6 +9,7 @@ import ./saves
 import ./sound
 import ./trading
 import ./views/drawer { Drawer }
+import ./views/ledger { Ledger }
 import ./views/notices { Notices }
 import ./views/packet { SeedPacket }
 import ./views/queue { Queue }
@@ -66,13 +67,21 @@ view Page() {
     }
     <tabs.Panel id="packets" class="course">
       <div class="counter">
-        if trading.is_open { <Queue/> }
-        <Stage><Notices/></Stage>
-        <Drawer/>
+        if game.is_cashing_up {
+          <Ledger day={trading.today}/>
+        } else {
+          if trading.is_open { <Queue/> }
+          <Stage><Notices/></Stage>
+          <Drawer/>
+        }
       </div>
       <aside>
         <SeedPacket/>
-        if trading.is_open { <Takings/> } else { <Tries/> }
+        if not trading.is_open {
+          <Tries/>
+        } else if not game.is_cashing_up {
+          <Takings/>
+        }
       </aside>
     </tabs.Panel>
     <dialog.ConfirmDialog/>

@@ -48,6 +48,8 @@ pub live is_flying = @cup is not none and @outcome is none
 live unserved = if @outcome is none { @turn } else { none }
 pub live is_till_shut = trading.is_open and @unserved is none
 
+pub live is_cashing_up = trading.is_open and @turn is none
+
 pub live day_time =
   if @unserved is some(turn) { trading.today.time_at(turn) } else { trading.today.time() }
 

@@ -114,6 +114,8 @@ view InDay() {
     <p id="forfeit">"That counts as {stopwatch(visit.time())}."</p>
   }
   <div class="choices">
-    <button class="primary" autofocus on.click={game.call_back()}>"Next customer"</button>
+    <button class="primary" autofocus on.click={game.call_back()}>
+      if trading.today.is_over() { "Cash up" } else { "Next customer" }
+    </button>
   </div>
 }

@@ -5,7 +5,7 @@ import ../trading
 pub view ShopSign() {
   <button id="sign" aria-current={trading.is_open} on.click={game.open_day()}>
     if trading.is_open {
-      "Open for business"
+      "Today’s trading"
     } else if trading.today.visits.is_empty() {
       "Open for the day"
     } else {

@@ -39,7 +39,7 @@ action ask_to_start_afresh() {
   if is_agreed { game.start_fresh_day() }
 }
 
-view Balance(books: Books) {
+pub view Balance(books: Books) {
   <div class="balance">
     <Column sums={[("Float", float), ("From the safe", books.from_safe)]}/>
     <Column

@@ -1,0 +1,81 @@
+import test_tabs { BrowserTab, css, role }
+import ../player { counter_of, drawer_of, open_shop, resume, send, steer_home, text_of }
+import ../rules/day { Visit }
+import ../rules/days { after_asking, after_sending, thrifty }
+
+with test_tabs
+
+fn rows_of(tab: BrowserTab) -> List<Text> { tab.texts(css("#ledger tbody tr")) }
+
+test "the ledger follows the sixth receipt, and outlasts a reload" {
+  set_time_limit(3m)
+  day = after_asking(6)
+  tab = open_shop()
+  resume(tab, day.visits[..5])
+  expect text_of(tab, "#safe span").contains("fetched 1 sixpence, 1 threepence, 1 farthing from")
+  tab.click("Ask Miss Tippet")
+  steer_home(tab, :remnant, day.visits[5].coins)
+  expect tab.count(css("#ledger")) == 0
+  tab.click("Cash up")
+  for _ in 0..2 {
+    expect text_of(tab, "#ledger tbody td:last-child")
+      == "11.84 sec | 25.03 sec | 12.01 sec | 20.73 sec | 25.59 sec | 28.65 sec"
+    expect rows_of(tab)[0] == "Mrs Pym 3 sixpences Delivered 11.84 sec"
+    expect text_of(tab, "#trips li")
+      == "The Mayoress: 1 sixpence, 1 threepence, 1 farthing 10.00 sec"
+    expect text_of(tab, "#day-time, #ledger .rosette") == "Second prize | The day took 133.85 sec."
+    expect text_of(tab, "#ledger dl div")
+      == "Float 10s | From the safe 9¼d | In all 10s 9¼d | In the till 1s 2d | In the cup 0d"
+        + " | With customers 9s 7¼d | Spilled 0d | In all 10s 9¼d"
+    tab.press("up")
+    tab.reload()
+  }
+}
+
+// A day with every ending. The Mayoress is still to be served.
+fn bad_day() -> List<Visit> {
+  var visits = copy after_sending(thrifty[..5]).visits
+  visits[1] = Visit { ..visits[1], outcome: :short, spilled: [:halfpenny, :halfpenny] }
+  visits[2] = Visit { ..visits[2], outcome: :late, ticks: 2000 }
+  visits[3] = Visit { ..visits[3], outcome: :abandoned, spilled: [:farthing] }
+  visits
+}
+
+test "the ledger gives every ending and what it cost, and a bad day wins nothing" {
+  tab = open_shop()
+  resume(tab, bad_day())
+  send(tab, "silver")
+  tab.press("escape")
+  expect rows_of(tab) == [
+    "Mrs Pym 1 shilling, 1 threepence, 3 pennies Delivered 13.58 sec",
+    "Miss Lavender 12 pennies, 7 halfpennies (1d spilled) Short 58.00 sec",
+    "Nanny Oakes 2 sixpences, 2 threepences, 1 penny Late 20.00 sec",
+    "Lady Thrupp 1 shilling, 12 pennies, 1 farthing (¼d spilled) Gave up 48.00 sec",
+    "Widow Finch 1 sixpence, 1 threepence, 1 penny, 1 halfpenny, 1 farthing Delivered 21.21 sec",
+    "The Mayoress 2 shillings, 3 pennies, 1 halfpenny, 1 farthing Called back 70.00 sec",
+  ]
+  expect text_of(tab, "#day-time, .terms, #trips li")
+    == "The day took 230.79 sec. | No prize: that takes all six delivered. | Nobody went to the safe."
+  expect tab.count(css(".rosette")) == 0
+  expect text_of(tab, "#ledger dl:last-child dd") == "4s 8½d | 0d | 5s 2¼d | 1¼d | 10s"
+}
+
+test "a finished day is left for another without a question" {
+  tab = open_shop()
+  resume(tab, after_sending(thrifty).visits)
+  tab.click("Start a fresh day")
+  expect tab.count(role(:dialog)) == 0
+  expect counter_of(tab) == "0.00 sec | Mrs Pym" and drawer_of(tab) == "4 10 42 4 4 3"
+}
+
+test "the ledger can be read without scrolling sideways" {
+  set_time_limit(3m)
+  tab = open_shop()
+  resume(tab, after_asking(6).visits)
+  for (width, height) in [
+    (1366, 768), (1051, 768), (701, 800), (600, 800), (390, 800), (320, 600),
+  ] {
+    tab.resize(width, height)
+    expect not tab.overflows_horizontally(css("html, #ledger, #ledger div, #ledger td"))
+  }
+}
