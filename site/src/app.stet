@@ -24,8 +24,9 @@ import ./views/tries { Tries }
 // stored files, which package.stet leaves to saves.stet alone.
 claim never uses Storage.set except [Storage.set_file, game.remember, trading.keep, sound.toggle]
 
-// Only booking and carrying over write a try or a spill.
+// Only booking and carrying over write a try, a spill or a day that won.
 claim never uses saves.add_line except [records.add_try, records.add_spill, records.carry_over]
+claim never uses saves.add_win except [records.add_day]
 
 type Shortcut = let_fly | call_back
 
@@ -64,6 +65,9 @@ view Page() {
     </header>
     if trading.is_unreadable {
       <p class="lost-day" role="alert">"This tab’s day couldn’t be read, and has been left out."</p>
+    }
+    if records.has_unreadable_day {
+      <p class="lost-day" role="alert">"A saved day couldn’t be read, and has been left out."</p>
     }
     <tabs.Panel id="packets" class="course">
       <div class="counter">

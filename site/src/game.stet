@@ -6,6 +6,7 @@ import ./controls
 import ./records
 import ./rules/books { Books }
 import ./rules/cashier { Plan }
+import ./rules/day { Day }
 import ./rules/flight { Flight }
 import ./rules/money { Coin }
 import ./rules/order { ticks_per_second }
@@ -32,6 +33,7 @@ pub var is_racing_cashier = false
 
 // These are fixed at the launch, so that a flight doesn't meet its own ghost as it ends.
 var ghosts: List<Ghost> = []
+pub var day_to_beat: Day? = none
 
 // The ticks since the launch, with their fraction.
 var clock = 0.0
@@ -50,8 +52,11 @@ pub live is_till_shut = trading.is_open and @unserved is none
 
 pub live is_cashing_up = trading.is_open and @turn is none
 
-pub live day_time =
-  if @unserved is some(turn) { trading.today.time_at(turn) } else { trading.today.time() }
+pub live day_time = if @unserved is some(turn) {
+  trading.today.time_at(turn)
+} else {
+  trading.today.time()
+}
 
 // Where the day's coins are at this moment.
 pub live day_books: Books =
@@ -67,7 +72,9 @@ tested claim if @cup is some(cup) { cup.order == @sale and cup.cargo.launched ==
 tested claim if @cup is some(cup) { cup.cargo.spills.all(spill => @entries.floor.has(spill)) }
 
 // In a day, the coins that are counted or flying came from the till as the day has left it.
-tested claim if @unserved is some(turn) { trading.today.turn() == turn and @till.can_supply(@coins) }
+tested claim if @unserved is some(turn) {
+  trading.today.turn() == turn and @till.can_supply(@coins)
+}
 
 // This is apart from `entries`, so that a spill doesn't have every try flown again.
 live tries = @entries.tries
@@ -175,6 +182,7 @@ pub fn let_fly() {
   @cup = launched else return
   note_flight()
   @ghosts = @replays
+  @day_to_beat = records.best
   if @is_racing_cashier and cashier.fly(@sale, @her_plan) is some(hers) {
     @ghosts.push(Ghost { label: "T", color: "#fff", flight: hers })
   }

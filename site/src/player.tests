@@ -49,7 +49,9 @@ pub fn swing_wildly(tab: BrowserTab) {
   tab.key_down("left")
 }
 
-fn lean_in(flown: Flight, tick: Int) -> Side? { flown.leans.last_where(it => it.tick <= tick)?.side }
+fn lean_in(flown: Flight, tick: Int) -> Side? {
+  flown.leans.last_where(it => it.tick <= tick)?.side
+}
 
 // Presses a flight's keys from one tick to another, each at its very tick.
 pub fn press_keys(tab: BrowserTab, flown: Flight, from: Int, end: Int) {

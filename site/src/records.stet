@@ -2,7 +2,9 @@
 // removed, so no tab's save can undo another's.
 import page
 import storage
+import ./rules/best_day { Win }
 import ./rules/cargo { Spill }
+import ./rules/day { Day }
 import ./rules/daybook { Entries, Line, Note }
 import ./rules/flight { Flight }
 import ./rules/old_daybook { Saved }
@@ -29,6 +31,11 @@ pub live has_unreadable =
 
 live has_damaged_old_save = @old_saves.any(it => it.is_damaged())
 
+pub live best = best_day.among(saves.wins)
+
+pub live has_unreadable_day =
+  saves.has_unreadable_win or saves.wins.any((_, win) => win.day() is none)
+
 pub fn of(packet: Packet) -> Entries { @pages[Int(packet)] }
 
 pub fn prize(packet: Packet) -> Prize? { packet.prize_for(try of(packet).best()?.ticks) }
@@ -43,6 +50,15 @@ fn add(packet: Packet, take note: Note) {
   // A new line comes last, even if the clock has been put back.
   time = max(Clock.now().ms(), @lines.last()?.time else 0)
   saves.add_line(page.uuid(), Line { packet, time, note })
+}
+
+// Only a day that won a prize is kept. It counts as the newest, even if the clock has been put
+// back.
+pub fn add_day(today: Day) {
+  if today.prize() is none { return }
+  var time = Clock.now().ms()
+  for _, win in saves.wins { time = max(time, win.time.checked_add(1) else win.time) }
+  saves.add_win(Win { time, visits: today.visits })
 }
 
 task carry_over {

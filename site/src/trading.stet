@@ -2,6 +2,7 @@
 import json { Json }
 import storage
 import ./art/scene { Ghost }
+import ./records
 import ./rules/day { Day, Turn, Visit }
 import ./rules/packets { Packet }
 
@@ -54,10 +55,15 @@ pub fn note_flight(so_far: Visit) { keep(@today.visits + [so_far]) }
 pub fn serve(visit: Visit) {
   if not @today.serve(visit) { panic("a flight from the day's own till can be booked") }
   keep(@today.visits)
+  records.add_day(@today)
 }
 
-// Today's flight of this order, once it has finished.
+// The best day's flight of this order, and today's once it has finished.
 pub fn replays(packet: Packet) -> List<Ghost> {
-  flown = @today.visits.get(Int(packet))?.replay() else return []
-  [Ghost { label: "Now", color: "#8fd3f4", flight: flown }]
+  best = if records.best == @today { none } else { records.best }
+  [(best, "Best", "#f5d76e"), (some(@today), "Now", "#8fd3f4")].filter_map(
+    ((day, label, color)) => {
+      Ghost { label, color, flight: try (try day).visits.get(Int(packet))?.replay() }
+    }
+  )
 }

@@ -94,7 +94,9 @@ pub fn Till.plus(self, more: Till) -> Till {
 
 // The coins that it has and `other` lacks.
 pub fn Till.beyond(self, other: Till) -> Till {
-  claim every kind: Coin { result.stock(kind) == max(@stock(kind) - other.stock(kind), 0) }
+  claim every kind: Coin {
+    result.stock(kind) == max(@stock(kind) - other.stock(kind), 0)
+  }
 
   Till.counted(kind => max(@stock(kind) - other.stock(kind), 0))
 }

@@ -21,7 +21,11 @@ pub view Drawer() {
     </div>
     <div class="launcher">
       <p id="tally" role="status">
-        if game.is_till_shut { "The till is shut" } else { {tally(worth(game.coins), game.sale.change())} }
+        if game.is_till_shut {
+          "The till is shut"
+        } else {
+          {tally(worth(game.coins), game.sale.change())}
+        }
       </p>
       <Gauges cup={Handling(game.coins)}/>
       <button
@@ -29,7 +33,7 @@ pub view Drawer() {
         aria-label="Let fly"
         disabled={not game.is_exact}
         on.click={game.let_fly()}
-        >
+      >
         "Let fly" <kbd>"↑"</kbd>
       </button>
     </div>
@@ -61,7 +65,7 @@ view Compartment(coin: Coin) {
       aria-label="Add a {coin.name}"
       disabled={@in_till == 0}
       on.click={game.add_coin(coin)}
-      >
+    >
       {price(coin.farthings)}
     </button>
     <small>"{@in_till} left"</small>
@@ -70,7 +74,7 @@ view Compartment(coin: Coin) {
       aria-label="Put back a {coin.name}"
       disabled={@in_cup == 0}
       on.click={game.put_back(coin)}
-      >
+    >
       <b>"{@in_cup}"</b> <span>" picked"</span> " −"
     </button>
   </li>

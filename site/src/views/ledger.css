@@ -29,6 +29,7 @@ li { display: flex; justify-content: space-between; gap: 12px; margin: 0 0 2px }
 .words { flex: 1 1 160px; line-height: 1.25 }
 #day-time { font-size: 1.3rem }
 #day-time b { color: var(--red); white-space: nowrap }
+.best { color: var(--stem); font-weight: bold }
 .terms { font-size: .88rem; font-style: italic }
 .rosette { display: grid; place-content: center; width: 68px; height: 68px; line-height: 1; text-align: center; word-spacing: 68px; rotate: -10deg }
 .primary { font-weight: bold }

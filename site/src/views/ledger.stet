@@ -2,11 +2,13 @@
 import fields
 import extra/data_table { column }
 import ../game
+import ../records
 import ../rules/day { Day, first_prize_ticks, second_prize_ticks, trip_ticks }
 import ../rules/flight { Outcome }
 import ../rules/money { describe, price, worth }
 import ../rules/order { stopwatch }
 import ./queue { ending }
+import ./standing { Standing }
 import ./takings { Balance }
 
 data Row { customer: Text, coins: Text, spilled: Int, outcome: Outcome?, ticks: Int }
@@ -80,6 +82,11 @@ view Result(day: Day) {
     if day.prize() is some(prize) { <b class="rosette {prize.name}">{prize.title}</b> }
     <div class="words">
       <p id="day-time">"The day took " <b>{stopwatch(day.time())}</b> "."</p>
+      if records.best == day {
+        <p class="best">"It’s the best day yet."</p>
+      } else if records.best is some(best) {
+        <Standing today={day} best={best}/>
+      }
       <p class="terms">
         if day.prize() is none {
           "No prize: that takes all six delivered."

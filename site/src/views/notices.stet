@@ -5,6 +5,7 @@ import ../rules/flight { Flight, Outcome }
 import ../rules/money { price, worth }
 import ../rules/order { stopwatch }
 import ../trading
+import ./standing { Standing }
 
 live prompt = if game.is_flying and game.cup is some(cup) { prompt_for(cup) } else { none }
 
@@ -113,6 +114,7 @@ view InDay() {
   if game.outcome is some(:short | :abandoned) and trading.today.visits.last() is some(visit) {
     <p id="forfeit">"That counts as {stopwatch(visit.time())}."</p>
   }
+  if game.day_to_beat is some(best) { <Standing today={trading.today} best={best}/> }
   <div class="choices">
     <button class="primary" autofocus on.click={game.call_back()}>
       if trading.today.is_over() { "Cash up" } else { "Next customer" }

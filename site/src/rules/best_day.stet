@@ -1,0 +1,33 @@
+// The days that won a prize, of which the quickest is the one to beat.
+import json { Json }
+import ./day { Day, Visit }
+
+// A day that won a prize, which is saved by itself and never changed. `time` is when it ended, in
+// milliseconds.
+pub data Win { time: Int, visits: List<Visit> }
+pub Win is Json
+
+// It's none if a save was edited into a day that couldn't have won.
+pub fn Win.day(self) -> Day? {
+  won = try Day.of(@visits)
+  if won.prize() is none { none } else { won }
+}
+
+// Every tab picks the same one, whatever order they reached it in. The older wins a tie.
+pub fn among(wins: Map<Text, Win>) -> Day? {
+  var best: (Day, Int, Text)? = none
+  for key, win in wins {
+    won = win.day() else continue
+    if best is some((held, time, held_key))
+        and (held.time(), time, held_key) <= (won.time(), win.time, key) {
+      continue
+    }
+
+    best = (won, win.time, key)
+  }
+
+  best?.0
+}
+
+// How many ticks a day is behind another, as of its latest customer. It's negative if it's ahead.
+pub fn lag(today: Day, best: Day) -> Int { today.time() - best.time_after(today.visits.size) }
