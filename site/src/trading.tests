@@ -113,3 +113,14 @@ test "a day goes on while the storage is full, and is kept once there's room" {
   tab.reload()
   expect counter_of(tab) == "106.00 sec | Nanny Oakes"
 }
+
+test "clicking and reloading at random in a day never panics or unbalances it" {
+  set_time_limit(5m)
+  tab = open_shop()
+  resume(tab, after_sending(farthingless[..each(0, 3)]).visits)
+  for _ in 0..12 {
+    tab.run_random_steps(8)
+    totals = tab.texts(css(".balance .total dd"))
+    expect totals.first() == totals.last()
+  }
+}

@@ -32,7 +32,7 @@ pub view Ledger(day: Day) {
   live table = data_table.table(@rows, row => row.customer, @columns)
 
   <section id="ledger" aria-label="The ledger" tabindex="-1" autofocus>
-    <p class="banner">"Tippet’s Drapery"</p>
+    <p class="banner">"Tippet & Daughters"</p>
     <h2>"Cashing up"</h2>
     <Result day={day}/>
     <data_table.Table table={@table} label="The day’s customers" cards={false}>

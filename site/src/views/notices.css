@@ -45,6 +45,11 @@ dt, dd { margin: 0; color: inherit; font: inherit }
 
 .recall { position: absolute; top: 18px; right: 14px; min-height: 32px; padding: 0 10px; background: var(--paper); box-shadow: var(--lifted) }
 
+/* A day's receipt has more to say, and mustn't grow over the queue. */
+@container (height < 380px) {
+  #receipt.in-day .aside { display: none }
+}
+
 #rival { color: var(--stem); font-weight: bold }
 .choices { display: flex; flex-wrap: wrap; gap: 4px 6px }
 .choices button { flex: auto; padding-inline: 8px }

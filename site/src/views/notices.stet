@@ -85,7 +85,7 @@ table verdict(outcome: Outcome) -> (Str, Str) {
 view Receipt(cup: Flight, outcome: Outcome) {
   (heading, remark) = verdict(outcome)
 
-  <div class="slip" id="receipt" role="alert">
+  <div class="slip" id="receipt" class.in-day={trading.is_open} role="alert">
     <h2 class.served={outcome == :delivered}>{heading}</h2>
     <p class="aside">{remark}</p>
     <dl>

@@ -1,5 +1,6 @@
 import test_tabs { BoundingBox, BrowserTab, css, wait }
-import ../player { finish, open_shop, send, swing_wildly, text_of }
+import ../player { finish, open_shop, resume, send, swing_wildly, text_of }
+import ../rules/days { after_asking }
 
 with test_tabs
 
@@ -83,4 +84,27 @@ test "in a window of any shape, the longest bill and both marks show, however hi
       expect_bill_and_marks(tab, spill_angle)
     }
   }
+}
+
+test "the queue fits any window, and hides neither the bill nor a red mark" {
+  set_time_limit(3m)
+  tab = open_shop()
+
+  // The last customer's queue also tells of a trip to the safe.
+  resume(tab, after_asking(each(0, 5)).visits)
+  tab.click("Ask Miss Tippet")
+  tab.click("Empty the cup")
+  for (width, height) in [
+    (1366, 768), (390, 800), (320, 568), (701, 620), (960, 620), (1051, 700),
+  ] {
+    tab.resize(width, height)
+    expect_bill_and_marks(tab, 70.0)
+    queue = tab.bounding_box(css("#queue"))
+    expect queue.y + queue.height <= tab.bounding_box(css("#shop")).y
+    expect not tab.overflows_horizontally(css("html, #queue, #queue li, #takings"))
+  }
+
+  tab.resize(1366, 768)
+  till = tab.bounding_box(css(".drawer"))
+  expect till.y + till.height <= 768.0
 }

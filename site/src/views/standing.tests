@@ -1,6 +1,9 @@
 import json
 import test_tabs { BrowserTab, TestColor, css, role, wait }
-import ../player { count_in, open_day, open_shop, resume, send, spill_a_penny, steer_home, text_of }
+import ../player {
+  count_in, finish, open_day, open_shop, resume, send, spill_a_penny, steer_home, swing_wildly,
+  text_of,
+}
 import ../rules/best_day { Win }
 import ../rules/day { Day, Visit }
 import ../rules/days { after_asking, after_sending, thrifty }
@@ -133,4 +136,18 @@ test "a saved day that can't be read is left out and left as it is, and the page
   expect tab.texts(role(:alert)) == ["A saved day couldn’t be read, and has been left out."]
   expect best_of(tab) == "Best day 133.85 sec | Second prize"
   expect tab.stored_file("days/b")?.text() == damaged
+}
+
+test "a day's longest receipt stays inside the shop" {
+  set_time_limit(3m)
+  tab = open_day()
+  save_win(tab, "a", after_sending(thrifty))
+  send(tab, "coppers")
+  swing_wildly(tab)
+  expect finish(tab) == "Short change"
+  expect text_of(tab, "#standing") == "34.42 sec behind the best day."
+  for (width, height) in [(1366, 768), (1366, 740), (1366, 620), (390, 800), (320, 568)] {
+    tab.resize(width, height)
+    expect tab.bounding_box(css("#receipt")).y >= tab.bounding_box(css("#shop")).y
+  }
 }

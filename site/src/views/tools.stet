@@ -2,7 +2,11 @@
 import icons { Icon }
 import widgets/dialog
 import ../game
+import ../rules/books { float }
+import ../rules/day { first_prize_ticks, second_prize_ticks, trip_ticks }
 import ../rules/handling { sleeve_grams }
+import ../rules/money { price }
+import ../rules/order { ticks_per_second }
 import ../sound
 
 pub view Tools() {
@@ -24,7 +28,8 @@ pub view Tools() {
 
 view Help(on.close) {
   <dialog.Dialog class="help" aria-label="Notes for new cashiers" on.close={on.close()}>
-    <h2>"Notes for new cashiers"</h2>
+    // The notes are longer than a screen, so they open at their top and not at the button.
+    <h2 tabindex="-1" autofocus>"Notes for new cashiers"</h2>
     <p>
       <b>"Count the exact change. "</b>
       "A penny is 1d, and twelve make a shilling, 1s. Silver is light and quick. "
@@ -45,6 +50,31 @@ view Help(on.close) {
       <b>"Try it another way. "</b>
       "Your earlier tries race as ghosts, and the back of the packet has advice. "
       "Miss Tippet, the head cashier, can show you how she does it."
+    </p>
+    <p>
+      <b>"Read the map. "</b>
+      "On the packet’s front, each fork’s left branch is green and its right is orange. "
+      "A hanging is ringed in its own wire’s color, and your cup is the blue diamond."
+    </p>
+    <h2>"A day’s trading"</h2>
+    <p>
+      <b>"Open for the day. "</b>
+      "Serve all six customers in turn, one flight each, from one float of {price(float.worth())}. "
+      "What a customer is given is gone, so save some silver for the Mayoress. Counting is untimed."
+    </p>
+    <p>
+      <b>"Mind the clock. "</b>
+      "Change that arrives whole adds its time to the day’s, even if it’s late. If it’s short, "
+      "or she gives up, or you call it back, that adds twice her patience. "
+      "If the till has nothing that Miss Tippet could deliver, she fetches coins from the safe, "
+      "which adds {trip_ticks / ticks_per_second} seconds."
+    </p>
+    <p>
+      <b>"Cash up. "</b>
+      "Deliver all six for a prize: first in {first_prize_ticks / ticks_per_second} seconds, "
+      "second in {second_prize_ticks / ticks_per_second}, and otherwise third. "
+      "Your best day races beside later ones. Choosing a packet sets the day aside, "
+      "and a reload keeps it, but either calls back a cup that’s flying."
     </p>
     <button class="primary" on.click={on.close()}>"Back to the till"</button>
   </dialog.Dialog>

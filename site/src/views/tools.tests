@@ -1,4 +1,4 @@
-import test_tabs { role }
+import test_tabs { css, role }
 import ../player { open_shop }
 
 with test_tabs
@@ -9,6 +9,18 @@ test "the sound stays off after a reload" {
   tab.click("Sound")
   tab.reload()
   expect tab.attribute("Sound", "aria-pressed") == "false"
+}
+
+test "the help explains the day, and opens at its top on a phone" {
+  tab = open_shop()
+  tab.resize(390, 800)
+  tab.click("Help")
+  notes = tab.texts(role(:dialog))[0]
+  for words in ["one float of 10s", "adds 10 seconds", "first in 125 seconds, second in 140,"] {
+    expect notes.contains(words)
+  }
+
+  expect tab.bounding_box(css("dialog h2", text: "Notes for new cashiers")).y > 0.0
 }
 
 test "the cup can't be launched from behind the help" {
