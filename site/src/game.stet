@@ -63,7 +63,7 @@ pub live day_books: Books =
   @unserved?.books_with(@coins, @cup?.cargo.spills else []) else trading.today.books
 
 // How Miss Tippet would fill the order from this till.
-live her_plan = Plan { ..@packet.plan(), coins: @turn?.choice else @packet.plan().coins }
+live her_plan = Plan { ..@packet.plan(), coins: @turn?.choice.coins else @packet.plan().coins }
 
 // The cup on the wire is for the packet in hand, and was launched with the coins that were counted.
 tested claim if @cup is some(cup) { cup.order == @sale and cup.cargo.launched == @coins }

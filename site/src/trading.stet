@@ -28,7 +28,7 @@ pub fn next_turn() -> Turn? {
 
 // Keeps what a reload is to find.
 pub fn keep(visits: [Visit]) {
-  claim before Storage.set(area, _, _) { area == :tab }
+  claim before Storage.set(_, key, _) { key != "daybook" and key != "daybook.unread" }
 
   @kept.set(Kept { visits, is_open: @is_open })
 }

@@ -15,6 +15,12 @@ pub fn Win.day(self) -> Day? {
 
 // Every tab picks the same one, whatever order they reached it in. The older wins a tie.
 pub fn among(wins: Map<Text, Win>) -> Day? {
+  // The best won a prize, and no saved day that won is quicker.
+  claim if result is some(best) { best.prize() is not none }
+  claim every _, win in wins {
+    if win.day() is some(won) { result is some(best) and best.time() <= won.time() }
+  }
+
   var best: (Day, Int, Text)? = none
   for key, win in wins {
     won = win.day() else continue

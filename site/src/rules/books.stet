@@ -28,12 +28,21 @@ pub type Books {
 pub fn Books.new() -> Books { Books {} }
 
 pub fn Books.fetch(edit self, coins: [Coin]) {
+  claim identical(self, Books { ..old self, from_safe: @from_safe, till: @till })
+  claim every kind: Coin {
+    @till.stock(kind) == old @till.stock(kind) + count_of(coins, kind)
+  }
+
   @from_safe = @from_safe.plus(Till.of(coins))
   @till = @till.plus(Till.of(coins))
 }
 
 pub fn Books.count_out(edit self, coins: [Coin]) {
   require @till.can_supply(coins)
+  claim identical(self, Books { ..old self, till: @till, cup: @cup })
+  claim every kind: Coin {
+    @cup.stock(kind) == old @cup.stock(kind) + count_of(coins, kind)
+  }
 
   @till = @till.beyond(Till.of(coins))
   @cup = @cup.plus(Till.of(coins))
@@ -41,6 +50,10 @@ pub fn Books.count_out(edit self, coins: [Coin]) {
 
 pub fn Books.spill(edit self, coins: [Coin]) {
   require @cup.can_supply(coins)
+  claim identical(self, Books { ..old self, cup: @cup, spilled: @spilled })
+  claim every kind: Coin {
+    @cup.stock(kind) == old @cup.stock(kind) - count_of(coins, kind)
+  }
 
   @cup = @cup.beyond(Till.of(coins))
   @spilled = @spilled.plus(Till.of(coins))

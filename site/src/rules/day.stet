@@ -5,7 +5,7 @@ import ./cargo { Spill }
 import ./daybook { Try }
 import ./flight { Flight, Lean, Outcome }
 import ./money { Coin, count_of, worth }
-import ./notebook
+import ./notebook { Choice }
 import ./order { ticks_per_second }
 import ./packets { Packet, Prize }
 import ./till { Till }
@@ -30,6 +30,10 @@ fn Visit.has_arrived(self) -> Bool { @outcome is some(:delivered | :late | :shor
 
 // What her flight adds to the day's time.
 pub fn Visit.time(self) -> Int {
+  // Spilling, giving up or calling back is never quicker than a cup that arrives whole.
+  claim if @is_sound() { 0 < result <= 2 * @packet.order().patience }
+  claim if @is_sound() and not @spilled.is_empty() { result == 2 * @packet.order().patience }
+
   if @outcome is some(:delivered | :late) { @ticks } else { 2 * Int(@packet.order().patience) }
 }
 
@@ -60,16 +64,39 @@ pub type Turn {
   pub readonly packet: Packet,
   pub readonly fetched: List<Coin>,
   pub readonly books: Books,
-  pub readonly choice: List<Coin>,
+  pub readonly choice: Choice,
+}
+  // The order can be delivered in time with a handful from the till.
+  claim @choice.packet == @packet and @books.till.can_supply(@choice.coins)
+  claim is_at_rest(@books)
+
+// The cup is empty, and the till has no more of any coin than it opened with.
+spec fn is_at_rest(books: Books) -> Bool {
+  every kind: Coin {
+    books.cup.stock(kind) == 0 and books.till.stock(kind) <= float.stock(kind)
+  }
 }
 
 pub fn Turn.launch(self, coins: [Coin]) -> Flight? {
+  // Only exact change that the day's till holds can be launched, and any such change can.
+  spec sale = @packet.order()
+  claim (result is not none)
+    == (sale.bill + worth(coins) == sale.paid and @books.till.can_supply(coins))
+  claim if result is some(cup) {
+    identical(cup.order, @packet.day_order()) and cup.cargo.launched == coins
+  }
+
   if not @books.till.can_supply(coins) { return none }
   flight.launch(@packet.day_order(), coins)
 }
 
 // The books while these coins are being counted, or flown.
 pub fn Turn.books_with(self, coins: [Coin], spills: [Spill]) -> Books {
+  claim every kind: Coin {
+    result.till.stock(kind) == @books.till.stock(kind) - count_of(coins, kind)
+      and result.cup.stock(kind) == count_of(coins, kind) - spills.count(it => it.coin == kind)
+  }
+
   var now = copy @books
   now.count_out(coins)
   now.spill(spills.map(it => it.coin))
@@ -91,11 +118,29 @@ pub fn Turn.ended_by(self, cup: Flight) -> Visit {
 
 // The day as its latest customer left it.
 pub type Day { pub readonly visits: List<Visit> = [], pub readonly books: Books = Books() }
+  // The customers are served in turn, once each.
+  claim @visits.size <= Packet.all.size
+  claim every index, visit in @visits { visit.packet == Packet.all[index] }
+  // The ledger's lines add up to its totals.
+  claim every kind: Coin {
+    @books.from_safe.stock(kind) == @visits.sum(it => count_of(it.fetched, kind))
+      and @books.with_customers.stock(kind) == @visits.sum(it => kept_by(it, kind))
+      and @books.spilled.stock(kind) == @visits.sum(it => count_of(it.spilled, kind))
+  }
+  claim is_at_rest(@books)
+
+// A customer keeps what reaches her, and nothing if she gave up or the cup was called back.
+spec fn kept_by(visit: Visit, kind: Coin) -> Int {
+  if visit.outcome is none or visit.outcome == :abandoned { return 0 }
+  count_of(visit.coins, kind) - count_of(visit.spilled, kind)
+}
 
 pub fn Day.new() -> Day { Day {} }
 
 // It's none unless a day could have gone that way.
 pub fn Day.of(visits: [Visit]) -> Day? {
+  claim if result is some(day) { day.visits == visits }
+
   var day = Day()
   for visit in visits {
     if not day.serve(visit) { return none }
@@ -104,18 +149,35 @@ pub fn Day.of(visits: [Visit]) -> Day? {
   day
 }
 
-// Those who haven't been served, in turn.
-pub fn Day.waiting(self) -> List<Packet> { Packet.all[@visits.size..] }
-
 pub fn Day.is_over(self) -> Bool { @visits.size == Packet.all.size }
 
 // The coins of Miss Tippet's usual handful that the till hasn't got.
 fn lacking(packet: Packet, till: Till) -> List<Coin> {
-  Till.of(packet.plan().coins).beyond(till).coins()
+  claim every kind: Coin {
+    count_of(result, kind)
+      == max(count_of(notebook.usual(packet).coins, kind) - till.stock(kind), 0)
+  }
+
+  Till.of(notebook.usual(packet).coins).beyond(till).coins()
 }
 
 // The next customer steps up, and Miss Tippet goes to the safe if she has to.
 pub fn Day.turn(self) -> Turn? {
+  claim (result is none) == (@visits.size == 6)
+  claim if result is some(turn) {
+    turn.packet == Packet.all[@visits.size] and every kind: Coin {
+      turn.books.till.stock(kind) == @books.till.stock(kind) + count_of(turn.fetched, kind)
+    }
+  }
+
+  // She brings nothing, or just what the till lacks of her usual handful.
+  claim if result is some(turn) and not turn.fetched.is_empty() {
+    every kind: Coin {
+      count_of(turn.fetched, kind)
+        == max(count_of(notebook.usual(turn.packet).coins, kind) - @books.till.stock(kind), 0)
+    }
+  }
+
   packet = try Packet.all.get(@visits.size)
   if notebook.quickest(packet, @books.till) is some(choice) {
     return Turn { packet, fetched: [], books: @books, choice }
@@ -125,13 +187,25 @@ pub fn Day.turn(self) -> Turn? {
   var topped_up = copy @books
   topped_up.fetch(fetched)
 
+  prove is_at_rest(topped_up)
+
   // The notebook has her usual handful, but that isn't left to it.
-  choice = notebook.quickest(packet, topped_up.till) else packet.plan().coins
+  choice = notebook.quickest(packet, topped_up.till) else notebook.usual(packet)
   Turn { packet, fetched, books: topped_up, choice }
 }
 
 // Books the next customer's visit. It returns false if that couldn't have happened.
 pub fn Day.serve(edit self, visit: Visit) -> Bool {
+  claim if result { @visits == old @visits + [visit] } else { identical(self, old self) }
+
+  // Even in a day that was read from a save, nobody was sent coins that the till hadn't got.
+  claim if result {
+    visit.packet.order().bill + worth(visit.coins) == visit.packet.order().paid
+      and every kind: Coin {
+        count_of(visit.coins, kind) <= old @books.till.stock(kind) + count_of(visit.fetched, kind)
+      }
+  }
+
   if Packet.all.get(@visits.size) != visit.packet or not visit.is_sound() { return false }
   if not visit.fetched.is_empty() and visit.fetched != lacking(visit.packet, @books.till) {
     return false
@@ -147,6 +221,11 @@ pub fn Day.serve(edit self, visit: Visit) -> Bool {
   if not after.cup.can_supply(visit.spilled) { return false }
   after.spill(visit.spilled)
   if visit.has_arrived() { after.hand_over() } else { after.take_back() }
+  prove every kind: Coin {
+    after.with_customers.stock(kind) == @books.with_customers.stock(kind) + kept_by(visit, kind)
+      and after.spilled.stock(kind) == @books.spilled.stock(kind) + count_of(visit.spilled, kind)
+  }
+
   @books = after
   @visits.push(visit)
   true
@@ -166,6 +245,12 @@ pub const first_prize_ticks = 125 * ticks_per_second
 pub const second_prize_ticks = 140 * ticks_per_second
 
 pub fn Day.prize(self) -> Prize? {
+  claim (result is not none)
+    == (@visits.size == 6 and every visit in @visits { visit.outcome == :delivered })
+  claim if result is some(prize) {
+    (prize == :first) == (@time() <= 12500) and (prize == :third) == (@time() > 14000)
+  }
+
   if not @is_over() or @visits.any(it => it.outcome != :delivered) { return none }
   if @time() <= first_prize_ticks { return :first }
   if @time() <= second_prize_ticks { :second } else { :third }

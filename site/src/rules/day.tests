@@ -45,7 +45,7 @@ test "she goes to the safe when every handful would be late, and a late one wins
   before = day.time_at(turn_of(day))
   send(edit day, [:shilling, :shilling, :farthing])
   expect day.visits[3].outcome == :late and day.time() == before + 2457
-  while day.turn() is some(turn) { send(edit day, turn.choice) }
+  while day.turn() is some(turn) { send(edit day, turn.choice.coins) }
   expect day.is_over() and day.prize() is none
 }
 
@@ -203,7 +203,7 @@ test "two hundred days that are played anyhow all go as the model does" {
     model.clock = 0
     for index, packet in Packet.all {
       turn = turn_of(day)
-      expect turn.fetched == model.step_up(packet) and turn.choice == model.quickest(packet)
+      expect turn.fetched == model.step_up(packet) and turn.choice.coins == model.quickest(packet)
       expect turn.books.till == Till.of(model.heap) and day.time_at(turn) == model.clock
 
       cup = fly_anyhow(turn, edit dice)

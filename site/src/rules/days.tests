@@ -40,6 +40,6 @@ pub fn after_sending(handfuls: [Till]) -> Day {
 // The day once Miss Tippet has picked the coins for this many customers.
 pub fn after_asking(customers: Int) -> Day {
   var day = Day()
-  for _ in 0..customers { send(edit day, turn_of(day).choice) }
+  for _ in 0..customers { send(edit day, turn_of(day).choice.coins) }
   day
 }

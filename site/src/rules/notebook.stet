@@ -1,6 +1,7 @@
 // Miss Tippet's notebook: for each order, every handful from the float that she'd deliver. Flying
 // them all takes seconds, which is too long for a click and too many steps for a constant.
 import json
+import ./books { float }
 import ./cashier { Plan }
 import ./money { Coin }
 import ./packets { Packet }
@@ -16,40 +17,41 @@ const pages: List<List<Till>> = Packet.all.map(packet => {
   })
 })
 
-// Whether she'd deliver these coins in a day, by her usual route and steering.
-pub fn delivers(packet: Packet, coins: [Coin]) -> Bool {
+// A handful that she'd deliver in a day, by her usual route and steering.
+pub type Choice { pub readonly packet: Packet, pub readonly coins: List<Coin> }
+  claim is_delivered(@packet, @coins)
+  claim float.can_supply(@coins)
+
+spec fn is_delivered(packet: Packet, coins: [Coin]) -> Bool {
   cashier.fly(packet.day_order(), Plan { coins, route: packet.plan().route }) is some(cup)
+    and identical(cup.order, packet.day_order())
     and cup.outcome() == :delivered
+}
+
+fn try_out(packet: Packet, coins: [Coin]) -> Choice? {
+  cup = try cashier.fly(packet.day_order(), Plan { coins, route: packet.plan().route })
+  if cup.outcome() == :delivered { Choice { packet, coins } } else { none }
 }
 
 // The handful from this till that she'd deliver soonest. She tries it first, so a mistake in the
 // notebook can't have her pick one that fails.
-pub fn quickest(packet: Packet, till: Till) -> List<Coin>? {
-  claim if result is some(coins) { till.can_supply(coins) and delivers(packet, coins) }
+pub fn quickest(packet: Packet, till: Till) -> Choice? {
+  claim if result is some(choice) { choice.packet == packet and till.can_supply(choice.coins) }
 
   for handful in pages[Int(packet)] {
     coins = handful.coins()
-    if till.can_supply(coins) and delivers(packet, coins) { return coins }
+    if till.can_supply(coins) and try_out(packet, coins) is some(choice) { return choice }
   }
 
   none
 }
 
-// A proof sees a constant's value and not how it was worked out, so this type says what it means.
-type Trial { packet: Packet }
-  claim delivers(@packet, @packet.plan().coins)
+// The build tries her usual handful for every order.
+const usual_choices: List<Choice?> = Packet.all.map(packet => try_out(packet, packet.plan().coins))
 
-const trials: List<Trial?> = Packet.all.map(try_usual)
+pub fn usual(packet: Packet) -> Choice {
+  claim never panics
+  claim result.packet == packet
 
-fn try_usual(packet: Packet) -> Trial? {
-  if delivers(packet, packet.plan().coins) { Trial { packet } } else { none }
+  usual_choices[Int(packet)] else panic("Miss Tippet delivers every order")
 }
-
-// Her usual handful is always a way out, once the till has its coins.
-pub proof fn usual_is_delivered(packet: Packet) {
-  claim delivers(packet, packet.plan().coins)
-
-  if trials[Int(packet)] is some(trial) { was_tried(trial) }
-}
-
-proof fn was_tried(trial: Trial) { claim delivers(trial.packet, trial.packet.plan().coins) }

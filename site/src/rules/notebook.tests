@@ -1,4 +1,3 @@
-import ./books { float }
 import ./order { Order }
 
 fn time_of(packet: Packet, till: Till, coins: [Coin]) -> Int? {
@@ -30,8 +29,9 @@ test "the notebook has just the handfuls that she'd deliver, with the quickest f
 }
 
 test "she picks from what the till has, or not at all" {
-  expect quickest(:ribbon, float) == some(List.filled(3, Coin.sixpence))
-  expect quickest(:ribbon, Till { shillings: 1, sixpences: 2 }) == some([Coin.shilling, :sixpence])
+  expect quickest(:ribbon, float)?.coins == some(List.filled(3, Coin.sixpence))
+  expect quickest(:ribbon, Till { shillings: 1, sixpences: 2 })?.coins
+    == some([Coin.shilling, :sixpence])
   expect quickest(:ribbon, Till { shillings: 2 }) is none
 
   // This is Lady Thrupp's change, but it's too light for the sleeves.

@@ -81,7 +81,9 @@ fn Till.counted(count: fn(Coin) -> Int) -> Till {
 pub fn Till.coins(self) -> List<Coin> {
   claim every kind: Coin { count_of(result, kind) == @stock(kind) }
 
-  Coin.all.reversed().flat_map(kind => List.filled(@stock(kind), kind))
+  var coins = List<Coin>()
+  for kind in Coin.all.reversed() { coins.extend(List.filled(@stock(kind), kind)) }
+  coins
 }
 
 pub fn Till.worth(self) -> Int { worth(@coins()) }
