@@ -10,13 +10,14 @@ import ../rules/course { Course }
 import ../rules/money { price }
 import ../rules/order { stopwatch }
 import ../rules/packets { Prize }
+import ../trading
 
 pub view SeedPacket() {
   var shows_back = false
 
   // The front is the map, so it's up for a flight, and the advice comes round when that ends.
   task turn {
-    restart on game.is_flying, game.packet
+    restart on game.is_flying, game.packet, trading.is_open, game.is_till_shut
 
     @shows_back = game.outcome is not none
   }

@@ -59,6 +59,7 @@ test "short change stays with the customer, and its spills on her order's floor"
   expect counter_of(tab) == "48.00 sec | Mrs Pym" and drawer_of(tab) == "4 10 24 4 4 3"
   expect text_of(tab, "#floor") == "On the floor for good: 3d (3 pennies)."
   tab.click("Early Ribbon")
+  expect tab.count(css("#front")) == 1
   expect text_of(tab, "#floor") == "On the floor for good: 3d (3 pennies)."
 }
 
@@ -68,7 +69,12 @@ test "the coins go back in the till when a customer gives up" {
   send(tab, "silver")
   expect drawer_of(tab) == "4 10 42 4 3 2"
   expect finish(tab) == "Too late" and drawer_of(tab) == "4 10 42 4 4 3"
-  expect counter_of(tab) == "48.00 sec | Mrs Pym"
+  expect counter_of(tab) == "48.00 sec | Mrs Pym" and tab.count(css("#back")) == 1
+
+  // The packet is the same one, but it turns back to its map.
+  tab.click("Start a fresh day")
+  tab.click("Discard this day")
+  expect counter_of(tab) == "0.00 sec | Mrs Pym" and tab.count(css("#front")) == 1
 }
 
 test "calling the cup back, or leaving in mid-flight, loses the customer but not her coins" {
