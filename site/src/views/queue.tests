@@ -1,9 +1,9 @@
-import test_tabs { css, wait }
+import test_tabs { TestColor, css, wait }
 import ../player {
   count_in, counter_of, drawer_of, finish, open_day, open_shop, resume, send, spill_a_penny,
   steer_home, swing_wildly, text_of,
 }
-import ../rules/days { after_sending, farthingless }
+import ../rules/days { after_asking, after_sending, farthingless }
 import ../rules/money { Coin }
 
 with test_tabs
@@ -117,4 +117,18 @@ test "the keyboard can reach the packets from the day" {
   tab = open_day()
   tab.press("tab")
   expect tab.is_focused("Early Ribbon") and tab.count(css("#queue")) == 1
+}
+
+// Her usual handful would take 23.63 sec, but the till no longer has it.
+test "Miss Tippet's ghost flies the handful that she picked from the day's till" {
+  set_time_limit(3m)
+  tab = open_shop()
+  resume(tab, after_asking(4).visits)
+  tab.click("Ask Miss Tippet")
+  tab.click("Let fly")
+  for (time, has_arrived) in [(25s, false), (1s, true)] {
+    wait(time)
+    color = tab.color_at(css("#beads"), 246.0, 310.0)
+    expect (color == TestColor { r: 255, g: 255, b: 255, a: 255 }) == has_arrived
+  }
 }
