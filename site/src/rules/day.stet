@@ -121,6 +121,8 @@ pub type Day { pub readonly visits: List<Visit> = [], pub readonly books: Books 
   // The customers are served in turn, once each.
   claim @visits.size <= Packet.all.size
   claim every index, visit in @visits { visit.packet == Packet.all[index] }
+  // Each ending goes with its time and its spills.
+  claim every visit in @visits { visit.is_sound() }
   // The ledger's lines add up to its totals.
   claim every kind: Coin {
     @books.from_safe.stock(kind) == @visits.sum(it => count_of(it.fetched, kind))
