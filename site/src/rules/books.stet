@@ -68,3 +68,11 @@ pub fn Books.take_back(edit self) {
   @till = @till.plus(@cup)
   @cup = Till {}
 }
+
+// A customer gives these coins back.
+pub fn Books.refund(edit self, coins: Till) {
+  require @with_customers.can_supply(coins.coins())
+
+  @with_customers = @with_customers.beyond(coins)
+  @till = @till.plus(coins)
+}

@@ -1,4 +1,4 @@
-// A day's trading: the six orders in turn, one flight each, from one till.
+// A day's trading: the six orders in turn from one till, with one flight each and one pardon.
 import json { Json }
 import ./books { Books, float }
 import ./cargo { Spill }
@@ -11,6 +11,7 @@ import ./packets { Packet, Prize }
 import ./till { Till }
 
 pub const trip_ticks = 10 * ticks_per_second
+pub const pardon_ticks = 5 * ticks_per_second
 
 // How one customer was served. `fetched` came from the safe as she stepped up, and `outcome` is
 // none if the cup was called back.
@@ -116,8 +117,13 @@ pub fn Turn.ended_by(self, cup: Flight) -> Visit {
   }
 }
 
-// The day as its latest customer left it.
-pub type Day { pub readonly visits: List<Visit> = [], pub readonly books: Books = Books() }
+// The day as its latest flight or pardon left it. `pardoned` is the fumbled flight, which is no
+// longer among the visits. Only its spills and its trip to the safe still count.
+pub type Day {
+  pub readonly visits: List<Visit> = [],
+  pub readonly pardoned: Visit? = none,
+  pub readonly books: Books = Books(),
+}
   // The customers are served in turn, once each.
   claim @visits.size <= Packet.all.size
   claim every index, visit in @visits { visit.packet == Packet.all[index] }
@@ -125,9 +131,15 @@ pub type Day { pub readonly visits: List<Visit> = [], pub readonly books: Books 
   claim every visit in @visits { visit.is_sound() }
   // The ledger's lines add up to its totals.
   claim every kind: Coin {
-    @books.from_safe.stock(kind) == @visits.sum(it => count_of(it.fetched, kind))
-      and @books.with_customers.stock(kind) == @visits.sum(it => kept_by(it, kind))
-      and @books.spilled.stock(kind) == @visits.sum(it => count_of(it.spilled, kind))
+    @books.from_safe.stock(kind)
+      == @visits.sum(it => count_of(it.fetched, kind)) + count_of(@pardoned?.fetched else [], kind)
+  }
+  claim every kind: Coin {
+    @books.with_customers.stock(kind) == @visits.sum(it => kept_by(it, kind))
+  }
+  claim every kind: Coin {
+    @books.spilled.stock(kind)
+      == @visits.sum(it => count_of(it.spilled, kind)) + count_of(@pardoned?.spilled else [], kind)
   }
   claim is_at_rest(@books)
 
@@ -140,16 +152,23 @@ spec fn kept_by(visit: Visit, kind: Coin) -> Int {
 pub fn Day.new() -> Day { Day {} }
 
 // It's none unless a day could have gone that way.
-pub fn Day.of(visits: [Visit]) -> Day? {
-  claim if result is some(day) { day.visits == visits }
+pub fn Day.of(visits: [Visit], pardoned: Visit? = none) -> Day? {
+  claim if result is some(day) { day.visits == visits and day.pardoned == pardoned }
 
   var day = Day()
-  for visit in visits {
-    if not day.serve(visit) { return none }
+  for index in 0..=visits.size {
+    if pardoned is some(fumble) and Int(fumble.packet) == index {
+      if not (day.serve(fumble) and day.beg_pardon()) { return none }
+    }
+
+    if visits.get(index) is some(visit) and not day.serve(visit) { return none }
   }
 
-  day
+  if day.pardoned == pardoned { day } else { none }
 }
+
+// Nothing has flown.
+pub fn Day.is_fresh(self) -> Bool { @visits.is_empty() and @pardoned is none }
 
 pub fn Day.is_over(self) -> Bool { @visits.size == Packet.all.size }
 
@@ -233,12 +252,39 @@ pub fn Day.serve(edit self, visit: Visit) -> Bool {
   true
 }
 
-// The day's time as this many customers had left.
-pub fn Day.time_after(self, customers: Size) -> Int {
-  @visits[..customers].sum(it => time_to_fetch(it.fetched) + it.time())
+// Takes back the latest flight, so that its customer steps up again. What it spilled stays on the
+// floor. It returns false if there's no pardon to be had.
+pub fn Day.beg_pardon(edit self) -> Bool {
+  fumble = copy @visits.last() else return false
+  if @pardoned is not none or fumble.outcome is none | some(:delivered) { return false }
+
+  if fumble.has_arrived() {
+    @books.refund(Till.of(fumble.coins).beyond(Till.of(fumble.spilled)))
+  }
+
+  @pardoned = @visits.pop()
+  true
 }
 
-pub fn Day.time(self) -> Int { @time_after(@visits.size) }
+// The day as a pardon would leave it, if one can be begged.
+pub fn Day.after_pardon(self) -> Day? {
+  var after = copy self
+  if after.beg_pardon() { after } else { none }
+}
+
+fn time_to_serve(visits: [Visit]) -> Int { visits.sum(it => time_to_fetch(it.fetched) + it.time()) }
+
+fn Day.time_to_pardon(self) -> Int {
+  if @pardoned is some(fumble) { time_to_fetch(fumble.fetched) + pardon_ticks } else { 0 }
+}
+
+// The day's time as this many customers had left. A pardon counts with its own customer.
+pub fn Day.time_after(self, customers: Size) -> Int {
+  has_begged = @pardoned is some(fumble) and Int(fumble.packet) < customers
+  time_to_serve(@visits[..customers]) + (if has_begged { @time_to_pardon() } else { 0 })
+}
+
+pub fn Day.time(self) -> Int { time_to_serve(@visits) + @time_to_pardon() }
 
 pub fn Day.time_at(self, turn: Turn) -> Int { @time() + time_to_fetch(turn.fetched) }
 

@@ -1,6 +1,9 @@
 import random
 import ./cashier { Plan }
-import ./days { after_asking, after_sending, farthingless, send, thrifty, turn_of }
+import ./days {
+  after_asking, after_begging, after_sending, after_spilling_the_farthing, farthingless, neglect,
+  send, thrifty, turn_of,
+}
 import ./money { price }
 import ./order { Order }
 
@@ -132,7 +135,108 @@ test "a visit that couldn't have happened is refused" {
   expect Day.of(visits + [first]) is none
 }
 
-// A plain model of the ticket. It keeps the till as a heap of coins, and never looks in the
+test "a late cup is pardoned for 5 seconds, and the day goes on to win second prize" {
+  var day = after_sending(thrifty[..3])
+  before = turn_of(day)
+  expect day.time() == 5063 and day.after_pardon() is none
+  send(edit day, [:shilling, :shilling, :farthing])
+  expect day.visits[3].outcome == :late and day.time() == 7520
+
+  expect day.beg_pardon() and turn_of(day) == before and day.time_at(before) == 5563
+  expect [day.books.with_customers, day.books.till].map(it => price(it.worth()))
+    == ["4s 4½d", "5s 7½d"]
+  expect day.books.till.shillings == 2 and day.books.till.farthings == 4
+
+  for handful in thrifty[3..] { send(edit day, handful.coins()) }
+  expect day.time() == 12674 and day.prize() == :second and day.visits[3].time() == 2073
+  expect day.books == after_sending(thrifty).books
+}
+
+test "a day has one pardon, whether the next fumble is hers or another's" {
+  var day = Day()
+  expect day.is_fresh() and not day.beg_pardon()
+  neglect(edit day, coppers)
+  expect day.beg_pardon() and day.time() == 500 and day.books == Books() and not day.is_fresh()
+
+  is_hers = each(true, false)
+  if not is_hers { send(edit day, thrifty[0].coins()) }
+  neglect(edit day, thrifty[day.visits.size].coins())
+  expect not day.beg_pardon() and day.time() == if is_hers { 5300 } else { 7658 }
+}
+
+test "a pardon that's let pass is still to be had, for the latest customer only" {
+  var day = Day()
+  neglect(edit day, coppers)
+  neglect(edit day, thrifty[1].coins())
+  expect day.beg_pardon() and day.time() == 5300 and turn_of(day).packet == :muslin
+  expect not day.beg_pardon() and day.visits.map(it => it.outcome) == [some(Outcome.abandoned)]
+}
+
+test "a cup that was called back isn't pardoned" {
+  expect after_flight(spilling(1)).after_pardon() is none
+}
+
+test "a trip to the safe stands through a pardon, and counts once" {
+  var day = after_sending(farthingless)
+  before = turn_of(day)
+  neglect(edit day, before.choice.coins)
+  expect day.time() == 10995 and day.beg_pardon() and day.time_at(turn_of(day)) == 6695
+  expect turn_of(day).books == before.books and day.books.from_safe == Till { farthings: 1 }
+  expect turn_of(day).fetched.is_empty()
+}
+
+test "the sixth customer can be pardoned, and her second flight is her ending" {
+  var day = after_sending(thrifty[..5])
+  neglect(edit day, thrifty[5].coins())
+  expect day.beg_pardon() and not day.is_over() and day.time() == 9757
+
+  var recalled = copy day
+  cup = turn_of(day).launch(thrifty[5].coins()) else panic("the till has those coins again")
+  expect recalled.serve(turn_of(day).ended_by(cup))
+  expect recalled.time() == 16757 and recalled.is_over() and recalled.prize() is none
+
+  send(edit day, thrifty[5].coins())
+  expect day.time() == 12674 and day.prize() == :second
+}
+
+test "a pardon takes back short change, and leaves the spills on the floor" {
+  var cup = spilling(3)
+  while cup.outcome() is none { cup.step(cashier.steer(cup, Packet.ribbon.plan().route)) }
+  var day = after_flight(cup)
+  expect day.beg_pardon() and day.time_at(turn_of(day)) == 500
+  expect day.books.till == Till { ..float, pennies: 39 } and day.books.with_customers == Till {}
+  expect day.books.spilled == Till { pennies: 3 } and day.books.from_safe == Till {}
+}
+
+test "if the last farthing was spilled, Miss Tippet goes to the safe again after the pardon" {
+  var day = after_spilling_the_farthing()
+  expect day.beg_pardon() and day.books.till.farthings == 0
+  expect turn_of(day).fetched == [Coin.farthing] and day.time_at(turn_of(day)) == 7695
+  send(edit day, turn_of(day).choice.coins)
+  expect day.visits[3].outcome == :delivered and day.books.from_safe == Till { farthings: 2 }
+}
+
+test "a pardon that couldn't have been begged is refused" {
+  day = after_begging(6)
+  fumble = day.pardoned else panic("hers was begged")
+  expect Day.of(day.visits, pardoned: fumble) == day
+  expect Day.of(day.visits[..3], pardoned: fumble) == after_begging(3)
+  expect Day.of(day.visits[..2], pardoned: fumble) is none
+
+  wrong = each(
+    day.visits[3],
+    Visit { ..fumble, outcome: none },
+    Visit { ..fumble, ticks: 1 },
+    Visit { ..fumble, packet: :ribbon },
+    Visit { ..fumble, fetched: [:shilling] },
+    Visit { ..fumble, outcome: :short, spilled: [:penny] },
+    // The Mayoress was later sent this shilling.
+    Visit { ..fumble, outcome: :short, spilled: [:shilling] },
+  )
+  expect Day.of(day.visits, pardoned: wrong) is none
+}
+
+// A plain model of the tickets. It keeps the till as a heap of coins, and never looks in the
 // notebook. `times` saves flying a handful twice.
 type Model { heap: List<Coin> = [], clock: Int = 0, times: Map<(Packet, List<Coin>), Int?> = Map() }
 
@@ -177,6 +281,16 @@ fn Model.settle(edit self, cup: Flight) {
   @clock += if is_whole { cup.ticks } else { 2 * Int(cup.order.patience) }
 }
 
+// Goes back to the heap and the clock that she stepped up to, less what has been spilled since.
+fn Model.pardon(edit self, heap: [Coin], clock: Int, cup: Flight) {
+  @heap = heap
+  for spill in cup.cargo.spills {
+    _ = @heap.remove(@heap.find(spill.coin) else panic("it's not there"))
+  }
+
+  @clock = clock + 500
+}
+
 // Swings to and fro for a while, and then calls the cup back, leaves it alone, or steers it home.
 fn fly_anyhow(turn: Turn, edit dice: random.Rng) -> Flight {
   ways = turn.books.till.ways_to_make(turn.packet.order().change(), [])
@@ -219,4 +333,43 @@ test "two hundred days that are played anyhow all go as the model does" {
 
   // Each of the five endings came up, both after a trip to the safe and without one.
   expect seen.size == 10
+}
+
+test "two hundred days in which a pardon may be begged all go as the model does" {
+  set_time_limit(3m)
+  var model = Model {}, dice = random.new(2), seen = Set<(Outcome?, Bool, Bool)>()
+  for _ in 0..200 {
+    var day = Day(), has_begged = false, times: List<Int> = [0]
+    model.heap = float.coins()
+    model.clock = 0
+    while day.turn() is some(turn) {
+      packet = Packet.all[times.size - 1]
+      expect turn.fetched == model.step_up(packet) and turn.choice.coins == model.quickest(packet)
+      expect turn.books.till == Till.of(model.heap) and day.time_at(turn) == model.clock
+
+      (heap, clock) = (copy model.heap, model.clock)
+      cup = fly_anyhow(turn, edit dice)
+      model.settle(cup)
+      expect day.serve(turn.ended_by(cup))
+      is_offered = not has_begged and cup.outcome() is some(:late | :short | :abandoned)
+      expect (day.after_pardon() is not none) == is_offered
+      if is_offered and dice.below(3) == 0 {
+        expect day.beg_pardon()
+        model.pardon(heap, clock, cup)
+        has_begged = true
+        seen.add((cup.outcome(), turn.fetched.is_empty(), turn_of(day).fetched.is_empty()))
+      } else {
+        times.push(model.clock)
+      }
+
+      expect day.books.till == Till.of(model.heap) and day.time() == model.clock
+      expect Day.of(day.visits, pardoned: day.pardoned) == day
+    }
+
+    expect List.filled_by(7, customers => day.time_after(customers)) == times
+  }
+
+  // Each fumble was pardoned, and spills called for a first trip to the safe and for a second.
+  expect Set.of(seen.map(it => it.0)).size == 3
+  expect seen.has((:short, true, false)) and seen.has((:short, false, false))
 }

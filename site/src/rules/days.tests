@@ -31,6 +31,14 @@ pub fn send(edit day: Day, coins: [Coin]) {
   expect day.serve(turn.ended_by(cup))
 }
 
+// Serves the next customer these coins and touches no key, so that she gives up.
+pub fn neglect(edit day: Day, coins: [Coin]) {
+  turn = turn_of(day)
+  var cup = turn.launch(coins) else panic("that can't be launched")
+  while cup.outcome() is none { cup.step(none) }
+  expect cup.outcome() == :abandoned and day.serve(turn.ended_by(cup))
+}
+
 pub fn after_sending(handfuls: [Till]) -> Day {
   var day = Day()
   for handful in handfuls { send(edit day, handful.coins()) }
@@ -41,5 +49,30 @@ pub fn after_sending(handfuls: [Till]) -> Day {
 pub fn after_asking(customers: Int) -> Day {
   var day = Day()
   for _ in 0..customers { send(edit day, turn_of(day).choice.coins) }
+  day
+}
+
+// The thrifty day up to this many customers, but Lady Thrupp's change was first sent late in
+// silver, and her pardon begged. The whole of it takes 126.74 sec.
+pub fn after_begging(customers: Size) -> Day {
+  var day = after_sending(thrifty[..3])
+  send(edit day, [:shilling, :shilling, :farthing])
+  expect day.beg_pardon()
+  for handful in thrifty[3..customers] { send(edit day, handful.coins()) }
+  day
+}
+
+// Lady Thrupp is sent the farthing that was fetched for her, on top of the heap, and it's spilled.
+pub fn after_spilling_the_farthing() -> Day {
+  var day = after_sending(farthingless)
+  turn = turn_of(day)
+  coins = Till { sixpences: 1, pennies: 18, farthings: 1 }.coins()
+  var cup = turn.launch(coins) else panic("that can't be launched")
+  while cup.outcome() is none {
+    is_swinging = cup.cargo.spills.is_empty()
+    cup.step(if not is_swinging { none } else if cup.ticks / 120 % 2 == 0 { :left } else { :right })
+  }
+
+  expect day.serve(turn.ended_by(cup))
   day
 }
