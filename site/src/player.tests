@@ -80,8 +80,8 @@ pub fn open_day() -> BrowserTab {
 }
 
 // Puts in this tab a day that has gone this far.
-pub fn resume(tab: BrowserTab, visits: [Visit]) {
-  tab.store(:tab, "day", json.encode(Kept { visits, is_open: true }), is_heard: false)
+pub fn resume(tab: BrowserTab, visits: [Visit], pardoned: Visit? = none) {
+  tab.store(:tab, "day", json.encode(Kept { visits, is_open: true, pardoned }), is_heard: false)
   tab.reload()
 }
 

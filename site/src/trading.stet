@@ -6,19 +6,21 @@ import ./records
 import ./rules/day { Day, Turn, Visit }
 import ./rules/packets { Packet }
 
-pub data Kept { visits: List<Visit>, is_open: Bool }
+pub data Kept { visits: List<Visit>, is_open: Bool, pardoned: Visit? = none }
 pub Kept is Json
+
+fn Kept.day(self) -> Day? { Day.of(@visits, pardoned: @pardoned) }
 
 live kept = storage.slot("day", Kept { visits: [], is_open: false }, from_text: read, area: :tab)
 
 fn read(text: Str) -> Kept? {
   found = try json.try_decode<Kept>(text)
-  if Day.of(found.visits) is none { none } else { found }
+  if found.day() is none { none } else { found }
 }
 
 pub live is_unreadable = @kept.is_unreadable
 
-pub var today = Day.of(@kept.value.visits) else panic("only a day that can be read is let in")
+pub var today = @kept.value.day() else panic("only a day that can be read is let in")
 pub var is_open = @kept.value.is_open
 
 // It's none while the day is set aside, and once it's over.
@@ -30,7 +32,7 @@ pub fn next_turn() -> Turn? {
 pub fn keep(visits: [Visit]) {
   claim before Storage.set(_, key, _) { key != "daybook" and key != "daybook.unread" }
 
-  @kept.set(Kept { visits, is_open: @is_open })
+  @kept.set(Kept { visits, is_open: @is_open, pardoned: @today.pardoned })
 }
 
 pub fn open() {

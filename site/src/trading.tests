@@ -3,7 +3,7 @@ import ./player {
   count_in, counter_of, drawer_of, finish, open_day, open_shop, resume, send, spill_a_penny,
   text_of,
 }
-import ./rules/days { after_sending, farthingless }
+import ./rules/days { after_begging, after_sending, farthingless }
 
 with test_tabs
 
@@ -99,6 +99,26 @@ test "a day that can't be read is left out, and the page says so until another i
   expect tab.stored(:tab, "day") == damaged
   tab.click("Open for the day")
   expect counter_of(tab) == "0.00 sec | Mrs Pym" and tab.texts(role(:alert)) == []
+}
+
+test "a day keeps its pardon when it's set aside, and when it's reloaded in mid-flight" {
+  day = after_begging(3)
+  tab = open_shop()
+  resume(tab, day.visits, pardoned: day.pardoned)
+  tab.click("Muslin Queen")
+  tab.reload()
+  tab.click("Back to the day")
+  expect counter_of(tab) == "55.63 sec | Lady Thrupp"
+  send(tab, "silver")
+  tab.reload()
+  expect counter_of(tab) == "103.63 sec | Widow Finch"
+}
+
+test "a day whose pardon couldn't have been begged is left out" {
+  day = after_begging(3)
+  tab = open_shop()
+  resume(tab, day.visits[..1], pardoned: day.pardoned)
+  expect tab.texts(role(:alert)) == ["This tab’s day couldn’t be read, and has been left out."]
 }
 
 test "a day goes on while the storage is full, and is kept once there's room" {

@@ -4,12 +4,12 @@ import ./day { Day, Visit }
 
 // A day that won a prize, which is saved by itself and never changed. `time` is when it ended, in
 // milliseconds.
-pub data Win { time: Int, visits: List<Visit> }
+pub data Win { time: Int, visits: List<Visit>, pardoned: Visit? = none }
 pub Win is Json
 
 // It's none if a save was edited into a day that couldn't have won.
 pub fn Win.day(self) -> Day? {
-  won = try Day.of(@visits)
+  won = try Day.of(@visits, pardoned: @pardoned)
   if won.prize() is none { none } else { won }
 }
 

@@ -1,9 +1,39 @@
-import ./days { after_asking, after_sending, farthingless, thrifty }
+import ./days { after_asking, after_begging, after_sending, farthingless, thrifty }
 
 test "a day is compared with the best up to the same customer, with each one's trips" {
   (quick, asked) = (after_sending(thrifty), after_asking(6))
   expect [1, 5, 6].map(customers => lag(after_asking(customers), quick)) == [-174, 263, 1211]
   expect lag(after_sending(thrifty[..5]), asked) == -263 and lag(quick, asked) == -1211
+}
+
+test "a pardon's 5 seconds count with its own customer, in either day" {
+  (begged, quick) = (after_begging(6), after_sending(thrifty))
+  expect [3, 4, 6].map(customers => lag(after_sending(thrifty[..customers]), begged))
+    == [0, -500, -500]
+  expect lag(after_begging(4), quick) == 500 and lag(after_begging(4), begged) == 0
+}
+
+fn saved(time: Int, day: Day) -> Win {
+  json.decode<Win>(json.encode(Win { time, visits: day.visits, pardoned: day.pardoned }))
+}
+
+test "a day with a pardon can be the best, with its 5 seconds" {
+  var wins = Map<Text, Win>()
+  wins["a"] = saved(1, after_asking(6))
+  wins["b"] = saved(2, after_begging(6))
+  expect among(wins) == after_begging(6) and among(wins)?.time() == 12674
+  wins["c"] = saved(3, after_sending(thrifty))
+  expect among(wins)?.time() == 12174
+}
+
+// The build before pardons wrote this, so don't write it again.
+const golden_win: Str = embed "golden/win.json"
+
+test "a day that was saved before there were pardons has the same times, and is saved the same" {
+  day = json.decode<Win>(golden_win).day() else panic("it can't be read")
+  expect [1, 5, 6].map(customers => day.time_after(customers)) == [1184, 9520, 13385]
+  expect day.time() == 13385 and day.prize() == :second and day.pardoned is none
+  expect json.encode(saved(1, day)) == golden_win.replace("\n", "")
 }
 
 expect among(Map()) is none

@@ -6,7 +6,7 @@ import ../player {
 }
 import ../rules/best_day { Win }
 import ../rules/day { Day, Visit }
-import ../rules/days { after_asking, after_sending, thrifty }
+import ../rules/days { after_asking, after_begging, after_sending, thrifty }
 import ../rules/packets { Packet }
 
 with test_tabs
@@ -14,12 +14,13 @@ with test_tabs
 fn best_of(tab: BrowserTab) -> Text { text_of(tab, "#best-day span, #best-day b") }
 
 fn save_win(tab: BrowserTab, key: Str, day: Day) {
-  tab.store_file("days/{key}", json.encode(Win { time: 1, visits: day.visits }).bytes)
+  win = Win { time: 1, visits: day.visits, pardoned: day.pardoned }
+  tab.store_file("days/{key}", json.encode(win).bytes)
 }
 
 // Plays the last flight of a day on the page.
 fn end_day(tab: BrowserTab, day: Day) {
-  resume(tab, day.visits[..5])
+  resume(tab, day.visits[..5], pardoned: day.pardoned)
   count_in(tab, day.visits[5].coins)
   steer_home(tab, :remnant, day.visits[5].coins)
 }
@@ -71,6 +72,40 @@ test "the best day flies as a ghost, and a receipt says how far ahead of it toda
 
   tab.click("Early Ribbon")
   expect not meets_ghost(tab)
+}
+
+test "a day with a pardon is saved as the best, and its 5 seconds count with Lady Thrupp" {
+  set_time_limit(10m)
+  tab = open_shop()
+  end_day(tab, after_begging(6))
+  tab.reload()
+  expect [tab, open_shop()].all(it => best_of(it) == "Best day 126.74 sec | Second prize")
+
+  resume(tab, after_sending(thrifty[..2]).visits)
+  var standings = List<Text>()
+  for index in 2..4 {
+    count_in(tab, thrifty[index].coins())
+    steer_home(tab, Packet.all[index], thrifty[index].coins())
+    standings.push(text_of(tab, "#standing"))
+    tab.click("Next customer")
+  }
+
+  expect standings == ["Level with the best day.", "5.00 sec ahead of the best day."]
+  end_day(tab, after_sending(thrifty))
+  expect best_of(tab) == "Best day 121.74 sec | First prize"
+}
+
+test "the best day's ghost is the second flight, and not the one that was pardoned" {
+  set_time_limit(3m)
+  tab = open_shop()
+  save_win(tab, "a", after_begging(6))
+  resume(tab, after_sending(thrifty[..3]).visits)
+  send(tab, "coppers")
+  for (time, has_arrived) in [(20s, false), (1s, true)] {
+    wait(time)
+    color = tab.color_at(css("#beads"), 246.0, 310.0)
+    expect (color == TestColor { r: 245, g: 215, b: 110, a: 255 }) == has_arrived
+  }
 }
 
 test "a slower day is told how far behind it is, and the best stays" {
