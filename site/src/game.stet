@@ -52,6 +52,13 @@ pub live is_till_shut = trading.is_open and @unserved is none
 
 pub live is_cashing_up = trading.is_open and @turn is none
 
+// While a receipt offers the pardon, the day as begging it would leave it.
+pub live day_if_pardoned = if @turn is not none and @outcome is not none {
+  trading.today.after_pardon()
+} else {
+  none
+}
+
 pub live day_time = if @unserved is some(turn) {
   trading.today.time_at(turn)
 } else {
@@ -120,6 +127,12 @@ pub fn open_day() {
 
 pub fn start_fresh_day() {
   trading.start_afresh()
+  step_up()
+}
+
+pub fn beg_pardon() {
+  if @day_if_pardoned is none { return }
+  trading.beg_pardon()
   step_up()
 }
 

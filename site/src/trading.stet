@@ -60,6 +60,11 @@ pub fn serve(visit: Visit) {
   records.add_day(@today)
 }
 
+pub fn beg_pardon() {
+  if not @today.beg_pardon() { panic("a pardon that's on offer can be begged") }
+  keep(@today.visits)
+}
+
 // The best day's flight of this order, and today's once it has finished.
 pub fn replays(packet: Packet) -> List<Ghost> {
   best = if records.best == @today { none } else { records.best }

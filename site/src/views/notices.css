@@ -48,7 +48,12 @@ dt, dd { margin: 0; color: inherit; font: inherit }
 /* A day's receipt has more to say, and mustn't grow over the queue. */
 @container (height < 380px) {
   #receipt.in-day .aside { display: none }
+  #receipt:has(#pardon-cost) { gap: 4px; padding-block: 8px }
 }
+
+/* It's wider when it offers the pardon, so that both buttons go on one line. */
+#receipt:has(#pardon-cost) { width: 308px }
+#pardon-cost { font-size: .92em; font-style: italic }
 
 #rival { color: var(--stem); font-weight: bold }
 .choices { display: flex; flex-wrap: wrap; gap: 4px 6px }
@@ -73,6 +78,7 @@ dt, dd { margin: 0; color: inherit; font: inherit }
   .patience { top: 8px; right: 8px; left: auto; width: 100px; font-size: .8rem }
   .slip { right: 5px; bottom: 6px; gap: 4px; width: 138px; padding: 6px 8px; font-size: .8rem }
   #bill { bottom: max(36%, 100% - 170px); width: min(290px, 100% - 10px) }
+  #receipt:has(#pardon-cost) { width: 236px }
   .slip button { min-height: 32px; padding-block: 0; font-size: .85rem }
   h2 { font-size: 1.1rem }
   .recall { top: 62px; right: 8px; font-size: .8rem }

@@ -1,9 +1,10 @@
 // What's written over the shop: the customer's patience, her bill, a prompt, and the receipt.
 import ../game
 import ../rules/cargo { worth_on_floor }
+import ../rules/day { Day, pardon_ticks, trip_ticks }
 import ../rules/flight { Flight, Outcome }
 import ../rules/money { price, worth }
-import ../rules/order { stopwatch }
+import ../rules/order { stopwatch, ticks_per_second }
 import ../trading
 import ./standing { Standing }
 
@@ -115,9 +116,24 @@ view InDay() {
     <p id="forfeit">"That counts as {stopwatch(visit.time())}."</p>
   }
   if game.day_to_beat is some(best) { <Standing today={trading.today} best={best}/> }
+  if game.day_if_pardoned is some(pardoned) { <PardonCost day={pardoned}/> }
   <div class="choices">
+    if game.day_if_pardoned is not none {
+      <button aria-describedby="pardon-cost" on.click={game.beg_pardon()}>"Beg her pardon"</button>
+    }
     <button class="primary" autofocus on.click={game.call_back()}>
       if trading.today.is_over() { "Cash up" } else { "Next customer" }
     </button>
   </div>
+}
+
+// Spills stay on the floor, so a pardon may leave the till in need of the safe.
+view PardonCost(day: Day) {
+  <p id="pardon-cost">
+    "A pardon costs {pardon_ticks / ticks_per_second} seconds"
+    if day.turn() is some(turn) and not turn.fetched.is_empty() {
+      ", plus {trip_ticks / ticks_per_second} for a trip to the safe"
+    }
+    "."
+  </p>
 }

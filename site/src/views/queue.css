@@ -7,9 +7,11 @@
 }
 
 p { margin: 0 }
-#clock { display: grid; align-content: center; min-width: 112px; padding: 0 8px; line-height: 1.15; white-space: nowrap }
+#clock { display: grid; align-content: center; min-width: 112px; padding: 0 8px; line-height: 1.08; white-space: nowrap }
 #clock small { color: #d9c5a5; font-size: .8rem; font-style: italic }
 #clock b { color: var(--gleam); font-size: 1.3rem }
+#clock #pardon { color: #b9dca4 }
+#clock #pardon.used { color: #ffb3b3 }
 
 ol { display: grid; grid-template-columns: repeat(6, minmax(0, 1fr)); gap: 4px; margin: 0; padding: 2px 2px 6px 0; list-style: none }
 
@@ -52,7 +54,7 @@ li[aria-current=true] b { color: var(--gleam) }
 @container (width < 600px) {
   #queue { grid-template-columns: minmax(0, 1fr) }
   #clock { display: flex; justify-content: space-between; align-items: baseline; padding: 0 4px 2px }
-  #clock b { font-size: 1.1rem }
+  #clock b { margin: 0 auto 0 8px; font-size: 1.1rem }
   ol { gap: 3px; padding: 0 0 5px }
   li { font-size: min(.75rem, 3.4cqw); line-height: 1.05 }
   #safe span { font-size: .8rem; line-height: 1.2 }

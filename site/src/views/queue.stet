@@ -10,18 +10,36 @@ import ../rules/order { stopwatch }
 import ../rules/packets { Packet }
 import ../trading
 
+// What has come from the safe for the customer at the counter, before her pardon and since.
+live trips = if game.turn is some(turn) {
+  fumble = trading.today.pardoned
+  before = if fumble?.packet == turn.packet { fumble?.fetched else [] } else { [] }
+  [before, turn.fetched].filter(it => not it.is_empty())
+} else {
+  []
+}
+
 pub view Queue() {
   <section id="queue" aria-label="The queue">
-    <p id="clock"><small>"The day so far"</small> " " <b>{stopwatch(game.day_time)}</b></p>
+    <p id="clock">
+      <small>"The day so far"</small>
+      " "
+      <b>{stopwatch(game.day_time)}</b>
+      " "
+      <small id="pardon" class.used={trading.today.pardoned is not none}>
+        if trading.today.pardoned is none { "Pardon to be had" } else { "Pardon used" }
+      </small>
+    </p>
     <ol>
       for packet in Packet.all {
         <Customer packet={packet} visit={trading.today.visits.get(Int(packet))}/>
       }
     </ol>
     <p id="safe" role="status">
-      if game.turn is some(turn) and not turn.fetched.is_empty() {
+      if not @trips.is_empty() {
+        coins = @trips.map(it => describe(it)).join(" and then ")
         <span>
-          "Miss Tippet fetched {describe(turn.fetched)} from the safe, which added {stopwatch(trip_ticks)}."
+          "Miss Tippet fetched {coins} from the safe, which added {stopwatch(@trips.size * trip_ticks)}."
         </span>
       }
     </p>

@@ -7,7 +7,7 @@ import ../trading
 pub view ShopSign() {
   live label = if trading.is_open {
     "Today’s trading"
-  } else if trading.today.visits.is_empty() {
+  } else if trading.today.is_fresh() {
     "Open for the day"
   } else {
     "Back to the day"

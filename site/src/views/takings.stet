@@ -13,7 +13,7 @@ pub view Takings() {
     <div class="heading">
       <h2>"The day’s money"</h2>
       <button
-        disabled={game.is_flying or trading.today.visits.is_empty()}
+        disabled={game.is_flying or trading.today.is_fresh()}
         on.click={ask_to_start_afresh()}
       >
         "Start a fresh day"

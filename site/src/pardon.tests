@@ -1,0 +1,209 @@
+import json
+import test_tabs { BrowserTab, css, open_blank_tab }
+import ./player {
+  count_in, counter_of, drawer_of, finish, open_day, open_shop, resume, send, steer_home,
+  swing_wildly, text_of,
+}
+import ./rules/best_day { Win }
+import ./rules/days { after_sending, farthingless, thrifty }
+import ./rules/money { Coin }
+
+with test_tabs
+
+fn money_of(tab: BrowserTab) -> Text { text_of(tab, ".balance dl div:not(.total)") }
+
+// Lets fly and touches no key. That takes many frames, so the window is tiny meanwhile.
+fn let_her_give_up(tab: BrowserTab) {
+  tab.click("Let fly")
+  tab.resize(320, 100)
+  expect finish(tab) == "Too late"
+  tab.resize(726, 620)
+}
+
+fn after_mrs_pym_gives_up() -> BrowserTab {
+  tab = open_day()
+  tab.click("Make up in coppers")
+  let_her_give_up(tab)
+  tab
+}
+
+test "a late receipt offers the pardon, which puts the day back as Lady Thrupp found it" {
+  set_time_limit(10m)
+  silver: List<Coin> = [:shilling, :shilling, :farthing]
+  tab = open_shop()
+  resume(tab, after_sending(thrifty[..3]).visits)
+  count_in(tab, silver)
+  expect text_of(tab, "#pardon") == "Pardon to be had"
+  steer_home(tab, :mutton, silver)
+  expect text_of(tab, "#receipt h2, #pardon-cost, #receipt button")
+    == "Late | A pardon costs 5 seconds. | Beg her pardon | Next customer"
+  expect counter_of(tab) == "75.20 sec | Lady Thrupp"
+
+  tab.click("Beg her pardon")
+  expect counter_of(tab) == "55.63 sec | Lady Thrupp" and drawer_of(tab) == "4 3 26 1 2 2"
+  expect text_of(tab, "#pardon, [role=timer], #tally")
+    == "Pardon used | 24.00 sec left | Count 2s ¼d into the cup"
+  expect money_of(tab).ends_with("till 5s 7½d | In the cup 0d | With customers 4s 4½d | Spilled 0d")
+  expect tab.texts(css("#queue li"))[3] == "Lady Thrupp 2s ¼d" and tab.count(css("#front")) == 1
+}
+
+test "a pardon stays used through a reload and a packet, and isn't offered again" {
+  set_time_limit(5m)
+  tab = after_mrs_pym_gives_up()
+  tab.click("Beg her pardon")
+  for _ in 0..2 {
+    expect counter_of(tab) == "5.00 sec | Mrs Pym" and drawer_of(tab) == "4 10 42 4 4 3"
+    expect text_of(tab, "#pardon") == "Pardon used"
+    tab.reload()
+    tab.click("Silver Bells")
+    tab.click("Back to the day")
+  }
+
+  // Another tab's day has its own.
+  other = open_day()
+  expect text_of(other, "#pardon") == "Pardon to be had"
+  other.close()
+
+  count_in(tab, thrifty[0].coins())
+  steer_home(tab, :ribbon, thrifty[0].coins())
+  expect counter_of(tab) == "18.58 sec | Mrs Pym"
+  tab.click("Next customer")
+  count_in(tab, thrifty[1].coins())
+  let_her_give_up(tab)
+  expect counter_of(tab) == "76.58 sec | Miss Lavender"
+  expect text_of(tab, "#pardon-cost, #receipt button") == "Next customer"
+}
+
+test "a day with nothing but a pardon asks before it's discarded, and the next has its own" {
+  set_time_limit(3m)
+  tab = after_mrs_pym_gives_up()
+  tab.click("Beg her pardon")
+  tab.click("Start a fresh day")
+  tab.click("Discard this day")
+  for _ in 0..2 {
+    expect counter_of(tab) == "0.00 sec | Mrs Pym" and text_of(tab, "#pardon") == "Pardon to be had"
+    tab.reload()
+  }
+}
+
+test "a pardon that's let pass can be begged of the next customer" {
+  set_time_limit(10m)
+  tab = after_mrs_pym_gives_up()
+  match each("escape", "enter", "reload", "packet") {
+    "reload" => tab.reload()
+    "packet" => for label in ["Early Ribbon", "Back to the day"] { tab.click(label) }
+    key => tab.press(key)
+  }
+
+  expect counter_of(tab) == "48.00 sec | Miss Lavender"
+  expect text_of(tab, "#pardon, #pardon-cost") == "Pardon to be had"
+  count_in(tab, thrifty[1].coins())
+  let_her_give_up(tab)
+  tab.click("Beg her pardon")
+  expect counter_of(tab) == "53.00 sec | Miss Lavender"
+  expect text_of(tab, "#queue .gone") == "Mrs Pym Gave up"
+}
+
+test "a trip to the safe is still told after a pardon, and counts once" {
+  set_time_limit(3m)
+  tab = open_shop()
+  resume(tab, after_sending(farthingless).visits)
+  tab.click("Ask Miss Tippet")
+  let_her_give_up(tab)
+  expect counter_of(tab) == "109.95 sec | Lady Thrupp"
+  expect text_of(tab, "#pardon-cost") == "A pardon costs 5 seconds."
+  tab.click("Beg her pardon")
+  for _ in 0..2 {
+    expect counter_of(tab) == "66.95 sec | Lady Thrupp" and drawer_of(tab) == "1 9 21 4 3 1"
+    expect money_of(tab).starts_with("Float 10s | From the safe ¼d | In the till 5s 7¾d |")
+    expect text_of(tab, "#safe span")
+      == "Miss Tippet fetched 1 farthing from the safe, which added 10.00 sec."
+    tab.reload()
+  }
+
+  send(tab, "silver")
+  tab.press("escape")
+  expect counter_of(tab) == "114.95 sec | Widow Finch" and text_of(tab, "#safe span") == ""
+}
+
+// Lady Thrupp's only farthing came from the safe, and is the first coin to fall.
+fn spill_the_farthing(tab: BrowserTab) {
+  resume(tab, after_sending(farthingless).visits)
+  send(tab, "coppers")
+  swing_wildly(tab)
+  expect finish(tab) == "Short change"
+  tab.key_up("left")
+}
+
+test "a pardon leaves spills on the floor, and its receipt warns if that calls for the safe" {
+  set_time_limit(3m)
+  tab = open_shop()
+  spill_the_farthing(tab)
+  expect text_of(tab, "#receipt dl div").starts_with("In the cup 1s 10d | On the floor 2¼d |")
+  expect text_of(tab, "#pardon-cost") == "A pardon costs 5 seconds, plus 10 for a trip to the safe."
+  tab.click("Beg her pardon")
+  for _ in 0..2 {
+    expect counter_of(tab) == "76.95 sec | Lady Thrupp" and drawer_of(tab) == "1 5 21 4 3 1"
+    expect money_of(tab)
+      == "Float 10s | From the safe ½d | In the till 5s 5¾d | In the cup 0d"
+        + " | With customers 4s 4½d | Spilled 2¼d"
+    expect text_of(tab, "#floor") == "On the floor for good: 2¼d (4 halfpennies, 1 farthing)."
+    expect text_of(tab, "#safe span")
+      == "Miss Tippet fetched 1 farthing and then 1 farthing from the safe, which added 20.00 sec."
+    tab.reload()
+  }
+}
+
+test "a single order has no pardon, even while a day that's set aside has just been fumbled" {
+  set_time_limit(3m)
+  tab = after_mrs_pym_gives_up()
+  tab.click("Early Ribbon")
+  tab.click("Make up in coppers")
+  let_her_give_up(tab)
+  expect text_of(tab, "#pardon, #pardon-cost, #receipt button") == "Fly again"
+}
+
+test "a pardon that couldn't be saved is undone by a reload, and the fumble is back" {
+  set_time_limit(3m)
+  tab = after_mrs_pym_gives_up()
+  tab.set_storage_full(true)
+  tab.click("Beg her pardon")
+  expect tab.screen().contains("couldn't be saved")
+  tab.reload()
+  expect counter_of(tab) == "48.00 sec | Miss Lavender"
+}
+
+test "the longest receipt stays inside the shop, with both buttons in reach of keys and fingers" {
+  set_time_limit(5m)
+  tab = open_blank_tab()
+  tab.add_touch_screen()
+  tab.visit("/")
+  tab.set_frame_rate(10)
+  tab.resize(726, 620)
+  win = Win { time: 1, visits: after_sending(thrifty).visits }
+  tab.store_file("days/a", json.encode(win).bytes)
+  spill_the_farthing(tab)
+  expect text_of(tab, "#standing") == "38.59 sec behind the best day."
+  for (width, height) in [
+    (1366, 768), (1366, 760), (1366, 620), (701, 620), (320, 568), (390, 800),
+  ] {
+    tab.resize(width, height)
+    (shop, slip) = (tab.bounding_box(css("#shop")), tab.bounding_box(css("#receipt")))
+    expect slip.x >= shop.x and slip.x + slip.width <= shop.x + shop.width
+    expect slip.y >= shop.y and slip.y + slip.height <= shop.y + shop.height
+  }
+
+  (width, height) = each((1366, 768), (390, 800))
+  tab.resize(width, height)
+  expect tab.is_focused("Next customer")
+  tab.press("shift+tab")
+  expect tab.is_focused("Beg her pardon")
+  (way, after) = each(
+    ("enter", "76.95 sec | Lady Thrupp"),
+    ("Beg her pardon", "76.95 sec | Lady Thrupp"),
+    // Widow Finch needs a farthing too, which is another trip.
+    ("Next customer", "119.95 sec | Widow Finch"),
+  )
+  if way == "enter" { tab.press(way) } else { tab.tap(way) }
+  expect counter_of(tab) == after
+}
