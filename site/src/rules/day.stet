@@ -272,6 +272,13 @@ pub fn Day.after_pardon(self) -> Day? {
   if after.beg_pardon() { after } else { none }
 }
 
+// The flights that Miss Tippet went to the safe for, in turn, including one that was pardoned.
+pub fn Day.trips(self) -> List<Visit> {
+  var flights = copy @visits
+  if @pardoned is some(fumble) { flights.insert(Int(fumble.packet), fumble) }
+  flights.filter(it => not it.fetched.is_empty())
+}
+
 fn time_to_serve(visits: [Visit]) -> Int { visits.sum(it => time_to_fetch(it.fetched) + it.time()) }
 
 fn Day.time_to_pardon(self) -> Int {

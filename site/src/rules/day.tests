@@ -367,6 +367,10 @@ test "two hundred days in which a pardon may be begged all go as the model does"
     }
 
     expect List.filled_by(7, customers => day.time_after(customers)) == times
+
+    // The ledger's times add up to the day's.
+    extras = 1000 * day.trips().size + (if has_begged { 500 } else { 0 })
+    expect day.visits.sum(it => it.time()) + extras == model.clock
   }
 
   // Each fumble was pardoned, and spills called for a first trip to the safe and for a second.

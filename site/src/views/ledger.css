@@ -13,6 +13,7 @@ p, h2, h3 { margin: 0 }
 .banner { padding: 3px; background: var(--stem); color: var(--gleam); font-size: .78rem; font-weight: bold; letter-spacing: .14em; text-align: center; text-transform: uppercase }
 h2 { color: var(--red); font-size: 1.85rem; font-style: italic; line-height: 1; text-align: center }
 h3 { margin-bottom: 4px; color: var(--stem); font-size: 1.1rem }
+ul + h3 { margin-top: 8px }
 
 #ledger :global(tr) { --row-background: transparent }
 #ledger :global(th) { border-bottom: 3px double var(--red); background: none; color: var(--stem); font-weight: bold }

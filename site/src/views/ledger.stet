@@ -3,7 +3,7 @@ import fields
 import extra/data_table { column }
 import ../game
 import ../records
-import ../rules/day { Day, first_prize_ticks, second_prize_ticks, trip_ticks }
+import ../rules/day { Day, Visit, first_prize_ticks, pardon_ticks, second_prize_ticks, trip_ticks }
 import ../rules/flight { Outcome }
 import ../rules/money { describe, price, worth }
 import ../rules/order { stopwatch }
@@ -42,6 +42,7 @@ pub view Ledger(day: Day) {
       <div>
         <h3>"Trips to the safe"</h3>
         <Trips day={day}/>
+        if day.pardoned is some(fumble) { <Pardon fumble={fumble}/> }
       </div>
       <div>
         <h3>"The money"</h3>
@@ -65,15 +66,30 @@ view Cell(row: Row, field: Str) {
 
 view Trips(day: Day) {
   <ul id="trips">
-    for visit in day.visits key visit.packet {
-      if visit.fetched.is_empty() { continue }
+    for index, visit in day.trips() key index {
       <li>
         <span>"{visit.packet.customer}: {describe(visit.fetched)}"</span>
         " "
         <span class="time">{stopwatch(trip_ticks)}</span>
       </li>
     }
-    if day.visits.all(it => it.fetched.is_empty()) { <li>"Nobody went to the safe."</li> }
+    if day.trips().is_empty() { <li>"Nobody went to the safe."</li> }
+  </ul>
+}
+
+view Pardon(fumble: Visit) {
+  <h3>"Pardon begged"</h3>
+  <ul id="begged">
+    <li>
+      <span>
+        {fumble.packet.customer}
+        if not fumble.spilled.is_empty() {
+          " " <i class="failed">"({price(worth(fumble.spilled))} spilled)"</i>
+        }
+      </span>
+      " "
+      <span class="time">{stopwatch(pardon_ticks)}</span>
+    </li>
   </ul>
 }
 

@@ -1,7 +1,11 @@
-import test_tabs { BrowserTab, css, role }
-import ../player { counter_of, drawer_of, open_shop, resume, send, steer_home, text_of }
+import test_tabs { BrowserTab, css, role, wait }
+import ../player {
+  count_in, counter_of, drawer_of, finish, open_shop, resume, send, steer_home, text_of,
+}
 import ../rules/day { Visit }
-import ../rules/days { after_asking, after_sending, thrifty }
+import ../rules/days {
+  after_asking, after_begging, after_sending, after_spilling_the_farthing, thrifty,
+}
 
 with test_tabs
 
@@ -58,6 +62,64 @@ test "the ledger gives every ending and what it cost, and a bad day wins nothing
     == "The day took 230.79 sec. | No prize: that takes all six delivered. | Nobody went to the safe."
   expect tab.count(css(".rosette")) == 0
   expect text_of(tab, "#ledger dl:last-child dd") == "4s 8½d | 0d | 5s 2¼d | 1¼d | 10s"
+}
+
+test "the ledger says whose pardon was begged, and its times add up to the day's" {
+  day = after_begging(6)
+  tab = open_shop()
+  resume(tab, day.visits)
+  expect text_of(tab, "#day-time, #begged li") == "The day took 121.74 sec."
+
+  resume(tab, day.visits, pardoned: day.pardoned)
+  expect text_of(tab, "#ledger tbody td:last-child")
+    == "13.58 sec | 25.04 sec | 12.01 sec | 20.73 sec | 21.21 sec | 29.17 sec"
+  expect rows_of(tab)[3] == "Lady Thrupp 1 shilling, 12 pennies, 1 farthing Delivered 20.73 sec"
+  expect text_of(tab, "#trips li, #begged li") == "Nobody went to the safe. | Lady Thrupp 5.00 sec"
+  expect text_of(tab, "#day-time, #ledger .rosette") == "Second prize | The day took 126.74 sec."
+  expect text_of(tab, "#ledger dl:last-child dd") == "4¾d | 0d | 9s 7¼d | 0d | 10s"
+}
+
+test "the ledger keeps a pardoned flight's spills and its trip to the safe" {
+  var day = after_spilling_the_farthing()
+  expect day.beg_pardon()
+  while day.turn() is some(turn) { days.send(edit day, turn.choice.coins) }
+  tab = open_shop()
+  resume(tab, day.visits, pardoned: day.pardoned)
+  expect tab.texts(css("#trips li"))[..2] == List.filled(2, "Lady Thrupp: 1 farthing 10.00 sec")
+  expect text_of(tab, "#begged li") == "Lady Thrupp (¼d spilled) 5.00 sec"
+  expect text_of(tab, "#ledger dl div").contains("| Spilled ¼d |")
+  for (width, height) in [(1366, 768), (390, 800), (320, 600)] {
+    tab.resize(width, height)
+    expect not tab.overflows_horizontally(css("html, #ledger, #ledger div, #ledger td"))
+  }
+}
+
+test "the sixth receipt offers the pardon beside cashing up, and her second flight ends the day" {
+  set_time_limit(10m)
+  tab = open_shop()
+  resume(tab, after_sending(thrifty[..5]).visits)
+  count_in(tab, thrifty[5].coins())
+  tab.click("Let fly")
+  tab.resize(320, 100)
+  wait(5s)
+  expect finish(tab) == "Too late" and text_of(tab, "#receipt button") == "Beg her pardon | Cash up"
+  tab.resize(726, 620)
+  tab.click("Beg her pardon")
+  expect counter_of(tab) == "97.57 sec | The Mayoress"
+
+  count_in(tab, thrifty[5].coins())
+  if each(true, false) {
+    steer_home(tab, :remnant, thrifty[5].coins())
+    expect text_of(tab, "#receipt button") == "Cash up"
+    tab.click("Cash up")
+    expect text_of(tab, "#day-time, #ledger .rosette") == "Second prize | The day took 126.74 sec."
+  } else {
+    tab.click("Let fly")
+    tab.click("Call back")
+    expect text_of(tab, "#day-time, .rosette") == "The day took 167.57 sec."
+  }
+
+  expect text_of(tab, "#begged li") == "The Mayoress 5.00 sec"
 }
 
 test "a finished day is left for another without a question" {

@@ -3,7 +3,7 @@ import icons { Icon }
 import widgets/dialog
 import ../game
 import ../rules/books { float }
-import ../rules/day { first_prize_ticks, second_prize_ticks, trip_ticks }
+import ../rules/day { first_prize_ticks, pardon_ticks, second_prize_ticks, trip_ticks }
 import ../rules/handling { sleeve_grams }
 import ../rules/money { price }
 import ../rules/order { ticks_per_second }
@@ -68,6 +68,13 @@ view Help(on.close) {
       "or she gives up, or you call it back, that adds twice her patience. "
       "If the till has nothing that Miss Tippet could deliver, she fetches coins from the safe, "
       "which adds {trip_ticks / ticks_per_second} seconds."
+    </p>
+    <p>
+      <b>"Beg her pardon. "</b>
+      "Once a day, the receipt for a flight that wasn’t delivered lets you count her change afresh "
+      "and fly again. That costs {pardon_ticks / ticks_per_second} seconds in place of the fumbled flight’s time, "
+      "and the day can still win a prize. The coins go back in the till, but spills stay on the floor, "
+      "so Miss Tippet may need the safe. A cup that you call back gets no pardon."
     </p>
     <p>
       <b>"Cash up. "</b>

@@ -16,7 +16,13 @@ test "the help explains the day, and opens at its top on a phone" {
   tab.resize(390, 800)
   tab.click("Help")
   notes = tab.texts(role(:dialog))[0]
-  for words in ["one float of 10s", "adds 10 seconds", "first in 125 seconds, second in 140,"] {
+  for words in [
+    "one float of 10s",
+    "adds 10 seconds",
+    "first in 125 seconds, second in 140,",
+    "Beg her pardon. Once a day",
+    "costs 5 seconds",
+  ] {
     expect notes.contains(words)
   }
 
