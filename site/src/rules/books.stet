@@ -72,6 +72,10 @@ pub fn Books.take_back(edit self) {
 // A customer gives these coins back.
 pub fn Books.refund(edit self, coins: Till) {
   require @with_customers.can_supply(coins.coins())
+  claim identical(self, Books { ..old self, till: @till, with_customers: @with_customers })
+  claim every kind: Coin {
+    @till.stock(kind) == old @till.stock(kind) + coins.stock(kind)
+  }
 
   @with_customers = @with_customers.beyond(coins)
   @till = @till.plus(coins)

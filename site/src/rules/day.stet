@@ -142,6 +142,22 @@ pub type Day {
       == @visits.sum(it => count_of(it.spilled, kind)) + count_of(@pardoned?.spilled else [], kind)
   }
   claim is_at_rest(@books)
+  // A day has one pardon. Nothing gives it back, or moves it to another flight.
+  claim every method { old @pardoned is none or @pardoned == old @pardoned }
+  // It was for a flight that ended badly, to a customer who had stepped up.
+  claim if @pardoned is some(fumble) {
+    fumble.outcome is some(:late | :short | :abandoned) and Int(fumble.packet) <= @visits.size
+  }
+  // Nothing picks a spilled coin up.
+  claim every method {
+    every kind: Coin { @books.spilled.stock(kind) >= old @books.spilled.stock(kind) }
+  }
+  // Until then, the till has room for what the latest customer kept.
+  claim if @pardoned is none and @visits.last() is some(visit) {
+    every kind: Coin {
+      0 <= kept_by(visit, kind) <= float.stock(kind) - @books.till.stock(kind)
+    }
+  }
 
 // A customer keeps what reaches her, and nothing if she gave up or the cup was called back.
 spec fn kept_by(visit: Visit, kind: Coin) -> Int {
@@ -157,6 +173,8 @@ pub fn Day.of(visits: [Visit], pardoned: Visit? = none) -> Day? {
 
   var day = Day()
   for index in 0..=visits.size {
+    invariant day.visits == visits[..min(index, visits.size)]
+
     if pardoned is some(fumble) and Int(fumble.packet) == index {
       if not (day.serve(fumble) and day.beg_pardon()) { return none }
     }
@@ -219,6 +237,14 @@ pub fn Day.turn(self) -> Turn? {
 pub fn Day.serve(edit self, visit: Visit) -> Bool {
   claim if result { @visits == old @visits + [visit] } else { identical(self, old self) }
 
+  // The till is down by just what she kept and what was spilled.
+  claim if result {
+    every kind: Coin {
+      @books.till.stock(kind) + kept_by(visit, kind) + count_of(visit.spilled, kind)
+        == old @books.till.stock(kind) + count_of(visit.fetched, kind)
+    }
+  }
+
   // Even in a day that was read from a save, nobody was sent coins that the till hadn't got.
   claim if result {
     visit.packet.order().bill + worth(visit.coins) == visit.packet.order().paid
@@ -255,6 +281,26 @@ pub fn Day.serve(edit self, visit: Visit) -> Bool {
 // Takes back the latest flight, so that its customer steps up again. What it spilled stays on the
 // floor. It returns false if there's no pardon to be had.
 pub fn Day.beg_pardon(edit self) -> Bool {
+  spec latest = old @visits.last()
+  claim result == (old @pardoned is none and latest?.outcome is some(:late | :short | :abandoned))
+  claim if not result { identical(self, old self) }
+
+  // She gives back what she kept, and no other coin moves.
+  claim if result and latest is some(visit) {
+    every kind: Coin {
+      @books.till.stock(kind) == old @books.till.stock(kind) + kept_by(visit, kind)
+        and @books.with_customers.stock(kind)
+          == old @books.with_customers.stock(kind) - kept_by(visit, kind)
+    }
+  }
+
+  // Only her flight is taken back, and 5 seconds take the place of its time.
+  claim if result and latest is some(visit) {
+    @pardoned == visit
+      and @visits + [visit] == old @visits
+      and @time() == old @time() - visit.time() + 500
+  }
+
   fumble = copy @visits.last() else return false
   if @pardoned is not none or fumble.outcome is none | some(:delivered) { return false }
 
@@ -264,6 +310,25 @@ pub fn Day.beg_pardon(edit self) -> Bool {
 
   @pardoned = @visits.pop()
   true
+}
+
+// A pardon puts the till back as she found it, but for what was spilled.
+pub proof fn puts_the_till_back(day: Day, visit: Visit) {
+  claim if pardoned_after(day, visit) is some(after) {
+    every kind: Coin {
+      after.books.till.stock(kind)
+          == day.books.till.stock(kind)
+            + count_of(visit.fetched, kind)
+            - count_of(visit.spilled, kind)
+        and after.books.with_customers.stock(kind) == day.books.with_customers.stock(kind)
+    }
+  }
+}
+
+spec fn pardoned_after(day: Day, visit: Visit) -> Day? {
+  var served = day
+  is_booked = served.serve(visit)
+  if is_booked { served.after_pardon() } else { none }
 }
 
 // The day as a pardon would leave it, if one can be begged.
