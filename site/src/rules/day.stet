@@ -152,7 +152,7 @@ pub type Day {
   claim every method {
     every kind: Coin { @books.spilled.stock(kind) >= old @books.spilled.stock(kind) }
   }
-  // Until then, the till has room for what the latest customer kept.
+  // While the pardon is to be had, the till has room for what the latest customer kept.
   claim if @pardoned is none and @visits.last() is some(visit) {
     every kind: Coin {
       0 <= kept_by(visit, kind) <= float.stock(kind) - @books.till.stock(kind)
