@@ -1,8 +1,8 @@
 import json
 import test_tabs { BrowserTab, css, open_blank_tab }
 import ./player {
-  count_in, counter_of, drawer_of, finish, open_day, open_shop, resume, send, steer_home,
-  swing_wildly, text_of,
+  after_mrs_pym_gives_up, count_in, counter_of, drawer_of, finish, let_her_give_up, open_day,
+  open_shop, resume, send, steer_home, swing_wildly, text_of,
 }
 import ./rules/best_day { Win }
 import ./rules/days { after_sending, farthingless, thrifty }
@@ -11,21 +11,6 @@ import ./rules/money { Coin }
 with test_tabs
 
 fn money_of(tab: BrowserTab) -> Text { text_of(tab, ".balance dl div:not(.total)") }
-
-// Lets fly and touches no key. That takes many frames, so the window is tiny meanwhile.
-fn let_her_give_up(tab: BrowserTab) {
-  tab.click("Let fly")
-  tab.resize(320, 100)
-  expect finish(tab) == "Too late"
-  tab.resize(726, 620)
-}
-
-fn after_mrs_pym_gives_up() -> BrowserTab {
-  tab = open_day()
-  tab.click("Make up in coppers")
-  let_her_give_up(tab)
-  tab
-}
 
 test "a late receipt offers the pardon, which puts the day back as Lady Thrupp found it" {
   set_time_limit(10m)

@@ -105,6 +105,21 @@ pub fn steer_home(tab: BrowserTab, packet: Packet, coins: [Coin]) {
   tab.resize(726, 620)
 }
 
+// Lets fly and touches no key. That takes many frames, so the window is tiny meanwhile.
+pub fn let_her_give_up(tab: BrowserTab) {
+  tab.click("Let fly")
+  tab.resize(320, 100)
+  expect finish(tab) == "Too late"
+  tab.resize(726, 620)
+}
+
+pub fn after_mrs_pym_gives_up() -> BrowserTab {
+  tab = open_day()
+  tab.click("Make up in coppers")
+  let_her_give_up(tab)
+  tab
+}
+
 // Sends Mrs Pym 18 pennies, and swings them until just after one has left the cup.
 pub fn spill_a_penny(tab: BrowserTab) {
   send(tab, "coppers")
