@@ -53,3 +53,48 @@ test "a day's cup that was flying as the page was left has been called back" {
   expect day_of(tab) == "48.00 sec | Pardon to be had | Miss Lavender"
   expect text_of(tab, ".balance dl div").contains("In the till 10s | In the cup 0d")
 }
+
+// These take a tab's day on from Widow Finch at the counter, in each way that changes what's kept.
+fn trade(tab: BrowserTab, how: Str) {
+  match how {
+    "count" => tab.click("Make up in silver")
+    "fly" => send(tab, "silver")
+    "call back" => {
+      send(tab, "silver")
+      tab.press("escape")
+    }
+    "set aside" => tab.click("Silver Bells")
+    else => for label in ["Start a fresh day", "Discard this day"] { tab.click(label) }
+  }
+}
+
+fn all_but_the_address(tab: BrowserTab) -> Text { tab.screen().lines()[1..].join("\n") }
+
+test "whatever a tab's two pages did to its day, Back shows just what a reload does" {
+  set_time_limit(10m)
+  tab = open_shop()
+  resume(tab, after_asking(4).visits)
+  first = each("count", "fly", "set aside")
+  trade(tab, first)
+  tab.visit("/?again")
+  if first == "set aside" { tab.click("Back to the day") }
+  trade(tab, each("count", "fly", "call back", "set aside", "start afresh"))
+  tab.back()
+  found = all_but_the_address(tab)
+  tab.reload()
+  expect found == all_but_the_address(tab)
+}
+
+test "a single order's flight goes on after Back, and the day that's set aside is the latest" {
+  set_time_limit(3m)
+  tab = open_shop()
+  send(tab, "silver")
+  tab.visit("/?again")
+  tab.click("Open for the day")
+  trade(tab, "call back")
+  tab.click("Early Ribbon")
+  tab.back()
+  expect tab.is_visible("Call back")
+  tab.click("Back to the day")
+  expect counter_of(tab) == "48.00 sec | Miss Lavender"
+}
