@@ -5,6 +5,7 @@ import widgets/tabs
 import ./controls
 import ./game
 import ./records
+import ./relay
 import ./saves
 import ./sound
 import ./trading
@@ -22,7 +23,14 @@ import ./views/tries { Tries }
 
 // Nothing else writes a stored text, so an earlier build's daybook stays as it is. Today's is in
 // stored files, which package.stet leaves to saves.stet alone.
-claim never uses Storage.set except [Storage.set_file, game.remember, trading.keep, sound.toggle]
+claim never uses Storage.set except [
+  Storage.set_file,
+  game.remember,
+  trading.keep,
+  trading.catch_up,
+  relay.set_mark,
+  sound.toggle,
+]
 
 // Only booking and carrying over write a try, a spill or a day that won.
 claim never uses saves.add_line except [records.add_try, records.add_spill, records.carry_over]

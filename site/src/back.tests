@@ -1,6 +1,6 @@
 // A page test can't visit another site, so these leave for the game under another address. The
 // browser keeps the page that was left, as it would then. test/back.mjs goes to another site.
-import test_tabs { BrowserTab, wait }
+import test_tabs { BrowserTab, open_blank_tab, wait }
 import ./player {
   counter_of, let_her_give_up, open_day, open_shop, resume, send, steer_home, text_of,
 }
@@ -97,4 +97,39 @@ test "a single order's flight goes on after Back, and the day that's set aside i
   expect tab.is_visible("Call back")
   tab.click("Back to the day")
   expect counter_of(tab) == "48.00 sec | Miss Lavender"
+}
+
+test "a copy of a tab has its own day, whichever of them goes on and whichever is away" {
+  set_time_limit(3m)
+  original = open_day()
+  trade(original, "call back")
+  twin = open_blank_tab()
+  for key in original.stored_keys(:tab) { twin.store(:tab, key, original.stored(:tab, key)) }
+  twin.visit("/")
+  twin.set_frame_rate(10)
+  (busy, idle) = each((original, twin), (twin, original))
+  idle.visit("/?elsewhere")
+  trade(busy, "call back")
+  idle.back()
+  for _ in 0..2 {
+    expect counter_of(busy) == "106.00 sec | Nanny Oakes"
+    expect counter_of(idle) == "48.00 sec | Miss Lavender"
+    for tab in [busy, idle] { tab.reload() }
+  }
+}
+
+test "Back finds the day as it was last kept, and not what a page couldn't save" {
+  set_time_limit(3m)
+  tab = open_day()
+  tab.set_storage_full(true)
+  for _ in 0..2 { trade(tab, "call back") }
+  tab.visit("/?again")
+  tab.set_storage_full(false)
+  trade(tab, "call back")
+  tab.back()
+  for _ in 0..2 {
+    expect counter_of(tab) == "48.00 sec | Miss Lavender"
+    wait(1m)
+    tab.reload()
+  }
 }

@@ -1,9 +1,11 @@
 // The order in hand, the coins that are counted out for it, and the flight.
+import browser
 import ./art/inks
 import ./art/scene { Ghost, Scene }
 import ./art/spills
 import ./controls
 import ./records
+import ./relay
 import ./rules/books { Books }
 import ./rules/cashier { Plan }
 import ./rules/day { Day }
@@ -142,6 +144,33 @@ fn step_up() {
   @coins = []
   @is_racing_cashier = false
   @turn = trading.next_turn()
+}
+
+// Back and Forward may bring up this page just as it was left, though the tab's day has gone on.
+task come_back {
+  loop {
+    shown = await window.next_pageshow()
+    if shown.persisted {
+      _ = trading.catch_up()
+      find_day()
+    }
+  }
+}
+
+task hear_of_saves {
+  restart on relay.latest
+
+  if trading.catch_up() { find_day() }
+}
+
+// Finds the day as a reload would. A single order goes on, unless the day has been opened since.
+fn find_day() {
+  was_open = trading.is_open
+  trading.read_again()
+  if was_open or trading.is_open {
+    @chosen_packet = remembered_packet() else @chosen_packet
+    step_up()
+  }
 }
 
 // Each tab keeps its own packet. If storage is full, a reload only goes back to an earlier one.

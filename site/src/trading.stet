@@ -3,6 +3,7 @@ import json { Json }
 import storage
 import ./art/scene { Ghost }
 import ./records
+import ./relay
 import ./rules/day { Day, Turn, Visit }
 import ./rules/packets { Packet }
 
@@ -23,6 +24,21 @@ pub live is_unreadable = @kept.is_unreadable
 pub var today = @kept.value.day() else panic("only a day that can be read is let in")
 pub var is_open = @kept.value.is_open
 
+// Stores the day that another of this tab's pages saved out of this one's sight, if one did.
+pub fn catch_up() -> Bool {
+  claim before Storage.set(area, _, _) { area == :tab }
+
+  missed = relay.take_missed() else return false
+  Storage.set(:tab, "day", missed)
+}
+
+// Takes the day from the tab's storage, as a reload does. The slot would give a save that failed.
+pub fn read_again() {
+  found = read(Storage.get(:tab, "day") else "")
+  @today = found?.day() else Day()
+  @is_open = found?.is_open else false
+}
+
 // It's none while the day is set aside, and once it's over.
 pub fn next_turn() -> Turn? {
   if @is_open { @today.turn() } else { none }
@@ -33,6 +49,7 @@ pub fn keep(visits: [Visit]) {
   claim before Storage.set(_, key, _) { key != "daybook" and key != "daybook.unread" }
 
   @kept.set(Kept { visits, is_open: @is_open, pardoned: @today.pardoned })
+  if not @kept.has_failed { relay.pass_on(json.encode(@kept.value)) }
 }
 
 pub fn open() {

@@ -81,7 +81,7 @@ view Help(on.close) {
       "Deliver all six for a prize: first in {first_prize_ticks / ticks_per_second} seconds, "
       "second in {second_prize_ticks / ticks_per_second}, and otherwise third. "
       "Your best day races beside later ones. Choosing a packet sets the day aside, "
-      "and a reload keeps it, but either calls back a cup that’s flying."
+      "and reloading or leaving the page keeps it, but each calls back a cup that’s flying."
     </p>
     <button class="primary" on.click={on.close()}>"Back to the till"</button>
   </dialog.Dialog>
