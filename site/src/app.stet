@@ -55,11 +55,13 @@ fn press_key(event: KeyEvent) {
     if game.is_flying { event.prevent_default() }
   }
 
-  match @listener.press(event, @commands) {
-    // A key that's still held from the launch mustn't sweep the receipt away.
-    some(:let_fly) => if not event.repeat { game.let_fly() }
-    some(:call_back) => game.call_back()
-    none => return
+  shortcut = @listener.press(event, @commands) else return
+
+  // A key that's still held, from the launch or from closing Help, mustn't sweep the receipt away.
+  if event.repeat { return }
+  match shortcut {
+    :let_fly => game.let_fly()
+    :call_back => game.call_back()
   }
 }
 

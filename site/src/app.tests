@@ -1,5 +1,5 @@
 import test_tabs { css, wait }
-import ./player { finish, open_shop, text_of }
+import ./player { answer, finish, open_shop, text_of }
 import ./rules/cashier
 import ./rules/packets { Packet }
 
@@ -31,7 +31,7 @@ test "pressing the keys when Miss Tippet does wins first prize, and leads to the
   expect finish(tab) == "Delivered"
   tab.click("Turn over")
   expect text_of(tab, ".rosette") == "1 | First prize | First prize"
-  tab.click("Next order")
+  answer(tab, "Next order")
   expect text_of(tab, "#bill dl div") == "Gave 2s 6d | Spent 1s 2½d | Change 1s 3½d"
   expect tab.count(css("#rival")) == 0 and tab.count(css("#tries tbody tr")) == 0
 }

@@ -2,7 +2,7 @@
 // browser keeps the page that was left, as it would then. test/back.mjs goes to another site.
 import test_tabs { BrowserTab, open_blank_tab, wait }
 import ./player {
-  counter_of, let_her_give_up, open_day, open_shop, resume, send, steer_home, text_of,
+  answer, counter_of, let_her_give_up, open_day, open_shop, resume, send, steer_home, text_of,
 }
 import ./rules/days { after_asking }
 
@@ -19,8 +19,7 @@ test "Back and Forward find the customers who were served since, and the pardon 
   tab.visit("/?again")
   tab.click("Ask Miss Tippet")
   let_her_give_up(tab)
-  wait(1s)
-  tab.click("Beg her pardon")
+  answer(tab, "Beg her pardon")
   expect counter_of(tab) == "16.84 sec | Miss Lavender"
   for visit in visits[1..] {
     tab.click("Ask Miss Tippet")

@@ -1,8 +1,8 @@
 import json
-import test_tabs { BrowserTab, css, open_blank_tab }
+import test_tabs { BrowserTab, css, open_blank_tab, wait }
 import ./player {
-  after_mrs_pym_gives_up, count_in, counter_of, drawer_of, finish, let_her_give_up, open_day,
-  open_shop, resume, send, steer_home, swing_wildly, text_of,
+  after_mrs_pym_gives_up, answer, count_in, counter_of, drawer_of, finish, let_her_give_up,
+  open_day, open_shop, resume, send, steer_home, swing_wildly, text_of,
 }
 import ./rules/best_day { Win }
 import ./rules/days { after_sending, farthingless, thrifty }
@@ -24,7 +24,7 @@ test "a late receipt offers the pardon, which puts the day back as Lady Thrupp f
     == "Late | A pardon costs 5 seconds. | Beg her pardon | Next customer"
   expect counter_of(tab) == "75.20 sec | Lady Thrupp"
 
-  tab.click("Beg her pardon")
+  answer(tab, "Beg her pardon")
   expect counter_of(tab) == "55.63 sec | Lady Thrupp" and drawer_of(tab) == "4 3 26 1 2 2"
   expect text_of(tab, "#pardon, [role=timer], #tally")
     == "Pardon used | 24.00 sec left | Count 2s ¼d into the cup"
@@ -35,7 +35,7 @@ test "a late receipt offers the pardon, which puts the day back as Lady Thrupp f
 test "a pardon stays used through a reload and a packet, and isn't offered again" {
   set_time_limit(5m)
   tab = after_mrs_pym_gives_up()
-  tab.click("Beg her pardon")
+  answer(tab, "Beg her pardon")
   for _ in 0..2 {
     expect counter_of(tab) == "5.00 sec | Mrs Pym" and drawer_of(tab) == "4 10 42 4 4 3"
     expect text_of(tab, "#pardon") == "Pardon used"
@@ -52,7 +52,7 @@ test "a pardon stays used through a reload and a packet, and isn't offered again
   count_in(tab, thrifty[0].coins())
   steer_home(tab, :ribbon, thrifty[0].coins())
   expect counter_of(tab) == "18.58 sec | Mrs Pym"
-  tab.click("Next customer")
+  answer(tab, "Next customer")
   count_in(tab, thrifty[1].coins())
   let_her_give_up(tab)
   expect counter_of(tab) == "76.58 sec | Miss Lavender"
@@ -62,7 +62,7 @@ test "a pardon stays used through a reload and a packet, and isn't offered again
 test "a day with nothing but a pardon asks before it's discarded, and the next has its own" {
   set_time_limit(3m)
   tab = after_mrs_pym_gives_up()
-  tab.click("Beg her pardon")
+  answer(tab, "Beg her pardon")
   tab.click("Start a fresh day")
   tab.click("Discard this day")
   for _ in 0..2 {
@@ -84,7 +84,7 @@ test "a pardon that's let pass can be begged of the next customer" {
   expect text_of(tab, "#pardon, #pardon-cost") == "Pardon to be had"
   count_in(tab, thrifty[1].coins())
   let_her_give_up(tab)
-  tab.click("Beg her pardon")
+  answer(tab, "Beg her pardon")
   expect counter_of(tab) == "53.00 sec | Miss Lavender"
   expect text_of(tab, "#queue .gone") == "Mrs Pym Gave up"
 }
@@ -97,7 +97,7 @@ test "a trip to the safe is still told after a pardon, and counts once" {
   let_her_give_up(tab)
   expect counter_of(tab) == "109.95 sec | Lady Thrupp"
   expect text_of(tab, "#pardon-cost") == "A pardon costs 5 seconds."
-  tab.click("Beg her pardon")
+  answer(tab, "Beg her pardon")
   for _ in 0..2 {
     expect counter_of(tab) == "66.95 sec | Lady Thrupp" and drawer_of(tab) == "1 9 21 4 3 1"
     expect money_of(tab).starts_with("Float 10s | From the safe ¼d | In the till 5s 7¾d |")
@@ -126,7 +126,7 @@ test "a pardon leaves spills on the floor, and its receipt warns if that calls f
   spill_the_farthing(tab)
   expect text_of(tab, "#receipt dl div").starts_with("In the cup 1s 10d | On the floor 2¼d |")
   expect text_of(tab, "#pardon-cost") == "A pardon costs 5 seconds, plus 10 for a trip to the safe."
-  tab.click("Beg her pardon")
+  answer(tab, "Beg her pardon")
   for _ in 0..2 {
     expect counter_of(tab) == "76.95 sec | Lady Thrupp" and drawer_of(tab) == "1 5 21 4 3 1"
     expect money_of(tab)
@@ -152,7 +152,7 @@ test "a pardon that couldn't be saved is undone by a reload, and the fumble is b
   set_time_limit(3m)
   tab = after_mrs_pym_gives_up()
   tab.set_storage_full(true)
-  tab.click("Beg her pardon")
+  answer(tab, "Beg her pardon")
   expect tab.screen().contains("couldn't be saved")
   tab.reload()
   expect counter_of(tab) == "48.00 sec | Miss Lavender"
@@ -189,6 +189,7 @@ test "the longest receipt stays inside the shop, with both buttons in reach of k
     // Widow Finch needs a farthing too, which is another trip.
     ("Next customer", "119.95 sec | Widow Finch"),
   )
+  wait(1s)
   if way == "enter" { tab.press(way) } else { tab.tap(way) }
   expect counter_of(tab) == after
 }

@@ -36,6 +36,12 @@ pub fn finish(tab: BrowserTab) -> Text {
   text_of(tab, "#receipt h2")
 }
 
+// Clicks one of the receipt's buttons, once they're ready.
+pub fn answer(tab: BrowserTab, label: Str) {
+  wait(1s)
+  tab.click(label)
+}
+
 // Works up the swing of a cup of coppers until a coin falls, and then leans left for good.
 pub fn swing_wildly(tab: BrowserTab) {
   for beat in 0..12 {

@@ -1,6 +1,6 @@
 import test_tabs { BrowserTab, css, role, wait }
 import ../player {
-  count_in, counter_of, drawer_of, finish, open_shop, resume, send, steer_home, text_of,
+  answer, count_in, counter_of, drawer_of, finish, open_shop, resume, send, steer_home, text_of,
 }
 import ../rules/day { Visit }
 import ../rules/days {
@@ -20,7 +20,7 @@ test "the ledger follows the sixth receipt, and outlasts a reload" {
   tab.click("Ask Miss Tippet")
   steer_home(tab, :remnant, day.visits[5].coins)
   expect tab.count(css("#ledger")) == 0
-  tab.click("Cash up")
+  answer(tab, "Cash up")
   for _ in 0..2 {
     expect text_of(tab, "#ledger tbody td:last-child")
       == "11.84 sec | 25.03 sec | 12.01 sec | 20.73 sec | 25.59 sec | 28.65 sec"
@@ -104,14 +104,14 @@ test "the sixth receipt offers the pardon beside cashing up, and her second flig
   wait(5s)
   expect finish(tab) == "Too late" and text_of(tab, "#receipt button") == "Beg her pardon | Cash up"
   tab.resize(726, 620)
-  tab.click("Beg her pardon")
+  answer(tab, "Beg her pardon")
   expect counter_of(tab) == "97.57 sec | The Mayoress"
 
   count_in(tab, thrifty[5].coins())
   if each(true, false) {
     steer_home(tab, :remnant, thrifty[5].coins())
     expect text_of(tab, "#receipt button") == "Cash up"
-    tab.click("Cash up")
+    answer(tab, "Cash up")
     expect text_of(tab, "#day-time, #ledger .rosette") == "Second prize | The day took 126.74 sec."
   } else {
     tab.click("Let fly")

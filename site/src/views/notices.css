@@ -60,6 +60,9 @@ dt, dd { margin: 0; color: inherit; font: inherit }
 .choices button { flex: auto; padding-inline: 8px }
 .choices button:not(.primary) { border: 1px solid; background: none; color: var(--red) }
 
+/* They can't be disabled, since keys already work on them. */
+.early .choices button { opacity: .35; cursor: default }
+
 .rosette { position: absolute; top: -30px; right: 2px; display: grid; place-content: center; width: 4em; height: 4em; font-size: .85em; line-height: 1; text-align: center; word-spacing: 4em; rotate: 10deg }
 
 /* This has to fit under the cup's tip, in the last tenth of the shop's height. */

@@ -1,4 +1,5 @@
 // What's written over the shop: the customer's patience, her bill, a prompt, and the receipt.
+import browser
 import ../game
 import ../rules/cargo { worth_on_floor }
 import ../rules/day { Day, pardon_ticks, trip_ticks }
@@ -7,6 +8,7 @@ import ../rules/money { price, worth }
 import ../rules/order { stopwatch, ticks_per_second }
 import ../trading
 import ./standing { Standing }
+import ./strays
 
 live prompt = if game.is_flying and game.cup is some(cup) { prompt_for(cup) } else { none }
 
@@ -84,9 +86,17 @@ table verdict(outcome: Outcome) -> (Str, Str) {
 }
 
 view Receipt(cup: Flight, outcome: Outcome) {
+  live guard = strays.guard()
   (heading, remark) = verdict(outcome)
 
-  <div class="slip" id="receipt" class.in-day={trading.is_open} role="alert">
+  <div
+    class="slip"
+    id="receipt"
+    class.in-day={trading.is_open}
+    class.early={not @guard.is_ready}
+    role="alert"
+    on.mount={await @guard.watch(element)}
+  >
     <h2 class.served={outcome == :delivered}>{heading}</h2>
     <p class="aside">{remark}</p>
     <dl>

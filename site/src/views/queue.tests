@@ -1,6 +1,6 @@
 import test_tabs { TestColor, css, wait }
 import ../player {
-  count_in, counter_of, drawer_of, finish, open_day, open_shop, resume, send, spill_a_penny,
+  answer, count_in, counter_of, drawer_of, finish, open_day, open_shop, resume, send, spill_a_penny,
   steer_home, swing_wildly, text_of,
 }
 import ../rules/days { after_asking, after_sending, farthingless }
@@ -37,7 +37,7 @@ test "Mrs Pym has one flight and keeps her silver, and her packet gains no try o
   tab.press("up")
   expect tab.is_disabled("Add a penny") and tab.count(css("#receipt")) == 1
 
-  tab.click("Next customer")
+  answer(tab, "Next customer")
   expect counter_of(tab) == "11.84 sec | Miss Lavender" and drawer_of(tab) == "4 10 42 4 1 3"
   expect text_of(tab, "#queue .gone") == "Mrs Pym Delivered" and tab.count(css("#rival")) == 0
   count_in(tab, [:sixpence])
@@ -99,7 +99,7 @@ test "the trip to the safe is told and timed as the next customer steps up, and 
   steer_home(tab, :bells, farthingless[2].coins())
   expect counter_of(tab) == "51.95 sec | Nanny Oakes" and drawer_of(tab) == "0 9 21 4 3 1"
   expect text_of(tab, "#safe span") == ""
-  tab.click("Next customer")
+  answer(tab, "Next customer")
   expect counter_of(tab) == "61.95 sec | Lady Thrupp" and drawer_of(tab) == "1 9 21 4 3 1"
   expect text_of(tab, "#safe span")
     == "Miss Tippet fetched 1 farthing from the safe, which added 10.00 sec."

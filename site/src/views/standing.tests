@@ -1,8 +1,8 @@
 import json
 import test_tabs { BrowserTab, TestColor, css, role, wait }
 import ../player {
-  count_in, finish, open_day, open_shop, resume, send, spill_a_penny, steer_home, swing_wildly,
-  text_of,
+  answer, count_in, finish, open_day, open_shop, resume, send, spill_a_penny, steer_home,
+  swing_wildly, text_of,
 }
 import ../rules/best_day { Win }
 import ../rules/day { Day, Visit }
@@ -33,7 +33,7 @@ test "a whole day on the page wins first prize, and is the best in every tab, ev
     count_in(tab, handful.coins())
     steer_home(tab, Packet.all[index], handful.coins())
     times.push(text_of(tab, "#receipt dl div:last-child dd, #standing"))
-    tab.click(if index < 5 { "Next customer" } else { "Cash up" })
+    answer(tab, if index < 5 { "Next customer" } else { "Cash up" })
   }
 
   expect times == ["13.58 sec", "25.04 sec", "12.01 sec", "20.73 sec", "21.21 sec", "29.17 sec"]
@@ -87,7 +87,7 @@ test "a day with a pardon is saved as the best, and its 5 seconds count with Lad
     count_in(tab, thrifty[index].coins())
     steer_home(tab, Packet.all[index], thrifty[index].coins())
     standings.push(text_of(tab, "#standing"))
-    tab.click("Next customer")
+    answer(tab, "Next customer")
   }
 
   expect standings == ["Level with the best day.", "5.00 sec ahead of the best day."]
@@ -114,7 +114,7 @@ test "a slower day is told how far behind it is, and the best stays" {
   save_win(tab, "a", after_sending(thrifty))
   end_day(tab, after_asking(6))
   expect text_of(tab, "#standing") == "12.11 sec behind the best day."
-  tab.click("Cash up")
+  answer(tab, "Cash up")
   tab.reload()
   expect text_of(tab, "#standing") == "12.11 sec behind the best day."
   expect [tab, open_shop()].all(it => best_of(it) == "Best day 121.74 sec | First prize")
@@ -150,7 +150,7 @@ test "a day that ties is only level, even if the clock has been put back since t
   tab = open_shop()
   tab.store_file("days/z", json.encode(Win { time: 1 << 50, visits: twin }).bytes)
   end_day(tab, day)
-  tab.click("Cash up")
+  answer(tab, "Cash up")
   expect text_of(tab, "#standing") == "Level with the best day."
 }
 

@@ -1,6 +1,6 @@
 import json
 import test_tabs { BrowserTab, css, wait }
-import ../player { finish, open_shop, send, swing_wildly, text_of }
+import ../player { answer, finish, open_shop, send, swing_wildly, text_of }
 import ../rules/daybook { Line, Try }
 
 with test_tabs
@@ -30,7 +30,7 @@ test "finished tries are listed and outlast a reload, but one that's called back
     times.push(text_of(tab, "#receipt dl div:last-child dd"))
   }
 
-  tab.click("Fly again")
+  answer(tab, "Fly again")
   wait(1s)
   tab.press("escape")
   tab.reload()
