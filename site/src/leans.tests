@@ -4,9 +4,11 @@ import ./rules/days { after_asking }
 
 with test_tabs
 
-// Lets fly and touches nothing.
+// Lets fly and touches nothing. It uses keys, since a click could end a lean that had stuck.
 fn stops_at_the_fork(tab: BrowserTab, metal: Str) -> Bool {
-  send(tab, metal)
+  tab.press_in("Make up in {metal}", "enter")
+  tab.press("up")
+  tab.resize(320, 100)
   wait(6s)
   text_of(tab, "#prompt").starts_with("Stopped at the fork!")
 }
@@ -61,5 +63,37 @@ test "a key that's let go on another page doesn't steer the cup after Forward" {
   tab.key_up("left")
   tab.forward()
   tab.press("escape")
+  expect stops_at_the_fork(tab, "silver")
+}
+
+test "whatever holds a lean, and wherever it's let go, the next cup hangs plumb" {
+  set_time_limit(10m)
+  holder = each("key", "mouse", "finger")
+  tab = leaning_by(holder)
+  place = each("in flight", "ledger", "help", "another order", "another page", "another window")
+  match place {
+    "ledger" | "help" | "another order" => tab.press("escape")
+    "another page" => tab.visit("/?elsewhere")
+    "another window" => tab.hide()
+    else => wait(100ms)
+  }
+
+  if place == "another order" { tab.press_in("Silver Bells", "enter") }
+  if place == "help" { tab.press_in("Help", "enter") }
+  if place == "another window" { tab.show() }
+  let_go(tab, holder)
+  if place == "another page" { tab.back() }
+  tab.press("escape")
+  tab.press_in("Early Ribbon", "enter")
+  expect stops_at_the_fork(tab, "silver")
+}
+
+test "a key that's let go under the Command key doesn't go on leaning" {
+  tab = open_shop()
+
+  // A Mac never reports that, so nor does this test.
+  tab.key_down("left")
+  tab.key_down("meta")
+  tab.key_up("meta")
   expect stops_at_the_fork(tab, "silver")
 }
