@@ -66,7 +66,7 @@ fn press_key(event: KeyEvent) {
 }
 
 view Page() {
-  <main class="light" on.keydown={press_key(event)} on.keyup={controls.release(:key(event.code))}>
+  <main class="light" on.keydown={press_key(event)}>
     <header>
       <h1>"Exact Change " <i>"by Wire"</i></h1>
       <ShopSign/>

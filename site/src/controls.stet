@@ -19,7 +19,7 @@ pub fn slide(holder: Holder, side: Side) {
   if @held.find_where(it => it.0 == holder) is some(index) { @held[index].1 = side }
 }
 
-pub fn release(holder: Holder) { @held.retain(it => it.0 != holder) }
+fn release(holder: Holder) { @held.retain(it => it.0 != holder) }
 
 // A key leans by what's marked on it, but is held by its code, which Shift can't change.
 pub fn side_of(event: KeyEvent) -> Side? { side_of_key(event.key) }
@@ -30,15 +30,33 @@ table side_of_key(key: Str) -> Side? {
   else                       => none
 }
 
-// A key that's let go in another window is never reported.
-task release_on_blur {
+// The window hears a release wherever it happens, even once the shop has gone.
+task release_when_let_go {
+  window.on_pointerup(event => release(:pointer(event.pointer_id)), capture: true)
+  window.on_pointercancel(event => release(:pointer(event.pointer_id)), capture: true)
+
+  // While another of the mouse's buttons is down, the main one's release is only a move.
+  window.on_pointermove(event => {
+    if event.buttons % 2 == 0 { release(:pointer(event.pointer_id)) }
+  }, capture: true)
+
+  window.on_keyup(event => {
+    release(:key(event.code))
+
+    // A Mac doesn't report the keys that were let go while Command was down.
+    if event.key == "Meta" { @held.retain(it => it.0 is :pointer(_)) }
+  }, capture: true)
+}
+
+// What's let go in another window or on another page is never reported.
+task release_on_leaving {
   loop {
-    await Window.wait_for(["blur"])
+    await Window.wait_for(["blur", "pagehide"])
     @held = []
   }
 }
 
-// Nor is one that's let go while the browser's menu is open.
+// Nor is what's let go while the browser's menu is open.
 task release_on_menu {
   loop {
     request = await window.next_contextmenu()

@@ -37,9 +37,7 @@ pub view Stage(children: view()) {
         if event.button == 0 { controls.press(:pointer(event.id), half_under(event)) }
       }
       on.pointermove={controls.slide(:pointer(event.id), half_under(event))}
-      on.pointerup={controls.release(:pointer(event.id))}
       on.contextmenu={if game.is_flying { event.prevent_default() }}
-      on.pointercancel={controls.release(:pointer(event.id))}
     ></canvas>
     children()
   </section>
