@@ -6,10 +6,6 @@ import { inChromium } from "./lib/chromium.mjs"
 
 const counter = "#clock b, .patience b"
 
-async function loseCustomer(tab) {
-  for (const label of ["Make up in silver", "Let fly", "Call back"]) await tab.click(label)
-}
-
 // The browser doesn't keep a page that's left while it's still opening its storage.
 async function leaveFor(tab, address) {
   await sleep(1000)
@@ -28,15 +24,15 @@ for (const [name, route] of Object.entries(routes)) {
     await tab.click("Open for the day")
     const addresses = [...route(tab), tab.game]
     for (const address of addresses) await leaveFor(tab, address)
-    await loseCustomer(tab)
+    await tab.loseCustomer()
 
     for (const _ of addresses) await tab.go(-1)
     await tab.shows(counter, "48.00 sec | Miss Lavender")
-    await loseCustomer(tab)
+    await tab.loseCustomer()
 
     await tab.go(addresses.length)
     await tab.shows(counter, "106.00 sec | Nanny Oakes")
-    await loseCustomer(tab)
+    await tab.loseCustomer()
 
     // This is a page that's loaded afresh in the first one's process.
     await tab.go(-addresses.length)

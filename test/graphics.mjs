@@ -47,7 +47,24 @@ await inChromium(flags, async (tab, browser) => {
   await tab.run(text => localStorage.daybook = text, JSON.stringify({ pages: { ribbon: { tries, floor } } }))
   await tab.visit(`${tab.game}?again`)
   await tab.shows("#floor", "On the floor for good: 3d (3 pennies).")
+  const atTheDesk = await settledPictures(tab)
 
   console.log("the shop, its floor and the map")
   await expectAllToComeBack(tab, browser)
+
+  console.log("the packet's back")
+  await tab.click("Turn over")
+  await expectAllToComeBack(tab, browser)
+
+  console.log("the queue, with a customer who has gone")
+  await tab.click("Open for the day")
+  await tab.loseCustomer()
+  await expectAllToComeBack(tab, browser)
+
+  console.log("the ledger, and then a floor that was out of sight")
+  for (let left = 5; left > 0; left--) await tab.loseCustomer()
+  await tab.shows("#ledger h2", "Cashing up")
+  await expectAllToComeBack(tab, browser)
+  await tab.click("Early Ribbon")
+  await tab.expect(() => pictures(tab), atTheDesk)
 })

@@ -92,6 +92,10 @@ class Tab {
     }
     await this.expect(() => this.run(press, label), label)
   }
+
+  async loseCustomer() {
+    for (const label of ["Make up in silver", "Let fly", "Call back"]) await this.click(label)
+  }
 }
 
 // Opens the game in a fresh browser for these steps. The browser ends when its pipe does.
