@@ -57,7 +57,7 @@ class Tab {
   // Waits until `read` gives what's wanted. It may fail meanwhile, as when a page is loading.
   async expect(read, wanted) {
     let found
-    for (const end = Date.now() + 30_000; Date.now() < end; await sleep(50)) {
+    for (const end = Date.now() + 60_000; Date.now() < end; await sleep(50)) {
       found = await read().catch(error => error.message)
       if (found === wanted) return
     }

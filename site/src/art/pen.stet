@@ -7,6 +7,31 @@ pub type Point = (F64, F64)
 
 pub data Pen { context: CanvasRenderingContext2D }
 
+// When the browser's graphics restart, its canvases come back blank. So whatever paints one has to
+// do it again each time that this changes, and no stamp may be kept past that.
+pub var restarts = 0
+
+task watch_canvases {
+  window.on_contextrestored(_ => count_restart(), capture: true)
+}
+
+// A stamp isn't on the page, so the window doesn't hear of it.
+action watch_stamp(canvas: HTMLCanvasElement) {
+  overlap if running
+
+  _ = await canvas.next_contextrestored()
+  count_restart()
+}
+
+// The canvases come back one by one, so this waits for the last.
+action count_restart() {
+  restart if running
+
+  await sleep(50ms)
+  watch_stamp.stop()
+  @restarts += 1
+}
+
 // Clears a canvas, and returns a pen for which it's `width` units across.
 pub fn on_blank(canvas: HTMLCanvasElement, width: F64) -> Pen? {
   context = try canvas.get_context("2d")
@@ -108,6 +133,7 @@ pub fn Stamp.new(width: Int, height: Int, draw: fn(Pen)) -> Stamp {
     ink.placed((F64(width) / 2.0, F64(height) / 2.0), 1.0, 0.0, () => draw(ink))
   }
 
+  watch_stamp(canvas)
   Stamp { canvas, width: F64(width), height: F64(height) }
 }
 

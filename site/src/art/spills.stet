@@ -21,6 +21,12 @@ const places: List<Point> = [
 // The heaps that have been drawn, by the coins that show.
 var pictures = Map<List<Coin>, Stamp>()
 
+task forget_pictures {
+  restart on pen.restarts
+
+  @pictures = Map()
+}
+
 // A coin that's in the air, and the tick at which it left the cup.
 pub data Fall { spill: Spill, tick: F64 }
 

@@ -30,7 +30,7 @@ pub view SeedPacket() {
 
 view Front() {
   task move_beads {
-    restart on game.picture
+    restart on game.picture, pen.restarts
 
     await next_draw()
     canvas = document.element("canvas#beads")
@@ -42,6 +42,7 @@ view Front() {
     <h2>"‘{game.packet.variety}’"</h2>
     <div class="plate">
       <canvas
+        key={pen.restarts}
         width="750"
         height="840"
         role="img"
@@ -75,7 +76,7 @@ view Back() {
   live advised = if game.outcome is none { game.replays.last()?.flight } else { game.cup }
 
   task plot {
-    restart on game.replays
+    restart on game.replays, pen.restarts
 
     await next_draw()
     canvas = document.element("canvas#swings")

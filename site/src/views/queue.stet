@@ -64,7 +64,7 @@ view Customer(packet: Packet, visit: Visit?) {
 
   <li class.gone={visit is not none} aria-current={packet == game.turn?.packet}>
     <canvas
-      key={@mood < 0.0}
+      key={(@mood < 0.0, pen.restarts)}
       width="108"
       height="108"
       aria-hidden="true"

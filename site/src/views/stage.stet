@@ -18,7 +18,7 @@ pub view Stage(children: view()) {
 
   task paint {
     run while @size.0 > 0.0
-    restart on game.picture, @size
+    restart on game.picture, @size, pen.restarts
 
     canvas = document.element("canvas#shop")
     (width, height) = @size
