@@ -1,8 +1,11 @@
 import json
 import test_tabs { css, wait }
-import ../player { finish, open_shop, send, text_of }
+import ../player {
+  count_in, finish, open_day, open_shop, resume, send, steer_home, swing_wildly, text_of,
+}
 import ../rules/cashier
 import ../rules/daybook { Entries, Line }
+import ../rules/days { after_asking, thrifty }
 import ../rules/packets { Packet }
 
 with test_tabs
@@ -90,4 +93,36 @@ test "a late try's receipt isn't joined by praise for another tab's delivery" {
   tab.store_file("lines/hers", json.encode(line).bytes)
   expect text_of(tab, "#tries tbody small") == "best | late"
   expect text_of(tab, "#back li b") == "Late to flower. | Train early. | Sow thinly."
+}
+
+test "Miss Tippet's pick for Lady Thrupp is true to type in a day, but too heavy on its own" {
+  set_time_limit(5m)
+  visits = after_asking(4).visits
+  expect visits[3].coins == thrifty[3].coins()
+  tab = open_shop()
+  is_in_day = each(true, false)
+  if is_in_day { resume(tab, visits[..3]) } else { tab.click("Leg-o’-Mutton") }
+  count_in(tab, visits[3].coins)
+  steer_home(tab, :mutton, visits[3].coins)
+  expect text_of(tab, "#receipt dl div:last-child dd, #back li b")
+    == if is_in_day { "20.73 sec | True to type." } else { "20.73 sec | Sow thinly." }
+}
+
+test "in a day, a handful that's slower than her pick is still told to sow thinly" {
+  set_time_limit(3m)
+  tab = open_day()
+  count_in(tab, thrifty[0].coins())
+  steer_home(tab, :ribbon, thrifty[0].coins())
+  expect text_of(tab, "#receipt dl div:last-child dd, #back li b") == "13.58 sec | Sow thinly."
+}
+
+test "a spill is told of her heap from the day's till, or else of the single order's" {
+  set_time_limit(3m)
+  (is_in_day, heap) = each((true, "3 coins hold to 67°"), (false, "2 coins hold to 68°"))
+  tab = if is_in_day { open_day() } else { open_shop() }
+  send(tab, "coppers")
+  tab.resize(320, 100)
+  swing_wildly(tab)
+  expect finish(tab) == "Short change"
+  expect text_of(tab, "#back li").contains("Miss Tippet’s {heap}.")
 }
