@@ -1,4 +1,7 @@
+import random
 import ./course { Side }
+import ./day { Day, Turn }
+import ./days
 import ./till { Metal }
 
 fn tips_for(metal: Metal, packet: Packet, steer: fn(Flight) -> Side?) -> List<Text> {
@@ -126,4 +129,37 @@ test "whatever the handful, a spill is told of a lower heap just when Miss Tippe
   }
 
   expect spilled > 0
+}
+
+fn flown_in_turn(turn: Turn, coins: [Coin], steer: fn(Flight) -> Side?) -> Flight {
+  var cup = turn.launch(coins) else panic("the till hasn't got that change")
+  while cup.outcome() is none { cup.step(steer(cup)) }
+  cup
+}
+
+test "whatever a day's till holds, the advice only points to what's in it" {
+  set_time_limit(10m)
+  var rng = random.new(each(1, 2, 3)), today = Day()
+  while today.turn() is some(turn) {
+    handfuls = turn.books.till.ways_to_make(turn.packet.order().change(), [])
+    route = turn.packet.plan().route
+    flights = handfuls.map(coins => flown_in_turn(turn, coins, cup => cashier.steer(cup, route)))
+    delivered = flights.filter(it => it.outcome() == :delivered)
+    best = delivered.min_by(it => (it.ticks, it.cargo.launched.size)) else panic("none arrives")
+
+    // The weight is faulted just when the till's best is quicker, and clearly lighter or heavier.
+    for cup in delivered {
+      gain = grams(best.cargo.launched) - grams(cup.cargo.launched)
+      headings = after(cup, turn.packet).map(tip => tip.heading)
+      expect headings.has("Sow thinly.") == (best.ticks < cup.ticks and gain < -20.0)
+      expect headings.has("Feed well.") == (best.ticks < cup.ticks and gain > 20.0)
+    }
+
+    coins = handfuls[rng.below(handfuls.size)]
+    swung = flown_in_turn(turn, coins, cup => if cup.swing.rate > 0.0 { :right } else { :left })
+    hers = best.cargo.launched.size
+    expect after(swung, turn.packet).any(tip => tip.body.contains("Tippet’s {hers} coins"))
+      == (not swung.cargo.spills.is_empty() and coins.size > hers)
+    days.send(edit today, coins)
+  }
 }

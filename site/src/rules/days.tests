@@ -62,11 +62,9 @@ pub fn after_begging(customers: Size) -> Day {
   day
 }
 
-// Lady Thrupp is sent the farthing that was fetched for her, on top of the heap, and it's spilled.
-pub fn after_spilling_the_farthing() -> Day {
-  var day = after_sending(farthingless)
+// Sends the next customer these coins, and swings them until one falls.
+pub fn after_swinging(take day: Day, coins: [Coin]) -> Day {
   turn = turn_of(day)
-  coins = Till { sixpences: 1, pennies: 18, farthings: 1 }.coins()
   var cup = turn.launch(coins) else panic("that can't be launched")
   while cup.outcome() is none {
     is_swinging = cup.cargo.spills.is_empty()
@@ -75,4 +73,9 @@ pub fn after_spilling_the_farthing() -> Day {
 
   expect day.serve(turn.ended_by(cup))
   day
+}
+
+// Lady Thrupp is sent the farthing that was fetched for her, on top of the heap, and it's spilled.
+pub fn after_spilling_the_farthing() -> Day {
+  after_swinging(after_sending(farthingless), Till { sixpences: 1, pennies: 18, farthings: 1 }.coins())
 }

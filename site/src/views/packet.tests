@@ -3,9 +3,10 @@ import test_tabs { css, wait }
 import ../player {
   count_in, finish, open_day, open_shop, resume, send, steer_home, swing_wildly, text_of,
 }
+import ../rules/best_day { Win }
 import ../rules/cashier
 import ../rules/daybook { Entries, Line }
-import ../rules/days { after_asking, thrifty }
+import ../rules/days { after_asking, after_sending, farthingless, thrifty }
 import ../rules/packets { Packet }
 
 with test_tabs
@@ -125,4 +126,26 @@ test "a spill is told of her heap from the day's till, or else of the single ord
   swing_wildly(tab)
   expect finish(tab) == "Short change"
   expect text_of(tab, "#back li").contains("Miss Tippet’s {heap}.")
+}
+
+test "without a receipt, a flight is still judged by the till that its own customer found" {
+  set_time_limit(3m)
+  tab = open_shop()
+
+  // This is the best day's flight. Its Lady Thrupp found no sixpence, though today's does.
+  tab.store_file("days/a", json.encode(Win { time: 1, visits: after_asking(6).visits }).bytes)
+  resume(tab, after_sending(farthingless).visits)
+  tab.click("Turn over")
+  expect text_of(tab, "#back li b") == "True to type."
+
+  // At the ledger it's the Mayoress's flight. Her usual handful is 11 coins, but isn't in this
+  // till.
+  var today = after_sending(thrifty[..5])
+  turn = days.turn_of(today)
+  coppers = turn.books.till.make_up(turn.packet.order().change(), [], :copper) else panic("it can")
+  today = days.after_swinging(today, coppers)
+  resume(tab, today.visits)
+  tab.click("Turn over")
+  expect tab.is_visible("Cashing up")
+  expect text_of(tab, "#back li").contains("Miss Tippet’s 13 coins hold to 57°.")
 }
