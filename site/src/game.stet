@@ -72,7 +72,7 @@ pub live day_books: Books =
   @unserved?.books_with(@coins, @cup?.cargo.spills else []) else trading.today.books
 
 // How Miss Tippet would fill the order from this till.
-live her_plan = Plan { ..@packet.plan(), coins: @turn?.choice.coins else @packet.plan().coins }
+live her_plan = @turn?.plan() else @packet.plan()
 
 // The cup on the wire is for the packet in hand, and was launched with the coins that were counted.
 tested claim if @cup is some(cup) { cup.order == @sale and cup.cargo.launched == @coins }
@@ -93,6 +93,16 @@ live try_replays = @tries.filter_map(it => {
 })
 
 pub live replays = if trading.is_open { trading.replays(@packet) } else { @try_replays }
+
+// The flight that the packet's back advises on, and Miss Tippet's plan for the same till.
+// While there's a receipt it's that flight, even if another tab has flown since.
+pub live advised: (Flight, Plan)? = if @outcome is not none {
+  @cup.map(it => (it, @her_plan))
+} else if trading.is_open {
+  trading.last_flown(@packet)
+} else {
+  @try_replays.last().map(it => (it.flight, @her_plan))
+}
 
 pub fn color_of_try(number: Int) -> Literal {
   inks.of_ghost(number, @tries.last()?.number else number)

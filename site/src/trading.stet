@@ -4,7 +4,9 @@ import storage
 import ./art/scene { Ghost }
 import ./records
 import ./relay
+import ./rules/cashier { Plan }
 import ./rules/day { Day, Turn, Visit }
+import ./rules/flight { Flight }
 import ./rules/packets { Packet }
 
 pub data Kept { visits: List<Visit>, is_open: Bool, pardoned: Visit? = none }
@@ -90,4 +92,13 @@ pub fn replays(packet: Packet) -> List<Ghost> {
       Ghost { label, color, flight: try (try day).visits.get(Int(packet))?.replay() }
     }
   )
+}
+
+// The last of those, and Miss Tippet's plan for the till as its customer found it.
+pub fn last_flown(packet: Packet) -> (Flight, Plan)? {
+  flown_in(@today, packet) else flown_in(try records.best, packet)
+}
+
+fn flown_in(day: Day, packet: Packet) -> (Flight, Plan)? {
+  (try day.visits.get(Int(packet))?.replay(), try day.earlier_turn(packet)?.plan())
 }

@@ -5,7 +5,6 @@ import ./flight { Flight, Happening }
 import ./handling { Handling, sleeve_grams }
 import ./money { Coin, grams, price }
 import ./order { stopwatch }
-import ./packets { Packet }
 
 const most_tips = 3
 
@@ -18,23 +17,24 @@ spec fn is_praise(tip: Tip) -> Bool {
   tip.heading == "True to type." or tip.heading == "A healthy plant."
 }
 
-// Lateness comes first, and then what cost the most.
-pub fn after(cup: Flight, packet: Packet) -> List<Tip> {
+// Lateness comes first, and then what cost the most. `hers` is how Miss Tippet would have filled
+// the order from the same till.
+pub fn after(cup: Flight, hers: Plan) -> List<Tip> {
   // Only a delivery is praised.
   claim every tip in result { cup.outcome() == :delivered or not is_praise(tip) }
 
   found = [
-    on_lateness(cup, packet),
-    on_spills(cup, packet),
+    on_lateness(cup, hers),
+    on_spills(cup, hers),
     on_forks(cup),
     on_sleeves(cup),
-    on_weight(cup, packet),
+    on_weight(cup, hers),
     on_bells(cup),
   ]
   var tips = found.filter_map(tip => tip)
   tips.truncate(most_tips)
   if not tips.is_empty() or cup.outcome() != :delivered { return tips }
-  if cup.track.route == packet.plan().route {
+  if cup.track.route == hers.route {
     [Tip { heading: "True to type.", body: "The right seed, up the right canes." }]
   } else {
     [Tip { heading: "A healthy plant.", body: "Miss Tippet trains hers up other branches." }]
@@ -45,22 +45,21 @@ fn count(cup: Flight, matches: fn(Happening) -> Bool) -> Int {
   cup.incidents.count(incident => matches(incident.what))
 }
 
-fn on_lateness(cup: Flight, packet: Packet) -> Tip? {
+fn on_lateness(cup: Flight, hers: Plan) -> Tip? {
   if cup.outcome() != :late { return none }
   var body = "Arrived {stopwatch(cup.ticks - cup.order.patience)} over."
-  if cup.track.route != packet.plan().route { body.add(" Miss Tippet takes other branches.") }
+  if cup.track.route != hers.route { body.add(" Miss Tippet takes other branches.") }
   Tip { heading: "Late to flower.", body }
 }
 
-fn on_spills(cup: Flight, packet: Packet) -> Tip? {
+fn on_spills(cup: Flight, hers: Plan) -> Tip? {
   if cup.cargo.spills.is_empty() { return none }
   shed = price(worth_on_floor(cup.cargo.spills))
   var body = "Shed {shed} by swinging past {limit_for(cup.cargo.launched)}."
-  hers = packet.plan().coins
-  is_high = cup.cargo.launched.size > hers.size
+  is_high = cup.cargo.launched.size > hers.coins.size
   if is_high {
     body.add(" A lower heap swings further before it spills: ")
-    body.add("Miss Tippet’s {hers.size} coins hold to {limit_for(hers)}.")
+    body.add("Miss Tippet’s {hers.coins.size} coins hold to {limit_for(hers.coins)}.")
   }
 
   if not is_high or cup.leans.count(it => it.side is not none) > 1 {
@@ -91,9 +90,9 @@ fn on_sleeves(cup: Flight) -> Tip? {
   }
 }
 
-fn on_weight(cup: Flight, packet: Packet) -> Tip? {
-  excess = grams(cup.cargo.launched) - grams(packet.plan().coins)
-  if excess.abs() <= near_enough_grams or matches_par(cup, packet) { return none }
+fn on_weight(cup: Flight, hers: Plan) -> Tip? {
+  excess = grams(cup.cargo.launched) - grams(hers.coins)
+  if excess.abs() <= near_enough_grams or matches_par(cup, hers) { return none }
   if excess > 0.0 {
     Tip { heading: "Sow thinly.", body: "This variety comes up sooner with less copper." }
   } else {
@@ -102,10 +101,11 @@ fn on_weight(cup: Flight, packet: Packet) -> Tip? {
 }
 
 // Miss Tippet's handful is a good one, but another may do as well in her hands.
-fn matches_par(cup: Flight, packet: Packet) -> Bool {
-  cashier.fly(cup.order, Plan { ..packet.plan(), coins: cup.cargo.launched }) is some(hers)
-    and hers.outcome() == :delivered
-    and hers.ticks <= packet.par()
+fn matches_par(cup: Flight, hers: Plan) -> Bool {
+  cashier.fly(cup.order, Plan { ..hers, coins: cup.cargo.launched }) is some(flown)
+    and flown.outcome() == :delivered
+    and cashier.fly(cup.order, hers) is some(par)
+    and flown.ticks <= par.ticks
 }
 
 fn on_bells(cup: Flight) -> Tip? {

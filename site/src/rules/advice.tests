@@ -2,6 +2,7 @@ import random
 import ./course { Side }
 import ./day { Day, Turn }
 import ./days
+import ./packets { Packet }
 import ./till { Metal }
 
 fn tips_for(metal: Metal, packet: Packet, steer: fn(Flight) -> Side?) -> List<Text> {
@@ -9,12 +10,12 @@ fn tips_for(metal: Metal, packet: Packet, steer: fn(Flight) -> Side?) -> List<Te
   coins = sale.till.make_up(sale.change(), [], metal) else panic("the till can't make it")
   var cup = flight.launch(sale, coins) else panic("that isn't the change")
   while cup.outcome() is none { cup.step(steer(cup)) }
-  after(cup, packet).map(tip => tip.body)
+  after(cup, packet.plan()).map(tip => tip.body)
 }
 
 test "there's nothing to tell Miss Tippet" (packet: Packet) {
   cup = cashier.fly(packet.order(), packet.plan()) else panic("it wasn't launched")
-  expect after(cup, packet).map(tip => tip.heading) == ["True to type."]
+  expect after(cup, packet.plan()).map(tip => tip.heading) == ["True to type."]
 }
 
 test "the advice counts what went wrong" {
@@ -41,7 +42,7 @@ test "a quick handful that only a day's till can make isn't told to change its w
   coins: List<Coin> = [:sixpence, :threepence, :penny, :farthing, :farthing, :farthing]
   cup = cashier.fly(Packet.rambler.day_order(), Plan { ..Packet.rambler.plan(), coins })
     else panic("that isn't the change")
-  expect cup.ticks <= Packet.rambler.par() and on_weight(cup, :rambler) is none
+  expect cup.ticks <= Packet.rambler.par() and on_weight(cup, Packet.rambler.plan()) is none
 }
 
 test "a handful that beats Miss Tippet's isn't told that it needs more copper" {
@@ -50,7 +51,7 @@ test "a handful that beats Miss Tippet's isn't told that it needs more copper" {
   ]
   cup = flown_her_way(:remnant, coins)
   expect cup.ticks < Packet.remnant.par()
-  expect after(cup, :remnant).map(tip => tip.heading) == ["True to type."]
+  expect after(cup, Packet.remnant.plan()).map(tip => tip.heading) == ["True to type."]
 }
 
 test "whatever the handful, advice to change its weight leads to a quicker one" {
@@ -61,7 +62,7 @@ test "whatever the handful, advice to change its weight leads to a quicker one" 
   for cup in flights.filter(it => it.outcome() == :delivered) {
     quicker = flights.filter(it => it.outcome() == :delivered and it.ticks < cup.ticks)
     gains = quicker.map(it => grams(it.cargo.launched) - grams(cup.cargo.launched))
-    headings = after(cup, packet).map(tip => tip.heading)
+    headings = after(cup, packet.plan()).map(tip => tip.heading)
     if headings.has("Feed well.") { expect gains.any(gain => gain > 5.0) }
     if headings.has("Sow thinly.") { expect gains.any(gain => gain < -5.0) }
   }
@@ -71,7 +72,7 @@ test "a try that's late by its route is told so, and isn't called healthy" {
   plan = Plan { ..Packet.rambler.plan(), route: [:left, :left, :right, :right, :left] }
   cup = cashier.fly(Packet.rambler.order(), plan) else panic("that isn't the change")
   expect cup.outcome() == :late and cup.ticks == 3034
-  expect after(cup, :rambler).map(tip => "{tip.heading} {tip.body}")
+  expect after(cup, Packet.rambler.plan()).map(tip => "{tip.heading} {tip.body}")
     == ["Late to flower. Arrived 1.34 sec over. Miss Tippet takes other branches."]
 }
 
@@ -91,7 +92,7 @@ test "by any route, a try that isn't delivered is only told its faults, and late
       cup.step(if cup.ticks < dawdle { none } else { cashier.steer(cup, route) })
     }
 
-    tips = after(cup, packet)
+    tips = after(cup, packet.plan())
     if cup.outcome() != :delivered { expect tips.all(tip => faults.has(tip.heading)) }
     expect (tips[0].heading == "Late to flower.") == (cup.outcome() == :late) and tips.size <= 3
     if cup.outcome() == :late {
@@ -121,7 +122,7 @@ test "whatever the handful, a spill is told of a lower heap just when Miss Tippe
 
     if cup.cargo.spills.is_empty() { continue }
     spilled += 1
-    tips = after(cup, packet)
+    tips = after(cup, packet.plan())
     expect tips.size <= 3 and tips[0].body.contains("Ease off between leans.")
     for words in ["lower heap", "{hers} coins hold to {70 - hers}°"] {
       expect tips[0].body.contains(words) == (coins.size > hers)
@@ -150,7 +151,7 @@ test "whatever a day's till holds, the advice only points to what's in it" {
     // The weight is faulted just when the till's best is quicker, and clearly lighter or heavier.
     for cup in delivered {
       gain = grams(best.cargo.launched) - grams(cup.cargo.launched)
-      headings = after(cup, turn.packet).map(tip => tip.heading)
+      headings = after(cup, turn.plan()).map(tip => tip.heading)
       expect headings.has("Sow thinly.") == (best.ticks < cup.ticks and gain < -20.0)
       expect headings.has("Feed well.") == (best.ticks < cup.ticks and gain > 20.0)
     }
@@ -158,7 +159,7 @@ test "whatever a day's till holds, the advice only points to what's in it" {
     coins = handfuls[rng.below(handfuls.size)]
     swung = flown_in_turn(turn, coins, cup => if cup.swing.rate > 0.0 { :right } else { :left })
     hers = best.cargo.launched.size
-    expect after(swung, turn.packet).any(tip => tip.body.contains("Tippet’s {hers} coins"))
+    expect after(swung, turn.plan()).any(tip => tip.body.contains("Tippet’s {hers} coins"))
       == (not swung.cargo.spills.is_empty() and coins.size > hers)
     days.send(edit today, coins)
   }

@@ -2,6 +2,7 @@
 import json { Json }
 import ./books { Books, float }
 import ./cargo { Spill }
+import ./cashier { Plan }
 import ./daybook { Try }
 import ./flight { Flight, Lean, Outcome }
 import ./money { Coin, count_of, worth }
@@ -77,6 +78,9 @@ spec fn is_at_rest(books: Books) -> Bool {
     books.cup.stock(kind) == 0 and books.till.stock(kind) <= float.stock(kind)
   }
 }
+
+// How Miss Tippet would fill the order from this till.
+pub fn Turn.plan(self) -> Plan { Plan { ..@packet.plan(), coins: @choice.coins } }
 
 pub fn Turn.launch(self, coins: [Coin]) -> Flight? {
   // Only exact change that the day's till holds can be launched, and any such change can.
@@ -231,6 +235,14 @@ pub fn Day.turn(self) -> Turn? {
   // The notebook has her usual handful, but that isn't left to it.
   choice = notebook.quickest(packet, topped_up.till) else notebook.usual(packet)
   Turn { packet, fetched, books: topped_up, choice }
+}
+
+// The turn of a customer who has been served. After a pardon, it's her second.
+pub fn Day.earlier_turn(self, packet: Packet) -> Turn? {
+  place = Int(packet)
+  if place >= @visits.size { return none }
+  has_begged = @pardoned is some(fumble) and Int(fumble.packet) <= place
+  Day.of(@visits[..place], pardoned: if has_begged { @pardoned } else { none })?.turn()
 }
 
 // Books the next customer's visit. It returns false if that couldn't have happened.

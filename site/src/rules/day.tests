@@ -216,6 +216,23 @@ test "if the last farthing was spilled, Miss Tippet goes to the safe again after
   expect day.visits[3].outcome == :delivered and day.books.from_safe == Till { farthings: 2 }
 }
 
+test "an earlier turn is the one that its customer had, and her second if she was pardoned" {
+  var day = after_spilling_the_farthing(), turns = List<Turn>()
+  for served in 0..3 { turns.push(turn_of(after_sending(farthingless[..served]))) }
+  if each(true, false) {
+    expect day.beg_pardon() and day.earlier_turn(:mutton) is none
+  } else {
+    turns.push(turn_of(after_sending(farthingless)))
+  }
+
+  while day.turn() is some(turn) {
+    send(edit day, turn.choice.coins)
+    turns.push(turn)
+  }
+
+  for packet in Packet.all { expect day.earlier_turn(packet) == turns[Int(packet)] }
+}
+
 test "a pardon that couldn't have been begged is refused" {
   day = after_begging(6)
   fumble = day.pardoned else panic("hers was begged")

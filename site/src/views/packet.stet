@@ -72,9 +72,6 @@ fn contents(wires: Course) -> Text {
 }
 
 view Back() {
-  // While there's a receipt, the advice is on that flight, even if another tab has flown since.
-  live advised = if game.outcome is none { game.replays.last()?.flight } else { game.cup }
-
   task plot {
     restart on game.replays, pen.restarts
 
@@ -96,8 +93,8 @@ view Back() {
       "Your swings. Leaves are forks, flowers are bells, and coins spill past the red dashes."
     </p>
     <ul>
-      if @advised is some(cup) {
-        for tip in advice.after(cup, game.packet) {
+      if game.advised is some((cup, hers)) {
+        for tip in advice.after(cup, hers) {
           <li><b>{tip.heading}</b> " {tip.body}"</li>
         }
       } else {

@@ -138,14 +138,15 @@ test "without a receipt, a flight is still judged by the till that its own custo
   tab.click("Turn over")
   expect text_of(tab, "#back li b") == "True to type."
 
-  // At the ledger it's the Mayoress's flight. Her usual handful is 11 coins, but isn't in this
-  // till.
+  // At the ledger it's the Mayoress's. The usual handful is a lower heap, but isn't in her till.
   var today = after_sending(thrifty[..5])
   turn = days.turn_of(today)
   coppers = turn.books.till.make_up(turn.packet.order().change(), [], :copper) else panic("it can")
+  expect coppers.size == 13 and turn.choice.coins.size == 13
   today = days.after_swinging(today, coppers)
   resume(tab, today.visits)
   tab.click("Turn over")
   expect tab.is_visible("Cashing up")
-  expect text_of(tab, "#back li").contains("Miss Tippet’s 13 coins hold to 57°.")
+  expect tab.texts(css("#back li"))[0]
+    == "Shelter from wind. Shed ¼d by swinging past 57°. Ease off between leans."
 }
