@@ -27,7 +27,7 @@ claim never uses Storage.set except [
   Storage.set_file,
   game.remember,
   trading.keep,
-  trading.catch_up,
+  trading.store,
   relay.set_mark,
   sound.toggle,
 ]

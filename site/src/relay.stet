@@ -50,11 +50,9 @@ pub fn pass_on(day: Str) {
   found = mark() else return
   save = Save { tab: found.tab, number: found.saves + 1, day }
   if not set_mark(save.tab, save.number) { return }
-  @shared.change(all => {
-    all.retain(it => it.tab != save.tab)
-    all.insert(0, save)
-    all.truncate(most_tabs)
-  })
+  var all = [save] + @latest.filter(it => it.tab != found.tab)
+  all.truncate(most_tabs)
+  @shared.set(all)
 }
 
 // A save of this tab's that this process hasn't seen. It's only given once.

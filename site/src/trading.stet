@@ -27,11 +27,12 @@ pub var today = @kept.value.day() else panic("only a day that can be read is let
 pub var is_open = @kept.value.is_open
 
 // Stores the day that another of this tab's pages saved out of this one's sight, if one did.
-pub fn catch_up() -> Bool {
+pub fn catch_up() -> Bool { relay.take_missed() is some(missed) and store(missed) }
+
+pub fn store(day: Str) -> Bool {
   claim before Storage.set(area, _, _) { area == :tab }
 
-  missed = relay.take_missed() else return false
-  Storage.set(:tab, "day", missed)
+  Storage.set(:tab, "day", day)
 }
 
 // Takes the day from the tab's storage, as a reload does. The slot would give a save that failed.

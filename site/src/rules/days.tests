@@ -77,5 +77,8 @@ pub fn after_swinging(take day: Day, coins: [Coin]) -> Day {
 
 // Lady Thrupp is sent the farthing that was fetched for her, on top of the heap, and it's spilled.
 pub fn after_spilling_the_farthing() -> Day {
-  after_swinging(after_sending(farthingless), Till { sixpences: 1, pennies: 18, farthings: 1 }.coins())
+  after_swinging(
+    after_sending(farthingless),
+    Till { sixpences: 1, pennies: 18, farthings: 1 }.coins(),
+  )
 }
