@@ -132,3 +132,19 @@ test "Back finds the day as it was last kept, and not what a page couldn't save"
     tab.reload()
   }
 }
+
+test "tabs that trade side by side each find their own day, even from an old copy of their storage" {
+  set_time_limit(3m)
+  tabs = [open_day(), open_day()]
+  copies = tabs.map(tab => tab.stored_keys(:tab).map(key => (copy key, tab.stored(:tab, key))))
+  for tab in tabs { send(tab, "silver") }
+  for tab in tabs { tab.press("escape") }
+  trade(tabs[0], "call back")
+  for index, tab in tabs {
+    for (key, text) in copies[index] { tab.store(:tab, key, text, is_heard: false) }
+    tab.reload()
+  }
+
+  expect tabs.map(tab => counter_of(tab))
+    == ["106.00 sec | Nanny Oakes", "48.00 sec | Miss Lavender"]
+}
