@@ -148,3 +148,27 @@ test "tabs that trade side by side each find their own day, even from an old cop
   expect tabs.map(tab => counter_of(tab))
     == ["106.00 sec | Nanny Oakes", "48.00 sec | Miss Lavender"]
 }
+
+test "a single order's flight is gone after Back, if the tab has opened its day meanwhile" {
+  set_time_limit(3m)
+  tab = open_shop()
+  tab.click("Silver Bells")
+  send(tab, "silver")
+  wait(1s)
+  tab.visit("/?again")
+  tab.click("Open for the day")
+  tab.back()
+  expect counter_of(tab) == "0.00 sec | Mrs Pym" and not tab.is_visible("Call back")
+  expect text_of(tab, "#tally") == "Count 1s 6d into the cup"
+  tab.click("Silver Bells")
+  expect text_of(tab, "#tries p").starts_with("None yet.")
+}
+
+test "a copy of a tab that opens after its original has gone on starts from the day it was given" {
+  original = open_day()
+  twin = open_blank_tab()
+  for key in original.stored_keys(:tab) { twin.store(:tab, key, original.stored(:tab, key)) }
+  trade(original, "call back")
+  twin.visit("/")
+  expect counter_of(twin) == "0.00 sec | Mrs Pym"
+}

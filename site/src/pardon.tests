@@ -1,5 +1,5 @@
 import json
-import test_tabs { BrowserTab, css, open_blank_tab, wait }
+import test_tabs { BrowserTab, css, open_blank_tab, role, wait }
 import ./player {
   after_mrs_pym_gives_up, answer, count_in, counter_of, drawer_of, finish, let_her_give_up,
   open_day, open_shop, resume, send, steer_home, swing_wildly, text_of,
@@ -192,4 +192,17 @@ test "the longest receipt stays inside the shop, with both buttons in reach of k
   wait(1s)
   if way == "enter" { tab.press(way) } else { tab.tap(way) }
   expect counter_of(tab) == after
+}
+
+test "the sixth flight finishes a day, so it's left without a question while a pardon is offered" {
+  set_time_limit(5m)
+  tab = open_shop()
+  resume(tab, after_sending(thrifty[..5]).visits)
+  expect counter_of(tab) == "92.57 sec | The Mayoress"
+  tab.click("Ask Miss Tippet")
+  let_her_give_up(tab)
+  expect counter_of(tab) == "162.57 sec | The Mayoress" and tab.is_visible("Beg her pardon")
+  tab.click("Start a fresh day")
+  expect tab.count(role(:dialog)) == 0 and counter_of(tab) == "0.00 sec | Mrs Pym"
+  expect text_of(tab, "#pardon") == "Pardon to be had"
 }

@@ -1,6 +1,6 @@
 // What the page tests do as a player.
 import json
-import test_tabs { BrowserTab, css, open_tab, wait }
+import test_tabs { BrowserTab, becomes_true, css, open_tab, wait }
 import ./rules/cashier { Plan }
 import ./rules/course { Side }
 import ./rules/day { Visit }
@@ -34,6 +34,16 @@ pub fn finish(tab: BrowserTab) -> Text {
   }
 
   text_of(tab, "#receipt h2")
+}
+
+pub fn has_receipt(tab: BrowserTab) -> Bool { tab.count(css("#receipt")) == 1 }
+
+// Waits for the very frame that brings up the receipt. That takes many, so the window is tiny
+// meanwhile.
+pub fn wait_for_receipt(tab: BrowserTab, width: Int = 726, height: Int = 620) {
+  tab.resize(320, 100)
+  expect becomes_true(1m, () => has_receipt(tab))
+  tab.resize(width, height)
 }
 
 // Clicks one of the receipt's buttons, once they're ready.

@@ -144,3 +144,23 @@ test "clicking and reloading at random in a day never panics or unbalances it" {
     expect totals.first() == totals.last()
   }
 }
+
+// Players' browsers hold these very texts, so don't change them to get a pass.
+const fumble = `{"packet":"ribbon","fetched":[],"coins":["shilling","sixpence"],"spilled":[],`
+  + `"leans":[],"ticks":4800,"outcome":"abandoned"}`
+
+const recalled = `{"packet":"ribbon","fetched":[],"coins":["shilling","sixpence"],"spilled":[],"leans":[],"ticks":0}`
+
+test "a day, its mark and its relay are read and saved in the form that they've always had" {
+  pardoned = `{"visits":[],"is_open":true,"pardoned":` + fumble + `}`
+  tab = open_shop()
+  tab.store(:tab, "mark", `{"tab":"a","saves":6,"has_left":true}`, is_heard: false)
+  tab.store(:local, "latest days", json.fill(`[{"tab":"a","number":7,"day":?}]`, pardoned))
+  expect counter_of(tab) == "5.00 sec | Mrs Pym" and tab.stored(:tab, "day") == pardoned
+
+  send(tab, "silver")
+  flying = `{"visits":[` + recalled + `],"is_open":true,"pardoned":` + fumble + `}`
+  expect tab.stored(:tab, "day") == flying
+  expect tab.stored(:tab, "mark") == `{"tab":"a","saves":8,"has_left":false}`
+  expect tab.stored(:local, "latest days") == json.fill(`[{"tab":"a","number":8,"day":?}]`, flying)
+}

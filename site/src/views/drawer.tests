@@ -1,5 +1,5 @@
-import test_tabs { css }
-import ../player { open_shop, text_of }
+import test_tabs { css, wait }
+import ../player { has_receipt, open_shop, send, text_of, wait_for_receipt }
 
 with test_tabs
 
@@ -57,4 +57,22 @@ test "each compartment holds its coin and its count, at any width" {
   }
 
   expect too_narrow == []
+}
+
+test "adding a coin puts a single order's receipt away at once, and its try stays listed" {
+  set_time_limit(3m)
+  tab = open_shop()
+  send(tab, "silver")
+  tab.key_down("left")
+  wait_for_receipt(tab)
+  expect text_of(tab, "#receipt h2, #receipt dl div:last-child dd, #receipt .rosette")
+    == "Delivered | 15.05 sec | Second prize"
+  expect text_of(tab, "#back li") == "A healthy plant. Miss Tippet trains hers up other branches."
+
+  wait(200ms)
+  tab.click("Add a penny")
+  expect not has_receipt(tab) and text_of(tab, "#tally") == "1s 7d is 1d too much"
+  expect text_of(tab, "#tries tbody tr") == "1 1 shilling, 1 sixpence 15.05 sec best"
+  tab.click("Make up in coppers")
+  expect text_of(tab, ".put-back b") == "0 | 0 | 18 | 0 | 0 | 0"
 }

@@ -141,3 +141,16 @@ test "the ledger can be read without scrolling sideways" {
     expect not tab.overflows_horizontally(css("html, #ledger, #ledger div, #ledger td"))
   }
 }
+
+test "the ledger lies beside Grand Remnant, and choosing that packet still sets the day aside" {
+  tab = open_shop()
+  tab.click("Silver Bells")
+  resume(tab, after_asking(6).visits)
+  expect text_of(tab, "#day-time, #front h2") == "The day took 133.85 sec. | ‘Grand Remnant’"
+  ledger = text_of(tab, "#ledger")
+  tab.click("Grand Remnant")
+  expect tab.count(css("#ledger")) == 0 and drawer_of(tab) == "3 4 20 3 2 2"
+  expect text_of(tab, "#tally") == "Count 2s 3¾d into the cup"
+  tab.click("Back to the day")
+  expect text_of(tab, "#ledger") == ledger
+}

@@ -1,6 +1,7 @@
 import test_tabs { BoundingBox, BrowserTab, css, wait }
-import ../player { finish, open_shop, resume, send, swing_wildly, text_of }
+import ../player { finish, open_shop, resume, send, steer_home, swing_wildly, text_of }
 import ../rules/days { after_asking }
+import ../rules/packets { Packet }
 
 with test_tabs
 
@@ -107,4 +108,20 @@ test "the queue fits any window, and hides neither the bill nor a red mark" {
   tab.resize(1366, 768)
   till = tab.bounding_box(css(".drawer"))
   expect till.y + till.height <= 768.0
+}
+
+test "the last order has no next, and Miss Tippet races there until another is chosen" {
+  set_time_limit(3m)
+  tab = open_shop()
+  tab.click("Grand Remnant")
+  tab.click("Ask Miss Tippet")
+  steer_home(tab, :remnant, Packet.remnant.plan().coins)
+  expect text_of(tab, "#receipt h2, #receipt dl div:last-child dd, #receipt .rosette")
+    == "Delivered | 28.65 sec | First prize"
+  expect text_of(tab, "#receipt button") == "Fly again"
+
+  tab.click("Make up in coppers")
+  expect text_of(tab, "#rival") == "Follow Miss Tippet’s ghost, marked T."
+  tab.click("Early Ribbon")
+  expect tab.count(css("#rival")) == 0
 }

@@ -1,17 +1,9 @@
 import test_tabs { BoundingBox, BrowserTab, becomes_true, css, open_blank_tab, role, wait }
-import ../player { counter_of, open_day, open_shop, send, spill_a_penny, text_of }
+import ../player {
+  counter_of, has_receipt, open_day, open_shop, send, spill_a_penny, text_of, wait_for_receipt,
+}
 
 with test_tabs
-
-fn has_receipt(tab: BrowserTab) -> Bool { tab.count(css("#receipt")) == 1 }
-
-// Waits for the very frame that brings up the receipt. That takes many, so the window is tiny
-// meanwhile.
-fn wait_for_receipt(tab: BrowserTab, width: Int = 726, height: Int = 620) {
-  tab.resize(320, 100)
-  expect becomes_true(1m, () => has_receipt(tab))
-  tab.resize(width, height)
-}
 
 test "on a phone, taps that begin in a receipt's first second neither lose nor spend the pardon" {
   set_time_limit(5m)
@@ -169,4 +161,17 @@ test "no key that's only repeating puts a receipt away, wherever the focus is" {
     tab.key_up(key)
     expect has_receipt(tab)
   }
+}
+
+test "an Escape that's only repeating doesn't call the cup back" {
+  tab = open_shop()
+  tab.click("Make up in silver")
+  tab.key_down("escape")
+  tab.click("Let fly")
+  wait(500ms)
+  tab.key_repeat("escape")
+  expect tab.is_visible("Call back")
+  tab.key_up("escape")
+  tab.press("escape")
+  expect not tab.is_visible("Call back") and text_of(tab, "#tally") == "1s 6d exactly"
 }
