@@ -61,6 +61,32 @@ fn Visit.is_sound(self) -> Bool {
   }
 }
 
+// One flight of the day, which is either its customer's ending or the fumble that she pardoned.
+type Attempt { visit: read Visit, is_pardoned: Bool }
+
+spec fn visits_among(attempts: [Attempt], is_pardoned: Bool) -> [Visit] {
+  attempts.flat_map(it => if it.is_pardoned == is_pardoned { [it.visit] } else { [] })
+}
+
+// All of a day's flights as they were flown. The fumble comes just before its customer's second
+// flight, or last if she's still waiting for that.
+fn in_order(visits: [Visit], pardoned: read Visit?) -> List<Attempt> {
+  claim visits_among(result, false) == visits and visits_among(result, true).last() == pardoned
+
+  var attempts = visits.map(it => Attempt { visit: it, is_pardoned: false })
+  if pardoned is some(fumble) {
+    place = visits.find_where(it => it.packet == fumble.packet) else visits.size
+    attempts.insert(place, Attempt { visit: fumble, is_pardoned: true })
+  }
+
+  attempts
+}
+
+// What it adds to the day's time, with the trip to the safe that was made for it.
+fn Attempt.time(self) -> Int {
+  time_to_fetch(@visit.fetched) + (if @is_pardoned { pardon_ticks } else { @visit.time() })
+}
+
 // A customer at the counter, before any coin is counted out for her. `choice` is Miss Tippet's.
 pub type Turn {
   pub readonly packet: Packet,
@@ -171,23 +197,30 @@ spec fn kept_by(visit: Visit, kind: Coin) -> Int {
 
 pub fn Day.new() -> Day { Day {} }
 
-// It's none unless a day could have gone that way.
+// Reads a day back from the two parts that are saved. It's none unless a day could have gone that
+// way.
 pub fn Day.of(visits: [Visit], pardoned: Visit? = none) -> Day? {
   claim if result is some(day) { day.visits == visits and day.pardoned == pardoned }
 
-  var day = Day()
-  for index in 0..=visits.size {
-    invariant day.visits == visits[..min(index, visits.size)]
+  Day.after(in_order(visits, pardoned))
+}
 
-    if pardoned is some(fumble) and Int(fumble.packet) == index {
-      if not (day.serve(fumble) and day.beg_pardon()) { return none }
-    }
-
-    if visits.get(index) is some(visit) and not day.serve(visit) { return none }
+fn Day.after(attempts: [Attempt]) -> Day? {
+  claim if result is some(day) {
+    day.visits == visits_among(attempts, false)
+      and day.pardoned == visits_among(attempts, true).last()
   }
 
-  if day.pardoned == pardoned { day } else { none }
+  var day = Day()
+  for attempt in attempts {
+    if not day.serve(attempt.visit) { return none }
+    if attempt.is_pardoned and not day.beg_pardon() { return none }
+  }
+
+  day
 }
+
+fn Day.attempts(self) -> List<Attempt> { in_order(@visits, @pardoned) }
 
 // Nothing has flown.
 pub fn Day.is_fresh(self) -> Bool { @visits.is_empty() and @pardoned is none }
@@ -239,10 +272,9 @@ pub fn Day.turn(self) -> Turn? {
 
 // The turn of a customer who has been served. After a pardon, it's her second.
 pub fn Day.earlier_turn(self, packet: Packet) -> Turn? {
-  place = Int(packet)
-  if place >= @visits.size { return none }
-  has_begged = @pardoned is some(fumble) and Int(fumble.packet) <= place
-  Day.of(@visits[..place], pardoned: if has_begged { @pardoned } else { none })?.turn()
+  attempts = @attempts()
+  place = try attempts.find_where(it => it.visit.packet == packet and not it.is_pardoned)
+  Day.after(attempts[..place])?.turn()
 }
 
 // Books the next customer's visit. It returns false if that couldn't have happened.
@@ -351,24 +383,21 @@ pub fn Day.after_pardon(self) -> Day? {
 
 // The flights that Miss Tippet went to the safe for, in turn, including one that was pardoned.
 pub fn Day.trips(self) -> List<Visit> {
-  var flights = copy @visits
-  if @pardoned is some(fumble) { flights.insert(Int(fumble.packet), fumble) }
-  flights.filter(it => not it.fetched.is_empty())
+  @attempts().filter(it => not it.visit.fetched.is_empty()).map(it => copy it.visit)
 }
 
-fn time_to_serve(visits: [Visit]) -> Int { visits.sum(it => time_to_fetch(it.fetched) + it.time()) }
-
-fn Day.time_to_pardon(self) -> Int {
-  if @pardoned is some(fumble) { time_to_fetch(fumble.fetched) + pardon_ticks } else { 0 }
+// What each trip to the safe has brought for this customer, before her pardon and since.
+pub fn Day.fetched_for(self, turn: Turn) -> List<List<Coin>> {
+  earlier = @attempts().filter(it => it.is_pardoned and it.visit.packet == turn.packet)
+  (earlier.map(it => copy it.visit.fetched) + [turn.fetched]).filter(it => not it.is_empty())
 }
 
 // The day's time as this many customers had left. A pardon counts with its own customer.
 pub fn Day.time_after(self, customers: Size) -> Int {
-  has_begged = @pardoned is some(fumble) and Int(fumble.packet) < customers
-  time_to_serve(@visits[..customers]) + (if has_begged { @time_to_pardon() } else { 0 })
+  @attempts().filter(it => Int(it.visit.packet) < customers).sum(it => it.time())
 }
 
-pub fn Day.time(self) -> Int { time_to_serve(@visits) + @time_to_pardon() }
+pub fn Day.time(self) -> Int { @attempts().sum(it => it.time()) }
 
 pub fn Day.time_at(self, turn: Turn) -> Int { @time() + time_to_fetch(turn.fetched) }
 

@@ -10,14 +10,7 @@ import ../rules/order { stopwatch }
 import ../rules/packets { Packet }
 import ../trading
 
-// What has come from the safe for the customer at the counter, before her pardon and since.
-live trips = if game.turn is some(turn) {
-  fumble = trading.today.pardoned
-  before = if fumble?.packet == turn.packet { fumble?.fetched else [] } else { [] }
-  [before, turn.fetched].filter(it => not it.is_empty())
-} else {
-  []
-}
+live trips = if game.turn is some(turn) { trading.today.fetched_for(turn) } else { [] }
 
 pub view Queue() {
   <section id="queue" aria-label="The queue">
