@@ -14,7 +14,7 @@ test "Back and Forward find the customers who were served since, and the pardon 
   set_time_limit(10m)
   visits = after_asking(3).visits
   tab = open_shop()
-  resume(tab, visits[..1])
+  resume(tab, after_asking(1))
   expect counter_of(tab) == "11.84 sec | Miss Lavender"
   tab.visit("/?again")
   tab.click("Ask Miss Tippet")
@@ -72,7 +72,7 @@ fn all_but_the_address(tab: BrowserTab) -> Text { tab.screen().lines()[1..].join
 test "whatever a tab's two pages did to its day, Back shows just what a reload does" {
   set_time_limit(10m)
   tab = open_shop()
-  resume(tab, after_asking(4).visits)
+  resume(tab, after_asking(4))
   first = each("count", "fly", "set aside")
   trade(tab, first)
   tab.visit("/?again")

@@ -16,7 +16,7 @@ fn stops_at_the_fork(tab: BrowserTab, metal: Str) -> Bool {
 // A day's sixth flight, in which this is holding the cup to the left.
 fn leaning_by(holder: Str) -> BrowserTab {
   tab = open_shop()
-  resume(tab, after_asking(5).visits)
+  resume(tab, after_asking(5))
   tab.click("Ask Miss Tippet")
   tab.click("Let fly")
   match holder {

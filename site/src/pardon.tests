@@ -1,10 +1,8 @@
-import json
 import test_tabs { BrowserTab, css, open_blank_tab, role, wait }
 import ./player {
   after_mrs_pym_gives_up, answer, count_in, counter_of, drawer_of, finish, let_her_give_up,
-  open_day, open_shop, resume, send, steer_home, swing_wildly, text_of,
+  open_day, open_shop, resume, save_win, send, steer_home, swing_wildly, text_of,
 }
-import ./rules/best_day { Win }
 import ./rules/days { after_sending, farthingless, thrifty }
 import ./rules/money { Coin }
 
@@ -16,7 +14,7 @@ test "a late receipt offers the pardon, which puts the day back as Lady Thrupp f
   set_time_limit(10m)
   silver: List<Coin> = [:shilling, :shilling, :farthing]
   tab = open_shop()
-  resume(tab, after_sending(thrifty[..3]).visits)
+  resume(tab, after_sending(thrifty[..3]))
   count_in(tab, silver)
   expect text_of(tab, "#pardon") == "Pardon to be had"
   steer_home(tab, :mutton, silver)
@@ -92,7 +90,7 @@ test "a pardon that's let pass can be begged of the next customer" {
 test "a trip to the safe is still told after a pardon, and counts once" {
   set_time_limit(3m)
   tab = open_shop()
-  resume(tab, after_sending(farthingless).visits)
+  resume(tab, after_sending(farthingless))
   tab.click("Ask Miss Tippet")
   let_her_give_up(tab)
   expect counter_of(tab) == "109.95 sec | Lady Thrupp"
@@ -113,7 +111,7 @@ test "a trip to the safe is still told after a pardon, and counts once" {
 
 // Lady Thrupp's only farthing came from the safe, and is the first coin to fall.
 fn spill_the_farthing(tab: BrowserTab) {
-  resume(tab, after_sending(farthingless).visits)
+  resume(tab, after_sending(farthingless))
   send(tab, "coppers")
   swing_wildly(tab)
   expect finish(tab) == "Short change"
@@ -165,8 +163,7 @@ test "the longest receipt stays inside the shop, with both buttons in reach of k
   tab.visit("/")
   tab.set_frame_rate(10)
   tab.resize(726, 620)
-  win = Win { time: 1, visits: after_sending(thrifty).visits }
-  tab.store_file("days/a", json.encode(win).bytes)
+  save_win(tab, "a", after_sending(thrifty))
   spill_the_farthing(tab)
   expect text_of(tab, "#standing") == "38.59 sec behind the best day."
   for (width, height) in [
@@ -197,7 +194,7 @@ test "the longest receipt stays inside the shop, with both buttons in reach of k
 test "the sixth flight finishes a day, so it's left without a question while a pardon is offered" {
   set_time_limit(5m)
   tab = open_shop()
-  resume(tab, after_sending(thrifty[..5]).visits)
+  resume(tab, after_sending(thrifty[..5]))
   expect counter_of(tab) == "92.57 sec | The Mayoress"
   tab.click("Ask Miss Tippet")
   let_her_give_up(tab)

@@ -1,9 +1,10 @@
 // What the page tests do as a player.
 import json
 import test_tabs { BrowserTab, becomes_true, css, open_tab, wait }
+import ./rules/best_day { Win }
 import ./rules/cashier { Plan }
 import ./rules/course { Side }
-import ./rules/day { Visit }
+import ./rules/day { Day }
 import ./rules/flight { Flight }
 import ./rules/money { Coin }
 import ./rules/packets { Packet }
@@ -96,9 +97,14 @@ pub fn open_day() -> BrowserTab {
 }
 
 // Puts in this tab a day that has gone this far.
-pub fn resume(tab: BrowserTab, visits: [Visit], pardoned: Visit? = none) {
-  tab.store(:tab, "day", json.encode(Kept { visits, is_open: true, pardoned }), is_heard: false)
+pub fn resume(tab: BrowserTab, day: Day) {
+  tab.store(:tab, "day", json.encode(Kept.of(day, true)), is_heard: false)
   tab.reload()
+}
+
+// Saves a day that won, as another tab would.
+pub fn save_win(tab: BrowserTab, key: Str, day: Day, time: Int = 1) {
+  tab.store_file("days/{key}", json.encode(Win.of(day, time)).bytes)
 }
 
 pub fn count_in(tab: BrowserTab, coins: [Coin]) {

@@ -58,7 +58,7 @@ pub fn add_day(today: Day) {
   if today.prize() is none { return }
   var time = Clock.now().ms()
   for _, win in saves.wins { time = max(time, win.time.checked_add(1) else win.time) }
-  saves.add_win(Win { time, visits: today.visits, pardoned: today.pardoned })
+  saves.add_win(Win.of(today, time))
 }
 
 task carry_over {

@@ -12,6 +12,10 @@ import ./rules/packets { Packet }
 pub data Kept { visits: List<Visit>, is_open: Bool, pardoned: Visit? = none }
 pub Kept is Json
 
+pub fn Kept.of(day: Day, is_open: Bool) -> Kept {
+  Kept { visits: day.visits, is_open, pardoned: day.pardoned }
+}
+
 fn Kept.day(self) -> Day? { Day.of(@visits, pardoned: @pardoned) }
 
 live kept = storage.slot("day", Kept { visits: [], is_open: false }, from_text: read, area: :tab)
@@ -48,22 +52,22 @@ pub fn next_turn() -> Turn? {
 }
 
 // Keeps what a reload is to find.
-pub fn keep(visits: [Visit]) {
+pub fn keep(day: Day) {
   claim before Storage.set(_, key, _) { key != "daybook" and key != "daybook.unread" }
 
-  @kept.set(Kept { visits, is_open: @is_open, pardoned: @today.pardoned })
+  @kept.set(Kept.of(day, @is_open))
   if not @kept.has_failed { relay.pass_on(json.encode(@kept.value)) }
 }
 
 pub fn open() {
   @is_open = true
-  keep(@today.visits)
+  keep(@today)
 }
 
 pub fn set_aside() {
   if not @is_open { return }
   @is_open = false
-  keep(@today.visits)
+  keep(@today)
 }
 
 pub fn start_afresh() {
@@ -72,17 +76,23 @@ pub fn start_afresh() {
 }
 
 // A reload calls the cup back, so a flight is kept as if that had happened already.
-pub fn note_flight(so_far: Visit) { keep(@today.visits + [so_far]) }
+pub fn note_flight(so_far: Visit) { keep(after_serving(so_far)) }
+
+fn after_serving(visit: Visit) -> Day {
+  var after = copy @today
+  if not after.serve(visit) { panic("a flight from the day's own till can be booked") }
+  after
+}
 
 pub fn serve(visit: Visit) {
-  if not @today.serve(visit) { panic("a flight from the day's own till can be booked") }
-  keep(@today.visits)
+  @today = after_serving(visit)
+  keep(@today)
   records.add_day(@today)
 }
 
 pub fn beg_pardon() {
   if not @today.beg_pardon() { panic("a pardon that's on offer can be begged") }
-  keep(@today.visits)
+  keep(@today)
 }
 
 // The best day's flight of this order, and today's once it has finished.

@@ -12,7 +12,7 @@ fn balance_of(tab: BrowserTab) -> Text { text_of(tab, ".balance dl div") }
 test "a day waits through a try at a packet and two reloads, and another tab has its own" {
   set_time_limit(3m)
   tab = open_shop()
-  resume(tab, after_sending(farthingless).visits)
+  resume(tab, after_sending(farthingless))
   count_in(tab, [:shilling])
   expect balance_of(tab).contains("In the till 4s 7¾d | In the cup 1s |")
   tab.click("Silver Bells")
@@ -39,7 +39,7 @@ test "a day waits through a try at a packet and two reloads, and another tab has
 
 test "a day that's set aside stays so across a reload" {
   tab = open_shop()
-  resume(tab, after_sending(farthingless).visits)
+  resume(tab, after_sending(farthingless))
   tab.click("Muslin Queen")
   tab.reload()
   expect text_of(tab, "#front h2") == "‘Muslin Queen’" and tab.count(css("#queue")) == 0
@@ -83,7 +83,7 @@ test "a fresh day waits for the flight, asks first, and leaves the spills on the
 
 test "a day that can't be read is left out, and the page says so until another is opened" {
   set_time_limit(3m)
-  whole = json.encode(Kept { visits: after_sending(farthingless).visits, is_open: true })
+  whole = json.encode(Kept.of(after_sending(farthingless), true))
   damaged = each(
     copy whole[..200],
     "\{}",
@@ -104,7 +104,7 @@ test "a day that can't be read is left out, and the page says so until another i
 test "a day keeps its pardon when it's set aside, and when it's reloaded in mid-flight" {
   day = after_begging(3)
   tab = open_shop()
-  resume(tab, day.visits, pardoned: day.pardoned)
+  resume(tab, day)
   tab.click("Muslin Queen")
   tab.reload()
   tab.click("Back to the day")
@@ -117,7 +117,9 @@ test "a day keeps its pardon when it's set aside, and when it's reloaded in mid-
 test "a day whose pardon couldn't have been begged is left out" {
   day = after_begging(3)
   tab = open_shop()
-  resume(tab, day.visits[..1], pardoned: day.pardoned)
+  too_soon = Kept { ..Kept.of(day, true), visits: day.visits[..1] }
+  tab.store(:tab, "day", json.encode(too_soon), is_heard: false)
+  tab.reload()
   expect tab.texts(role(:alert)) == ["This tab’s day couldn’t be read, and has been left out."]
 }
 
@@ -137,7 +139,7 @@ test "a day goes on while the storage is full, and is kept once there's room" {
 test "clicking and reloading at random in a day never panics or unbalances it" {
   set_time_limit(5m)
   tab = open_shop()
-  resume(tab, after_sending(farthingless[..each(0, 3)]).visits)
+  resume(tab, after_sending(farthingless[..each(0, 3)]))
   for _ in 0..12 {
     tab.run_random_steps(8)
     totals = tab.texts(css(".balance .total dd"))

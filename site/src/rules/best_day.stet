@@ -7,6 +7,10 @@ import ./day { Day, Visit }
 pub data Win { time: Int, visits: List<Visit>, pardoned: Visit? = none }
 pub Win is Json
 
+pub fn Win.of(day: Day, time: Int) -> Win {
+  Win { time, visits: day.visits, pardoned: day.pardoned }
+}
+
 // It's none if a save was edited into a day that couldn't have won.
 pub fn Win.day(self) -> Day? {
   won = try Day.of(@visits, pardoned: @pardoned)

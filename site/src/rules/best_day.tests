@@ -13,9 +13,7 @@ test "a pardon's 5 seconds count with its own customer, in either day" {
   expect lag(after_begging(4), quick) == 500 and lag(after_begging(4), begged) == 0
 }
 
-fn saved(time: Int, day: Day) -> Win {
-  json.decode<Win>(json.encode(Win { time, visits: day.visits, pardoned: day.pardoned }))
-}
+fn saved(time: Int, day: Day) -> Win { json.decode<Win>(json.encode(Win.of(day, time))) }
 
 test "a day with a pardon can be the best, with its 5 seconds" {
   var wins = Map<Text, Win>()

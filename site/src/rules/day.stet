@@ -3,7 +3,6 @@ import json { Json }
 import ./books { Books, float }
 import ./cargo { Spill }
 import ./cashier { Plan }
-import ./daybook { Try }
 import ./flight { Flight, Lean, Outcome }
 import ./money { Coin, count_of, worth }
 import ./notebook { Choice }
@@ -45,9 +44,7 @@ fn time_to_fetch(coins: [Coin]) -> Int {
 
 // It's none if the cup was called back.
 pub fn Visit.replay(self) -> Flight? {
-  Try { number: 0, coins: @coins, leans: @leans, ticks: @ticks, outcome: try @outcome }.replay(
-    @packet.day_order()
-  )
+  if @outcome is none { none } else { flight.replay(@packet.day_order(), @coins, @leans) }
 }
 
 // A save that was edited may have an ending that doesn't go with its time or its spills.

@@ -1,7 +1,6 @@
 // What's remembered of each order: the tries that race as ghosts, and the coins on the floor.
 import json { Json }
 import ./cargo { Spill }
-import ./course { Side }
 import ./flight { Flight, Lean, Outcome }
 import ./money { Coin }
 import ./order { Order }
@@ -21,20 +20,7 @@ pub fn Try.replay(self, order: Order) -> Flight? {
     identical(ghost.order, order) and ghost.cargo.launched == @coins
   }
 
-  var cup = try flight.launch(order, @coins)
-  var lean: Side? = none, next = 0
-  while cup.outcome() is none {
-    decreases 2 * order.patience - cup.ticks
-
-    if @leans.get(next) is some(change) and change.tick <= cup.ticks {
-      lean = change.side
-      next += 1
-    }
-
-    cup.step(lean)
-  }
-
-  cup
+  flight.replay(order, @coins, @leans)
 }
 
 // One order's page of the daybook. The tries are oldest first.

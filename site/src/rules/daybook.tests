@@ -1,5 +1,6 @@
 import ./cashier
 import ./till
+import ./course { Side }
 
 // Miss Tippet's flight, if she dawdles for this many ticks first.
 fn after_dawdling(ticks: Int) -> Flight {

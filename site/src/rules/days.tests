@@ -21,6 +21,14 @@ pub const farthingless: List<Till> = [
   Till { shillings: 1, sixpences: 1, pennies: 1 },
 ]
 
+// The day that has these visits, which a test has edited.
+pub fn day_with(visits: [Visit]) -> Day { Day.of(visits) else panic("no day could go that way") }
+
+// A finished day as it stood before the Mayoress's flight.
+pub fn before_the_last(day: Day) -> Day {
+  Day.of(day.visits[..5], pardoned: day.pardoned) else panic("that day isn't finished")
+}
+
 pub fn turn_of(day: Day) -> Turn { day.turn() else panic("the day is over") }
 
 // Serves the next customer these coins, steered as Miss Tippet steers.

@@ -117,6 +117,30 @@ pub fn launch(order: Order, coins: [Coin]) -> Flight? {
   Flight { order, cargo: Cargo(coins), speed: Handling(coins).pace() * launch_boost }
 }
 
+// Flies these coins and leans again, to the end. It's none if the coins can't be launched.
+pub fn replay(order: Order, coins: [Coin], leans: [Lean]) -> Flight? {
+  claim terminates
+  claim never panics
+  claim if result is some(ghost) {
+    identical(ghost.order, order) and ghost.cargo.launched == coins
+  }
+
+  var cup = try launch(order, coins)
+  var lean: Side? = none, next = 0
+  while cup.outcome() is none {
+    decreases 2 * order.patience - cup.ticks
+
+    if leans.get(next) is some(change) and change.tick <= cup.ticks {
+      lean = change.side
+      next += 1
+    }
+
+    cup.step(lean)
+  }
+
+  cup
+}
+
 pub fn Flight.handling(self) -> Handling { Handling(@cargo.aboard) }
 
 pub fn Flight.is_stalled(self) -> Bool { @grip > 0.0 }

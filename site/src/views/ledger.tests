@@ -2,9 +2,9 @@ import test_tabs { BrowserTab, css, role, wait }
 import ../player {
   answer, count_in, counter_of, drawer_of, finish, open_shop, resume, send, steer_home, text_of,
 }
-import ../rules/day { Visit }
+import ../rules/day { Day, Visit }
 import ../rules/days {
-  after_asking, after_begging, after_sending, after_spilling_the_farthing, thrifty,
+  after_asking, after_begging, after_sending, after_spilling_the_farthing, day_with, thrifty,
 }
 
 with test_tabs
@@ -15,7 +15,7 @@ test "the ledger follows the sixth receipt, and outlasts a reload" {
   set_time_limit(3m)
   day = after_asking(6)
   tab = open_shop()
-  resume(tab, day.visits[..5])
+  resume(tab, after_asking(5))
   expect text_of(tab, "#safe span").contains("fetched 1 sixpence, 1 threepence, 1 farthing from")
   tab.click("Ask Miss Tippet")
   steer_home(tab, :remnant, day.visits[5].coins)
@@ -37,12 +37,12 @@ test "the ledger follows the sixth receipt, and outlasts a reload" {
 }
 
 // A day with every ending. The Mayoress is still to be served.
-fn bad_day() -> List<Visit> {
+fn bad_day() -> Day {
   var visits = copy after_sending(thrifty[..5]).visits
   visits[1] = Visit { ..visits[1], outcome: :short, spilled: [:halfpenny, :halfpenny] }
   visits[2] = Visit { ..visits[2], outcome: :late, ticks: 2000 }
   visits[3] = Visit { ..visits[3], outcome: :abandoned, spilled: [:farthing] }
-  visits
+  day_with(visits)
 }
 
 test "the ledger gives every ending and what it cost, and a bad day wins nothing" {
@@ -67,10 +67,10 @@ test "the ledger gives every ending and what it cost, and a bad day wins nothing
 test "the ledger says whose pardon was begged, and its times add up to the day's" {
   day = after_begging(6)
   tab = open_shop()
-  resume(tab, day.visits)
+  resume(tab, after_sending(thrifty))
   expect text_of(tab, "#day-time, #begged li") == "The day took 121.74 sec."
 
-  resume(tab, day.visits, pardoned: day.pardoned)
+  resume(tab, day)
   expect text_of(tab, "#ledger tbody td:last-child")
     == "13.58 sec | 25.04 sec | 12.01 sec | 20.73 sec | 21.21 sec | 29.17 sec"
   expect rows_of(tab)[3] == "Lady Thrupp 1 shilling, 12 pennies, 1 farthing Delivered 20.73 sec"
@@ -84,7 +84,7 @@ test "the ledger keeps a pardoned flight's spills and its trip to the safe" {
   expect day.beg_pardon()
   while day.turn() is some(turn) { days.send(edit day, turn.choice.coins) }
   tab = open_shop()
-  resume(tab, day.visits, pardoned: day.pardoned)
+  resume(tab, day)
   expect tab.texts(css("#trips li"))[..2] == List.filled(2, "Lady Thrupp: 1 farthing 10.00 sec")
   expect text_of(tab, "#begged li") == "Lady Thrupp (¼d spilled) 5.00 sec"
   expect text_of(tab, "#ledger dl div").contains("| Spilled ¼d |")
@@ -97,7 +97,7 @@ test "the ledger keeps a pardoned flight's spills and its trip to the safe" {
 test "the sixth receipt offers the pardon beside cashing up, and her second flight ends the day" {
   set_time_limit(10m)
   tab = open_shop()
-  resume(tab, after_sending(thrifty[..5]).visits)
+  resume(tab, after_sending(thrifty[..5]))
   count_in(tab, thrifty[5].coins())
   tab.click("Let fly")
   tab.resize(320, 100)
@@ -124,7 +124,7 @@ test "the sixth receipt offers the pardon beside cashing up, and her second flig
 
 test "a finished day is left for another without a question" {
   tab = open_shop()
-  resume(tab, after_sending(thrifty).visits)
+  resume(tab, after_sending(thrifty))
   tab.click("Start a fresh day")
   expect tab.count(role(:dialog)) == 0
   expect counter_of(tab) == "0.00 sec | Mrs Pym" and drawer_of(tab) == "4 10 42 4 4 3"
@@ -133,7 +133,7 @@ test "a finished day is left for another without a question" {
 test "the ledger can be read without scrolling sideways" {
   set_time_limit(3m)
   tab = open_shop()
-  resume(tab, after_asking(6).visits)
+  resume(tab, after_asking(6))
   for (width, height) in [
     (1366, 768), (1051, 768), (701, 800), (600, 800), (390, 800), (320, 600),
   ] {
@@ -145,7 +145,7 @@ test "the ledger can be read without scrolling sideways" {
 test "the ledger lies beside Grand Remnant, and choosing that packet still sets the day aside" {
   tab = open_shop()
   tab.click("Silver Bells")
-  resume(tab, after_asking(6).visits)
+  resume(tab, after_asking(6))
   expect text_of(tab, "#day-time, #front h2") == "The day took 133.85 sec. | ‘Grand Remnant’"
   ledger = text_of(tab, "#ledger")
   tab.click("Grand Remnant")

@@ -92,7 +92,7 @@ test "the queue fits any window, and hides neither the bill nor a red mark" {
   tab = open_shop()
 
   // The last customer's queue also tells of a trip to the safe.
-  resume(tab, after_asking(each(0, 5)).visits)
+  resume(tab, after_asking(each(0, 5)))
   tab.click("Ask Miss Tippet")
   tab.click("Empty the cup")
   for (width, height) in [

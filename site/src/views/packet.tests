@@ -1,9 +1,8 @@
 import json
 import test_tabs { css, wait }
 import ../player {
-  count_in, finish, open_day, open_shop, resume, send, steer_home, swing_wildly, text_of,
+  count_in, finish, open_day, open_shop, resume, save_win, send, steer_home, swing_wildly, text_of,
 }
-import ../rules/best_day { Win }
 import ../rules/cashier
 import ../rules/daybook { Entries, Line }
 import ../rules/days { after_asking, after_sending, farthingless, thrifty }
@@ -102,7 +101,7 @@ test "Miss Tippet's pick for Lady Thrupp is true to type in a day, but too heavy
   expect visits[3].coins == thrifty[3].coins()
   tab = open_shop()
   is_in_day = each(true, false)
-  if is_in_day { resume(tab, visits[..3]) } else { tab.click("Leg-o’-Mutton") }
+  if is_in_day { resume(tab, after_asking(3)) } else { tab.click("Leg-o’-Mutton") }
   count_in(tab, visits[3].coins)
   steer_home(tab, :mutton, visits[3].coins)
   expect text_of(tab, "#receipt dl div:last-child dd, #back li b")
@@ -133,8 +132,8 @@ test "without a receipt, a flight is still judged by the till that its own custo
   tab = open_shop()
 
   // This is the best day's flight. Its Lady Thrupp found no sixpence, though today's does.
-  tab.store_file("days/a", json.encode(Win { time: 1, visits: after_asking(6).visits }).bytes)
-  resume(tab, after_sending(farthingless).visits)
+  save_win(tab, "a", after_asking(6))
+  resume(tab, after_sending(farthingless))
   tab.click("Turn over")
   expect text_of(tab, "#back li b") == "True to type."
 
@@ -144,7 +143,7 @@ test "without a receipt, a flight is still judged by the till that its own custo
   coppers = turn.books.till.make_up(turn.packet.order().change(), [], :copper) else panic("it can")
   expect coppers.size == 13 and turn.choice.coins.size == 13
   today = days.after_swinging(today, coppers)
-  resume(tab, today.visits)
+  resume(tab, today)
   tab.click("Turn over")
   expect tab.is_visible("Cashing up")
   expect tab.texts(css("#back li"))[0]

@@ -94,7 +94,7 @@ test "calling the cup back, or leaving in mid-flight, loses the customer but not
 test "the trip to the safe is told and timed as the next customer steps up, and not before" {
   set_time_limit(3m)
   tab = open_shop()
-  resume(tab, after_sending(farthingless[..2]).visits)
+  resume(tab, after_sending(farthingless[..2]))
   count_in(tab, farthingless[2].coins())
   steer_home(tab, :bells, farthingless[2].coins())
   expect counter_of(tab) == "51.95 sec | Nanny Oakes" and drawer_of(tab) == "0 9 21 4 3 1"
@@ -123,7 +123,7 @@ test "the keyboard can reach the packets from the day" {
 test "Miss Tippet's ghost flies the handful that she picked from the day's till" {
   set_time_limit(3m)
   tab = open_shop()
-  resume(tab, after_asking(4).visits)
+  resume(tab, after_asking(4))
   tab.click("Ask Miss Tippet")
   tab.click("Let fly")
   for (time, has_arrived) in [(25s, false), (1s, true)] {

@@ -1,26 +1,23 @@
 import json
 import test_tabs { BrowserTab, TestColor, css, role, wait }
 import ../player {
-  answer, count_in, finish, open_day, open_shop, resume, send, spill_a_penny, steer_home,
+  answer, count_in, finish, open_day, open_shop, resume, save_win, send, spill_a_penny, steer_home,
   swing_wildly, text_of,
 }
 import ../rules/best_day { Win }
-import ../rules/day { Day, Visit }
-import ../rules/days { after_asking, after_begging, after_sending, thrifty }
+import ../rules/day { Day }
+import ../rules/days {
+  after_asking, after_begging, after_sending, before_the_last, day_with, thrifty,
+}
 import ../rules/packets { Packet }
 
 with test_tabs
 
 fn best_of(tab: BrowserTab) -> Text { text_of(tab, "#best-day span, #best-day b") }
 
-fn save_win(tab: BrowserTab, key: Str, day: Day) {
-  win = Win { time: 1, visits: day.visits, pardoned: day.pardoned }
-  tab.store_file("days/{key}", json.encode(win).bytes)
-}
-
 // Plays the last flight of a day on the page.
 fn end_day(tab: BrowserTab, day: Day) {
-  resume(tab, day.visits[..5], pardoned: day.pardoned)
+  resume(tab, before_the_last(day))
   count_in(tab, day.visits[5].coins)
   steer_home(tab, :remnant, day.visits[5].coins)
 }
@@ -65,7 +62,7 @@ test "the best day flies as a ghost, and a receipt says how far ahead of it toda
   save_win(tab, "a", after_sending(thrifty))
   expect meets_ghost(tab)
 
-  resume(tab, [])
+  resume(tab, Day())
   tab.click("Ask Miss Tippet")
   steer_home(tab, :ribbon, after_asking(1).visits[0].coins)
   expect text_of(tab, "#standing") == "1.74 sec ahead of the best day."
@@ -81,7 +78,7 @@ test "a day with a pardon is saved as the best, and its 5 seconds count with Lad
   tab.reload()
   expect [tab, open_shop()].all(it => best_of(it) == "Best day 126.74 sec | Second prize")
 
-  resume(tab, after_sending(thrifty[..2]).visits)
+  resume(tab, after_sending(thrifty[..2]))
   var standings = List<Text>()
   for index in 2..4 {
     count_in(tab, thrifty[index].coins())
@@ -99,7 +96,7 @@ test "the best day's ghost is the second flight, and not the one that was pardon
   set_time_limit(3m)
   tab = open_shop()
   save_win(tab, "a", after_begging(6))
-  resume(tab, after_sending(thrifty[..3]).visits)
+  resume(tab, after_sending(thrifty[..3]))
   send(tab, "coppers")
   for (time, has_arrived) in [(20s, false), (1s, true)] {
     wait(time)
@@ -125,7 +122,7 @@ test "a new best is compared with the old, and is saved with the next spill if s
   tab = open_shop()
   save_win(tab, "a", after_asking(6))
   day = after_sending(thrifty)
-  resume(tab, day.visits[..5])
+  resume(tab, before_the_last(day))
   tab.set_storage_full(true)
   count_in(tab, day.visits[5].coins)
   steer_home(tab, :remnant, day.visits[5].coins)
@@ -148,7 +145,7 @@ test "a day that ties is only level, even if the clock has been put back since t
   twin[0].ticks += 1
   twin[2].ticks -= 1
   tab = open_shop()
-  tab.store_file("days/z", json.encode(Win { time: 1 << 50, visits: twin }).bytes)
+  save_win(tab, "z", day_with(twin), time: 1 << 50)
   end_day(tab, day)
   answer(tab, "Cash up")
   expect text_of(tab, "#standing") == "Level with the best day."
@@ -156,12 +153,12 @@ test "a day that ties is only level, even if the clock has been put back since t
 
 test "a saved day that can't be read is left out and left as it is, and the page says so" {
   set_time_limit(3m)
-  whole = json.encode(Win { time: 0, visits: after_sending(thrifty).visits })
+  whole = json.encode(Win.of(after_sending(thrifty), 0))
   damaged = each(
     copy whole[..500],
     whole.replace("1358", "0"),
     whole.replace("sixpence", "shilling"),
-    json.encode(Win { time: 0, visits: List<Visit>() }),
+    json.encode(Win.of(Day(), 0)),
   )
   tab = open_shop()
   save_win(tab, "a", after_asking(6))
