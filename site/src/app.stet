@@ -5,9 +5,9 @@ import widgets/tabs
 import ./controls
 import ./game
 import ./records
-import ./relay
 import ./saves
 import ./sound
+import ./tab_day
 import ./trading
 import ./views/drawer { Drawer }
 import ./views/ledger { Ledger }
@@ -26,9 +26,9 @@ import ./views/tries { Tries }
 claim never uses Storage.set except [
   Storage.set_file,
   game.remember,
-  trading.keep,
-  trading.store,
-  relay.set_mark,
+  tab_day.save,
+  tab_day.copy_in,
+  tab_day.set_mark,
   sound.toggle,
 ]
 
@@ -73,7 +73,7 @@ view Page() {
       <Rack/>
       <Tools/>
     </header>
-    if trading.is_unreadable {
+    if tab_day.is_unreadable {
       <p class="lost-day" role="alert">"This tab’s day couldn’t be read, and has been left out."</p>
     }
     if records.has_unreadable_day {

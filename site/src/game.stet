@@ -1,11 +1,9 @@
 // The order in hand, the coins that are counted out for it, and the flight.
-import browser
 import ./art/inks
 import ./art/scene { Ghost, Scene }
 import ./art/spills
 import ./controls
 import ./records
-import ./relay
 import ./rules/books { Books }
 import ./rules/cashier { Plan }
 import ./rules/day { Day }
@@ -16,6 +14,7 @@ import ./rules/packets { Packet }
 import ./rules/till { Metal }
 import ./rules/track
 import ./sound
+import ./tab_day { Found }
 import ./trading
 
 // The clock runs on for this many ticks after a flight, so that the cup can come to rest.
@@ -156,27 +155,11 @@ fn step_up() {
   @turn = trading.next_turn()
 }
 
-// Back and Forward may bring up this page just as it was left, though the tab's day has gone on.
-task come_back {
-  loop {
-    shown = await window.next_pageshow()
-    if shown.persisted {
-      _ = trading.catch_up()
-      find_day()
-    }
-  }
-}
-
-task hear_of_saves {
-  restart on relay.latest
-
-  if trading.catch_up() { find_day() }
-}
-
-// Finds the day as a reload would. A single order goes on, unless the day has been opened since.
-fn find_day() {
+// Takes up the tab's day as a reload would, once Back or Forward has found it again. A single order
+// goes on, unless the day has been opened since.
+pub fn take_up(found: Found) {
   was_open = trading.is_open
-  trading.read_again()
+  trading.take_up(found)
   if was_open or trading.is_open {
     @chosen_packet = remembered_packet() else @chosen_packet
     step_up()
@@ -184,7 +167,7 @@ fn find_day() {
 }
 
 // Each tab keeps its own packet. If storage is full, a reload only goes back to an earlier one.
-pub fn remember(chosen: Packet) {
+fn remember(chosen: Packet) {
   claim before Storage.set(area, _, _) { area == :tab }
 
   _ = Storage.set(:tab, "packet", chosen.name)

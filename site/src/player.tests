@@ -8,7 +8,7 @@ import ./rules/day { Day }
 import ./rules/flight { Flight }
 import ./rules/money { Coin }
 import ./rules/packets { Packet }
-import ./trading { Kept }
+import ./tab_day { Kept }
 
 // Ten frames a second is the fewest at which the flight keeps up with the clock, and a small window
 // is quicker to paint. The shop is then 700 pixels by 320.

@@ -1,49 +1,20 @@
 // This tab's day, which is either in hand or set aside.
-import json { Json }
-import storage
 import ./art/scene { Ghost }
 import ./records
-import ./relay
 import ./rules/cashier { Plan }
 import ./rules/day { Day, Turn, Visit }
 import ./rules/flight { Flight }
 import ./rules/packets { Packet }
+import ./tab_day { Found }
 
-pub data Kept { visits: List<Visit>, is_open: Bool, pardoned: Visit? = none }
-pub Kept is Json
+var found_at_load = tab_day.find()
 
-pub fn Kept.of(day: Day, is_open: Bool) -> Kept {
-  Kept { visits: day.visits, is_open, pardoned: day.pardoned }
-}
+pub var today = @found_at_load.day
+pub var is_open = @found_at_load.is_open
 
-fn Kept.day(self) -> Day? { Day.of(@visits, pardoned: @pardoned) }
-
-live kept = storage.slot("day", Kept { visits: [], is_open: false }, from_text: read, area: :tab)
-
-fn read(text: Str) -> Kept? {
-  found = try json.try_decode<Kept>(text)
-  if found.day() is none { none } else { found }
-}
-
-pub live is_unreadable = @kept.is_unreadable
-
-pub var today = @kept.value.day() else panic("only a day that can be read is let in")
-pub var is_open = @kept.value.is_open
-
-// Stores the day that another of this tab's pages saved out of this one's sight, if one did.
-pub fn catch_up() -> Bool { relay.take_missed() is some(missed) and store(missed) }
-
-pub fn store(day: Str) -> Bool {
-  claim before Storage.set(area, _, _) { area == :tab }
-
-  Storage.set(:tab, "day", day)
-}
-
-// Takes the day from the tab's storage, as a reload does. The slot would give a save that failed.
-pub fn read_again() {
-  found = read(Storage.get(:tab, "day") else "")
-  @today = found?.day() else Day()
-  @is_open = found?.is_open else false
+pub fn take_up(found: Found) {
+  @today = found.day
+  @is_open = found.is_open
 }
 
 // It's none while the day is set aside, and once it's over.
@@ -51,13 +22,7 @@ pub fn next_turn() -> Turn? {
   if @is_open { @today.turn() } else { none }
 }
 
-// Keeps what a reload is to find.
-pub fn keep(day: Day) {
-  claim before Storage.set(_, key, _) { key != "daybook" and key != "daybook.unread" }
-
-  @kept.set(Kept.of(day, @is_open))
-  if not @kept.has_failed { relay.pass_on(json.encode(@kept.value)) }
-}
+fn keep(day: Day) { tab_day.save(day, @is_open) }
 
 pub fn open() {
   @is_open = true

@@ -1,15 +1,112 @@
-// A page test can't visit another site, so these leave for the game under another address. The
-// browser keeps the page that was left, as it would then. test/back.mjs goes to another site.
-import test_tabs { BrowserTab, open_blank_tab, wait }
+import test_tabs { BrowserTab, css, open_blank_tab, role, wait }
 import ./player {
-  answer, counter_of, let_her_give_up, open_day, open_shop, resume, send, steer_home, text_of,
+  answer, counter_of, drawer_of, let_her_give_up, open_day, open_shop, resume, send, steer_home,
+  text_of,
 }
-import ./rules/days { after_asking }
+import ./rules/days { after_asking, after_begging, after_sending, farthingless }
 
 with test_tabs
 
+test "a day that's set aside stays so across a reload" {
+  tab = open_shop()
+  resume(tab, after_sending(farthingless))
+  tab.click("Muslin Queen")
+  tab.reload()
+  expect text_of(tab, "#front h2") == "‘Muslin Queen’" and tab.count(css("#queue")) == 0
+  tab.click("Back to the day")
+  expect counter_of(tab) == "61.95 sec | Lady Thrupp"
+}
+
+test "a reload empties the cup, and costs nothing until the cup has been launched" {
+  tab = open_day()
+  tab.click("Make up in silver")
+  tab.reload()
+  expect counter_of(tab) == "0.00 sec | Mrs Pym" and drawer_of(tab) == "4 10 42 4 4 3"
+  send(tab, "silver")
+  tab.reload()
+  expect counter_of(tab) == "48.00 sec | Miss Lavender" and drawer_of(tab) == "4 10 42 4 4 3"
+}
+
+test "a day keeps its pardon when it's set aside, and when it's reloaded in mid-flight" {
+  day = after_begging(3)
+  tab = open_shop()
+  resume(tab, day)
+  tab.click("Muslin Queen")
+  tab.reload()
+  tab.click("Back to the day")
+  expect counter_of(tab) == "55.63 sec | Lady Thrupp"
+  send(tab, "silver")
+  tab.reload()
+  expect counter_of(tab) == "103.63 sec | Widow Finch"
+}
+
+test "a day goes on while the storage is full, and is kept once there's room" {
+  tab = open_day()
+  for is_full in [true, false] {
+    tab.set_storage_full(is_full)
+    send(tab, "silver")
+    tab.press("escape")
+    if is_full { expect tab.screen().contains("couldn't be saved") }
+  }
+
+  tab.reload()
+  expect counter_of(tab) == "106.00 sec | Nanny Oakes"
+}
+
+test "a day that can't be read is left out, and the page says so until another is opened" {
+  set_time_limit(3m)
+  whole = json.encode(Kept.of(after_sending(farthingless), true))
+  damaged = each(
+    copy whole[..200],
+    "\{}",
+    whole.replace("farthing", "groat"),
+    whole.replace("farthing", "penny"),
+    whole.replace("1486", "-1486"),
+  )
+  tab = open_shop()
+  tab.store(:tab, "day", damaged, is_heard: false)
+  tab.reload()
+  expect tab.texts(role(:alert)) == ["This tab’s day couldn’t be read, and has been left out."]
+  tab.click("Silver Bells")
+  expect tab.stored(:tab, "day") == damaged
+  tab.click("Open for the day")
+  expect counter_of(tab) == "0.00 sec | Mrs Pym" and tab.texts(role(:alert)) == []
+}
+
+test "a day whose pardon couldn't have been begged is left out" {
+  day = after_begging(3)
+  tab = open_shop()
+  too_soon = Kept { ..Kept.of(day, true), visits: day.visits[..1] }
+  tab.store(:tab, "day", json.encode(too_soon), is_heard: false)
+  tab.reload()
+  expect tab.texts(role(:alert)) == ["This tab’s day couldn’t be read, and has been left out."]
+}
+
+// Players' browsers hold these very texts, so don't change them to get a pass.
+const fumble = `{"packet":"ribbon","fetched":[],"coins":["shilling","sixpence"],"spilled":[],`
+  + `"leans":[],"ticks":4800,"outcome":"abandoned"}`
+
+const recalled = `{"packet":"ribbon","fetched":[],"coins":["shilling","sixpence"],"spilled":[],"leans":[],"ticks":0}`
+
+test "a day, its mark and its relay are read and saved in the form that they've always had" {
+  pardoned = `{"visits":[],"is_open":true,"pardoned":` + fumble + `}`
+  tab = open_shop()
+  tab.store(:tab, "mark", `{"tab":"a","saves":6,"has_left":true}`, is_heard: false)
+  tab.store(:local, "latest days", json.fill(`[{"tab":"a","number":7,"day":?}]`, pardoned))
+  expect counter_of(tab) == "5.00 sec | Mrs Pym" and tab.stored(:tab, "day") == pardoned
+
+  send(tab, "silver")
+  flying = `{"visits":[` + recalled + `],"is_open":true,"pardoned":` + fumble + `}`
+  expect tab.stored(:tab, "day") == flying
+  expect tab.stored(:tab, "mark") == `{"tab":"a","saves":8,"has_left":false}`
+  expect tab.stored(:local, "latest days") == json.fill(`[{"tab":"a","number":8,"day":?}]`, flying)
+}
+
 fn day_of(tab: BrowserTab) -> Text { text_of(tab, "#clock b, #pardon, .patience b") }
 
+// A page test can't visit another site, so from here on they leave for the game under another
+// address. The browser keeps the page that was left, as it would then. test/back.mjs goes to
+// another site.
 test "Back and Forward find the customers who were served since, and the pardon used" {
   set_time_limit(10m)
   visits = after_asking(3).visits
