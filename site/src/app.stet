@@ -3,6 +3,7 @@ import widgets/dialog
 import widgets/shortcuts { Command }
 import widgets/tabs
 import ./controls
+import ./desk
 import ./game
 import ./records
 import ./saves
@@ -25,7 +26,7 @@ import ./views/tries { Tries }
 // stored files, which package.stet leaves to saves.stet alone.
 claim never uses Storage.set except [
   Storage.set_file,
-  game.remember,
+  desk.remember,
   tab_day.save,
   tab_day.copy_in,
   tab_day.set_mark,
@@ -81,7 +82,7 @@ view Page() {
     }
     <tabs.Panel id="packets" class="course">
       <div class="counter">
-        if game.is_cashing_up {
+        if trading.is_cashing_up {
           <Ledger day={trading.today}/>
         } else {
           if trading.is_open { <Queue/> }
@@ -93,7 +94,7 @@ view Page() {
         <SeedPacket/>
         if not trading.is_open {
           <Tries/>
-        } else if not game.is_cashing_up {
+        } else if not trading.is_cashing_up {
           <Takings/>
         }
       </aside>

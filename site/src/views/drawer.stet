@@ -1,11 +1,12 @@
 // The till's drawer, where the change is counted into the cup.
+import ../desk
 import ../game
 import ../rules/handling { Handling }
 import ../rules/money { Coin, count_of, price, worth }
 import ../trading
 
 pub view Drawer() {
-  <fieldset class="drawer" aria-label="The till" disabled={game.is_flying or game.is_till_shut}>
+  <fieldset class="drawer" aria-label="The till" disabled={game.is_flying or trading.is_till_shut}>
     <div class="counting">
       <ul>
         for coin in Coin.all { <Compartment coin={coin}/> }
@@ -21,10 +22,10 @@ pub view Drawer() {
     </div>
     <div class="launcher">
       <p id="tally" role="status">
-        if game.is_till_shut {
+        if trading.is_till_shut {
           "The till is shut"
         } else {
-          {tally(worth(game.coins), game.sale.change())}
+          {tally(worth(game.coins), desk.sale.change())}
         }
       </p>
       <Gauges cup={Handling(game.coins)}/>
@@ -55,7 +56,7 @@ view Compartment(coin: Coin) {
   live (in_cup, in_till) = if trading.is_open {
     (game.day_books.cup.stock(coin), game.day_books.till.stock(coin))
   } else {
-    (count_of(game.coins, coin), game.sale.till.left(coin, game.coins))
+    (count_of(game.coins, coin), desk.sale.till.left(coin, game.coins))
   }
 
   <li>

@@ -1,5 +1,6 @@
 // What's written over the shop: the customer's patience, her bill, a prompt, and the receipt.
 import browser
+import ../desk
 import ../game
 import ../rules/cargo { worth_on_floor }
 import ../rules/day { Day, pardon_ticks, trip_ticks }
@@ -31,11 +32,11 @@ pub view Notices() {
 }
 
 view Patience() {
-  patience = Int(game.sale.patience)
+  patience = Int(desk.sale.patience)
   to_spare = patience - (game.cup?.ticks else 0)
 
   <div class="patience" class.overdue={to_spare < 0}>
-    <b>{game.packet.customer}</b>
+    <b>{desk.packet.customer}</b>
     <span role="timer">
       "{stopwatch(to_spare.abs())} "
       if to_spare < 0 { "over" } else { "left" }
@@ -46,11 +47,11 @@ view Patience() {
 
 view Bill() {
   <div class="slip" id="bill">
-    <p>"{game.packet.customer} has paid for {game.packet.goods}."</p>
+    <p>"{desk.packet.customer} has paid for {desk.packet.goods}."</p>
     <dl>
-      <div><dt>"Gave"</dt><dd>{price(game.sale.paid)}</dd></div>
-      <div><dt>"Spent"</dt><dd>{price(game.sale.bill)}</dd></div>
-      <div class="total"><dt>"Change"</dt><dd>{price(game.sale.change())}</dd></div>
+      <div><dt>"Gave"</dt><dd>{price(desk.sale.paid)}</dd></div>
+      <div><dt>"Spent"</dt><dd>{price(desk.sale.bill)}</dd></div>
+      <div class="total"><dt>"Change"</dt><dd>{price(desk.sale.change())}</dd></div>
     </dl>
     if game.is_racing_cashier { <p id="rival">"Follow Miss Tippet’s ghost, marked T."</p> }
     <p class="aside">
@@ -110,12 +111,12 @@ view Receipt(cup: Flight, outcome: Outcome) {
 }
 
 view OnItsOwn(ticks: Int, outcome: Outcome) {
-  if outcome == :delivered and game.packet.prize_for(ticks) is some(prize) {
+  if outcome == :delivered and desk.packet.prize_for(ticks) is some(prize) {
     <b class="rosette {prize.name}">{prize.title}</b>
   }
   <div class="choices">
     <button on.click={game.let_fly()}>"Fly again"</button>
-    if outcome == :delivered and game.packet.next() is some(next) {
+    if outcome == :delivered and desk.packet.next() is some(next) {
       <button class="primary" on.click={game.choose(next)}>"Next order"</button>
     }
   </div>
@@ -125,10 +126,10 @@ view InDay() {
   if game.outcome is some(:short | :abandoned) and trading.today.visits.last() is some(visit) {
     <p id="forfeit">"That counts as {stopwatch(visit.time())}."</p>
   }
-  if game.day_to_beat is some(best) { <Standing today={trading.today} best={best}/> }
-  if game.day_if_pardoned is some(pardoned) { <PardonCost day={pardoned}/> }
+  if trading.day_to_beat is some(best) { <Standing today={trading.today} best={best}/> }
+  if trading.day_if_pardoned is some(pardoned) { <PardonCost day={pardoned}/> }
   <div class="choices">
-    if game.day_if_pardoned is not none {
+    if trading.day_if_pardoned is not none {
       <button aria-describedby="pardon-cost" on.click={game.beg_pardon()}>"Beg her pardon"</button>
     }
     <button class="primary" autofocus on.click={game.call_back()}>

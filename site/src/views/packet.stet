@@ -3,6 +3,7 @@ import browser
 import ../art/arch
 import ../art/pen
 import ../art/seedlings
+import ../desk
 import ../game
 import ../records
 import ../rules/advice
@@ -17,13 +18,13 @@ pub view SeedPacket() {
 
   // The front is the map, so it's up for a flight, and the advice comes round when that ends.
   task turn {
-    restart on game.is_flying, game.packet, trading.is_open, game.is_till_shut
+    restart on game.is_flying, desk.packet, trading.is_open, trading.is_till_shut
 
     @shows_back = game.outcome is not none
   }
 
   <section class="packet" aria-label="The seed packet">
-    if @shows_back { <Back/> } else { <Front key={game.packet}/> }
+    if @shows_back { <Back/> } else { <Front key={desk.packet}/> }
     <button class="turn" on.click={@shows_back = not @shows_back}>"Turn over"</button>
   </section>
 }
@@ -39,7 +40,7 @@ view Front() {
 
   <div class="face" id="front">
     <p class="banner">"Tippet’s Tested Sweet Peas"</p>
-    <h2>"‘{game.packet.variety}’"</h2>
+    <h2>"‘{desk.packet.variety}’"</h2>
     <div class="plate">
       <canvas
         key={pen.restarts}
@@ -48,16 +49,16 @@ view Front() {
         role="img"
         aria-label="The course, as sweet peas on an arch"
         on.mount={
-          if pen.on_blank(element, arch.width) is some(ink) { arch.paint(ink, game.packet) }
+          if pen.on_blank(element, arch.width) is some(ink) { arch.paint(ink, desk.packet) }
         }
       ></canvas>
       <canvas id="beads" width="600" height="672" aria-hidden="true"></canvas>
-      <b class="price">{price(game.sale.change())}</b>
-      if records.prize(game.packet) is some(prize) {
+      <b class="price">{price(desk.sale.change())}</b>
+      if records.prize(desk.packet) is some(prize) {
         <b class="rosette {prize.name}">{prize.title}</b>
       }
     </div>
-    <p class="contents">{contents(game.sale.course)}</p>
+    <p class="contents">{contents(desk.sale.course)}</p>
   </div>
 }
 
@@ -103,7 +104,7 @@ view Back() {
     </ul>
     <p class="prizes">
       for prize in Prize.all {
-        <span><b>{prize.title}</b> " {stopwatch(game.packet.time_for(prize))}"</span>
+        <span><b>{prize.title}</b> " {stopwatch(desk.packet.time_for(prize))}"</span>
       }
     </p>
   </div>

@@ -2,7 +2,7 @@
 import browser
 import ../art/pen
 import ../art/people
-import ../game
+import ../desk
 import ../rules/day { Visit, trip_ticks }
 import ../rules/flight { Outcome }
 import ../rules/money { describe, price }
@@ -10,14 +10,12 @@ import ../rules/order { stopwatch }
 import ../rules/packets { Packet }
 import ../trading
 
-live trips = if game.turn is some(turn) { trading.today.fetched_for(turn) } else { [] }
-
 pub view Queue() {
   <section id="queue" aria-label="The queue">
     <p id="clock">
       <small>"The day so far"</small>
       " "
-      <b>{stopwatch(game.day_time)}</b>
+      <b>{stopwatch(trading.time)}</b>
       " "
       <small id="pardon" class.used={trading.today.pardoned is not none}>
         if trading.today.pardoned is none { "Pardon to be had" } else { "Pardon used" }
@@ -29,10 +27,10 @@ pub view Queue() {
       }
     </ol>
     <p id="safe" role="status">
-      if not @trips.is_empty() {
-        coins = @trips.map(it => describe(it)).join(" and then ")
+      if not trading.fetched.is_empty() {
+        coins = trading.fetched.map(it => describe(it)).join(" and then ")
         <span>
-          "Miss Tippet fetched {coins} from the safe, which added {stopwatch(@trips.size * trip_ticks)}."
+          "Miss Tippet fetched {coins} from the safe, which added {stopwatch(trading.fetched.size * trip_ticks)}."
         </span>
       }
     </p>
@@ -55,7 +53,7 @@ view Customer(packet: Packet, visit: Visit?) {
     ink.placed((44.0, 44.0), 1.0, 0.0, () => people.cameo(ink, people.looks_of(packet), @mood))
   }
 
-  <li class.gone={visit is not none} aria-current={packet == game.turn?.packet}>
+  <li class.gone={visit is not none} aria-current={packet == desk.packet}>
     <canvas
       key={(@mood < 0.0, pen.restarts)}
       width="108"

@@ -1,6 +1,7 @@
 // The rack of packets to choose a course from, with the prizes that they've won.
 import browser
 import widgets/tabs
+import ../desk
 import ../game
 import ../records
 import ../rules/packets { Packet }
@@ -19,7 +20,7 @@ pub view Rack() {
       id="packets"
       aria-label="Courses"
       items={Packet.all.map(it => some(it))}
-      selected={if trading.is_open { none } else { some(game.packet) }}
+      selected={if trading.is_open { none } else { some(desk.packet) }}
       on.select={if value is some(packet) { game.choose(packet) }}
     >
       view label(item) {

@@ -1,6 +1,7 @@
 // The earlier tries at this order, and the account of what's on its floor.
 import fields
 import extra/data_table { column }
+import ../desk
 import ../game
 import ../records
 import ../rules/cargo { worth_on_floor }
@@ -12,7 +13,7 @@ data Row { number: Int, coins: Text, ticks: Int, outcome: Outcome }
 Row is fields.Fields
 
 pub view Tries() {
-  live rows = game.entries.tries.map(it => {
+  live rows = desk.entries.tries.map(it => {
     Row { number: it.number, coins: describe(it.coins), ticks: it.ticks, outcome: it.outcome }
   })
 
@@ -46,7 +47,7 @@ view Cell(row: Row, field: Str) {
     else => {
       "{stopwatch(row.ticks)} "
       <small class.failed={row.outcome != :delivered}>
-        if game.entries.best()?.number == row.number { "best" } else { "{row.outcome.name}" }
+        if desk.entries.best()?.number == row.number { "best" } else { "{row.outcome.name}" }
       </small>
     }
   }
@@ -61,7 +62,7 @@ pub view Unreadable() {
 }
 
 pub view Floor() {
-  spills = game.entries.floor
+  spills = desk.entries.floor
 
   <p id="floor">
     if spills.is_empty() {
