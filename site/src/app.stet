@@ -21,6 +21,7 @@ import ./views/stage { Stage }
 import ./views/takings { Takings }
 import ./views/tools { Tools }
 import ./views/tries { Tries }
+import ./wire
 
 // Nothing else writes a stored text, so an earlier build's daybook stays as it is. Today's is in
 // stored files, which package.stet leaves to saves.stet alone.
@@ -53,7 +54,7 @@ live commands = all_commands.filter(it => it.id != :let_fly or game.is_exact)
 fn press_key(event: KeyEvent) {
   if controls.side_of(event) is some(side) and not (event.ctrl or event.alt or event.meta) {
     controls.press(:key(event.code), side)
-    if game.is_flying { event.prevent_default() }
+    if wire.is_flying { event.prevent_default() }
   }
 
   shortcut = @listener.press(event, @commands) else return

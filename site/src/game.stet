@@ -1,54 +1,37 @@
 // The order in hand, the coins that are counted out for it, and the flight.
 import ./art/inks
-import ./art/scene { Ghost, Scene }
-import ./art/spills
-import ./controls
+import ./art/scene { Ghost }
 import ./desk
-import ./records
 import ./rules/books { Books }
 import ./rules/cashier { Plan }
 import ./rules/flight { Flight }
 import ./rules/money { Coin }
-import ./rules/order { ticks_per_second }
 import ./rules/packets { Packet }
 import ./rules/till { Metal }
-import ./rules/track
 import ./sound
 import ./tab_day { Found }
 import ./trading
-
-// The clock runs on for this many ticks after a flight, so that the cup can come to rest.
-const settling_ticks = 300
-
-// A hidden tab gets no frames. Counting a long gap as this many milliseconds pauses the flight.
-const longest_frame = 100.0
+import ./wire
 
 pub var coins: List<Coin> = []
-pub var cup: Flight? = none
 pub var is_racing_cashier = false
 
-// These are fixed at the launch, so that a flight doesn't meet its own ghost as it ends.
-var ghosts: List<Ghost> = []
-
-// The ticks since the launch, with their fraction.
-var clock = 0.0
-
 pub live is_exact = desk.sale.accepts(@coins)
-pub live outcome = @cup?.outcome()
-pub live is_flying = @cup is not none and @outcome is none
 
 // Where the day's coins are at this moment.
 pub live day_books: Books = if trading.phase is :serving(turn) {
-  turn.books_with(@coins, @cup?.cargo.spills else [])
+  turn.books_with(@coins, wire.cup?.cargo.spills else [])
 } else {
   trading.today.books
 }
 
 // The cup on the wire is for the packet in hand, and was launched with the coins that were counted.
-tested claim if @cup is some(cup) { cup.order == desk.sale and cup.cargo.launched == @coins }
+tested claim if wire.cup is some(cup) { cup.order == desk.sale and cup.cargo.launched == @coins }
 
 // Whatever it has spilled is already on this packet's floor.
-tested claim if @cup is some(cup) { cup.cargo.spills.all(spill => desk.entries.floor.has(spill)) }
+tested claim if wire.cup is some(cup) {
+  cup.cargo.spills.all(spill => desk.entries.floor.has(spill))
+}
 
 // In a day, the coins that are counted or flying came from the till as the day has left it.
 tested claim if trading.phase is :serving(turn) {
@@ -66,8 +49,8 @@ pub live replays = if trading.is_open { trading.replays(desk.packet) } else { @t
 
 // The flight that the packet's back advises on, and Miss Tippet's plan for the same till.
 // While there's a receipt it's that flight, even if another tab has flown since.
-pub live advised: (Flight, Plan)? = if @outcome is not none {
-  @cup.map(it => (it, desk.her_plan))
+pub live advised: (Flight, Plan)? = if wire.has_receipt {
+  wire.cup.map(it => (it, desk.her_plan))
 } else if trading.is_open {
   trading.last_flown(desk.packet)
 } else {
@@ -76,20 +59,6 @@ pub live advised: (Flight, Plan)? = if @outcome is not none {
 
 pub fn color_of_try(number: Int) -> Literal {
   inks.of_ghost(number, @tries.last()?.number else number)
-}
-
-// These are apart from `picture`, so that the floor isn't gathered again for each frame.
-live falls: List<spills.Fall> = if @cup is some(cup) { spills.falls(cup, @clock) } else { [] }
-live heaps = spills.landed(desk.entries.floor, @falls)
-
-pub live picture = Scene {
-  packet: desk.packet,
-  course: desk.sale.course,
-  coins: @cup?.cargo.aboard else @coins,
-  flight: @cup,
-  tick: @clock,
-  ghosts: @ghosts,
-  floor: @heaps,
 }
 
 pub fn choose(packet: Packet) {
@@ -130,7 +99,7 @@ pub fn take_up(found: Found) {
 
 // Makes ready for another order.
 fn clear_desk() {
-  clear_wire()
+  wire.clear()
   @coins = []
   @is_racing_cashier = false
 }
@@ -172,79 +141,32 @@ pub fn ask_cashier() {
 }
 
 pub fn let_fly() {
-  if @is_flying or trading.is_till_shut { return }
+  if wire.is_flying or trading.is_till_shut { return }
   launched = if trading.phase is :serving(turn) {
     turn.launch(@coins)
   } else {
     flight.launch(desk.sale, @coins)
   }
 
-  flying = launched else return
-  trading.note_launch(flying)
-  @cup = flying
-  @ghosts = @replays
+  cup = launched else return
+  trading.note_launch(cup)
+  var ghosts = copy @replays
   if @is_racing_cashier and cashier.fly(desk.sale, desk.her_plan) is some(hers) {
-    @ghosts.push(Ghost { label: "T", color: "#fff", flight: hers })
+    ghosts.push(Ghost { label: "T", color: "#fff", flight: hers })
   }
 
-  @clock = 0.0
-  sound.twang()
+  wire.launch(cup, ghosts)
   Window.focus("stage")
   Window.scroll_into_view("shop")
 }
 
 // Brings the cup back to the desk. In a day that was her one flight, so the next customer steps up.
 pub fn call_back() {
-  if trading.is_open and @cup is some(cup) {
-    if @is_flying { trading.serve(cup) }
+  if trading.is_open and wire.cup is some(cup) {
+    if wire.is_flying { trading.serve(cup) }
     clear_desk()
     trading.call_next()
   } else {
-    clear_wire()
+    wire.clear()
   }
-}
-
-fn clear_wire() {
-  @cup = none
-  @ghosts = []
-  @clock = 0.0
-}
-
-task keep_time {
-  run while @cup is some(cup) and @clock < F64(cup.ticks + settling_ticks)
-
-  var last_frame = await Window.next_frame()
-  loop {
-    now = await Window.next_frame()
-    @clock += min(now - last_frame, longest_frame) * F64(ticks_per_second) / 1000.0
-    last_frame = now
-    catch_up()
-  }
-}
-
-// Steps the flight until it's level with the clock.
-fn catch_up() {
-  if not @is_flying { return }
-  var flying = @cup else return
-  seen = flying.incidents.size
-  while flying.outcome() is none and F64(flying.ticks) < @clock { flying.step(controls.lean) }
-  for incident in flying.incidents[seen..] {
-    // A coin is booked as it falls, so that calling the cup back or reloading can't unspill it.
-    if incident.what is :spilled(spill) { records.add_spill(desk.packet, spill) }
-    sound.of_incident(incident.what)
-
-    // A frame that would miss the lean that took a branch shows the fork's own tick instead.
-    if incident.what is :forked(side) and track.leaning(flying.pose_at(@clock).angle) != side {
-      @clock = F64(incident.tick)
-    }
-  }
-
-  if flying.outcome() is some(ending) {
-    if trading.is_open { trading.serve(flying) } else { records.add_try(desk.packet, flying) }
-
-    sound.of_outcome(ending)
-  }
-
-  if flying.incidents[seen..].any(it => it.what is :spilled(_)) { trading.note_flight(flying) }
-  @cup = flying
 }

@@ -4,9 +4,10 @@ import ../game
 import ../rules/handling { Handling }
 import ../rules/money { Coin, count_of, price, worth }
 import ../trading
+import ../wire
 
 pub view Drawer() {
-  <fieldset class="drawer" aria-label="The till" disabled={game.is_flying or trading.is_till_shut}>
+  <fieldset class="drawer" aria-label="The till" disabled={wire.is_flying or trading.is_till_shut}>
     <div class="counting">
       <ul>
         for coin in Coin.all { <Compartment coin={coin}/> }

@@ -8,15 +8,16 @@ import ../rules/flight { Flight, Outcome }
 import ../rules/money { price, worth }
 import ../rules/order { stopwatch, ticks_per_second }
 import ../trading
+import ../wire
 import ./standing { Standing }
 import ./strays
 
-live prompt = if game.is_flying and game.cup is some(cup) { prompt_for(cup) } else { none }
+live prompt = if wire.is_flying and wire.cup is some(cup) { prompt_for(cup) } else { none }
 
 pub view Notices() {
   <Patience/>
-  if game.cup is some(cup) {
-    if game.outcome is some(outcome) {
+  if wire.cup is some(cup) {
+    if wire.outcome is some(outcome) {
       <Receipt cup={cup} outcome={outcome}/>
     } else {
       <button class="recall" aria-label="Call back" on.click={game.call_back()}>
@@ -33,7 +34,7 @@ pub view Notices() {
 
 view Patience() {
   patience = Int(desk.sale.patience)
-  to_spare = patience - (game.cup?.ticks else 0)
+  to_spare = patience - (wire.cup?.ticks else 0)
 
   <div class="patience" class.overdue={to_spare < 0}>
     <b>{desk.packet.customer}</b>
@@ -123,7 +124,7 @@ view OnItsOwn(ticks: Int, outcome: Outcome) {
 }
 
 view InDay() {
-  if game.outcome is some(:short | :abandoned) and trading.today.visits.last() is some(visit) {
+  if wire.outcome is some(:short | :abandoned) and trading.today.visits.last() is some(visit) {
     <p id="forfeit">"That counts as {stopwatch(visit.time())}."</p>
   }
   if trading.day_to_beat is some(best) { <Standing today={trading.today} best={best}/> }

@@ -5,6 +5,7 @@ import ../art/pen
 import ../art/seedlings
 import ../desk
 import ../game
+import ../picture
 import ../records
 import ../rules/advice
 import ../rules/course { Course }
@@ -12,15 +13,16 @@ import ../rules/money { price }
 import ../rules/order { stopwatch }
 import ../rules/packets { Prize }
 import ../trading
+import ../wire
 
 pub view SeedPacket() {
   var shows_back = false
 
   // The front is the map, so it's up for a flight, and the advice comes round when that ends.
   task turn {
-    restart on game.is_flying, desk.packet, trading.is_open, trading.is_till_shut
+    restart on wire.is_flying, desk.packet, trading.is_open, trading.is_till_shut
 
-    @shows_back = game.outcome is not none
+    @shows_back = wire.has_receipt
   }
 
   <section class="packet" aria-label="The seed packet">
@@ -31,11 +33,11 @@ pub view SeedPacket() {
 
 view Front() {
   task move_beads {
-    restart on game.picture, pen.restarts
+    restart on picture.now, pen.restarts
 
     await next_draw()
     canvas = document.element("canvas#beads")
-    if pen.on_blank(canvas, arch.width) is some(ink) { arch.beads(ink, game.picture) }
+    if pen.on_blank(canvas, arch.width) is some(ink) { arch.beads(ink, picture.now) }
   }
 
   <div class="face" id="front">

@@ -6,12 +6,13 @@ import ../game
 import ../records
 import ../rules/packets { Packet }
 import ../trading
+import ../wire
 
 pub view Rack() {
   // The rack takes an arrow key to mean another packet, so it can't keep the focus in a flight.
   <nav
     on.focusin={
-      if game.is_flying {
+      if wire.is_flying {
         document.element("section#stage").focus(prevent_scroll: true)
       }
     }

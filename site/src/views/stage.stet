@@ -2,8 +2,9 @@
 import browser
 import ../art/pen
 import ../controls
-import ../game
+import ../picture
 import ../rules/course { Side }
+import ../wire
 
 // More pixels than this cost frames, and don't look any sharper.
 const most_pixels_across = 1800.0
@@ -18,18 +19,18 @@ pub view Stage(children: view()) {
 
   task paint {
     run while @size.0 > 0.0
-    restart on game.picture, @size, pen.restarts
+    restart on picture.now, @size, pen.restarts
 
     canvas = document.element("canvas#shop")
     (width, height) = @size
     fit(canvas, width, height)
-    if pen.on_blank(canvas, width) is some(ink) { game.picture.paint(ink, width, height) }
+    if pen.on_blank(canvas, width) is some(ink) { picture.now.paint(ink, width, height) }
   }
 
   <section id="stage" aria-label="The shop" tabindex="-1">
     <canvas
       id="shop"
-      class.flying={game.is_flying}
+      class.flying={wire.is_flying}
       role="img"
       aria-label="The cup on its wire"
       on.mount={measure(element)}
@@ -37,7 +38,7 @@ pub view Stage(children: view()) {
         if event.button == 0 { controls.press(:pointer(event.id), half_under(event)) }
       }
       on.pointermove={controls.slide(:pointer(event.id), half_under(event))}
-      on.contextmenu={if game.is_flying { event.prevent_default() }}
+      on.contextmenu={if wire.is_flying { event.prevent_default() }}
     ></canvas>
     children()
   </section>

@@ -6,6 +6,7 @@ import ../rules/books { Books, float }
 import ../rules/money { price }
 import ../rules/till { Till }
 import ../trading
+import ../wire
 import ./tries { Floor, Unreadable }
 
 pub view Takings() {
@@ -13,7 +14,7 @@ pub view Takings() {
     <div class="heading">
       <h2>"The day’s money"</h2>
       <button
-        disabled={game.is_flying or trading.today.is_fresh()}
+        disabled={wire.is_flying or trading.today.is_fresh()}
         on.click={ask_to_start_afresh()}
       >
         "Start a fresh day"

@@ -1,13 +1,13 @@
 // The buttons for sound and for help.
 import icons { Icon }
 import widgets/dialog
-import ../game
 import ../rules/books { float }
 import ../rules/day { first_prize_ticks, pardon_ticks, second_prize_ticks, trip_ticks }
 import ../rules/handling { sleeve_grams }
 import ../rules/money { price }
 import ../rules/order { ticks_per_second }
 import ../sound
+import ../wire
 
 pub view Tools() {
   var shows_help = false
@@ -21,7 +21,7 @@ pub view Tools() {
     >
       <Icon name={if sound.is_on { icons.volume_2 } else { icons.volume_x }}/>
     </button>
-    <button class="ghost" disabled={game.is_flying} on.click={@shows_help = true}>"Help"</button>
+    <button class="ghost" disabled={wire.is_flying} on.click={@shows_help = true}>"Help"</button>
   </div>
   if @shows_help { <Help on.close={@shows_help = false}/> }
 }
