@@ -1,10 +1,8 @@
 // The order in hand, the coins that are counted out for it, and the flight.
-import ./art/inks
-import ./art/scene { Ghost }
 import ./desk
+import ./ghosts
 import ./rules/books { Books }
-import ./rules/cashier { Plan }
-import ./rules/flight { Flight }
+import ./rules/flight
 import ./rules/money { Coin }
 import ./rules/packets { Packet }
 import ./rules/till { Metal }
@@ -36,29 +34,6 @@ tested claim if wire.cup is some(cup) {
 // In a day, the coins that are counted or flying came from the till as the day has left it.
 tested claim if trading.phase is :serving(turn) {
   trading.today.turn() == turn and desk.till.can_supply(@coins)
-}
-
-// This is apart from `entries`, so that a spill doesn't have every try flown again.
-live tries = desk.entries.tries
-
-live try_replays = @tries.filter_map(it => {
-  Ghost { label: "{it.number}", color: color_of_try(it.number), flight: try it.replay(desk.sale) }
-})
-
-pub live replays = if trading.is_open { trading.replays(desk.packet) } else { @try_replays }
-
-// The flight that the packet's back advises on, and Miss Tippet's plan for the same till.
-// While there's a receipt it's that flight, even if another tab has flown since.
-pub live advised: (Flight, Plan)? = if wire.has_receipt {
-  wire.cup.map(it => (it, desk.her_plan))
-} else if trading.is_open {
-  trading.last_flown(desk.packet)
-} else {
-  @try_replays.last().map(it => (it.flight, desk.her_plan))
-}
-
-pub fn color_of_try(number: Int) -> Literal {
-  inks.of_ghost(number, @tries.last()?.number else number)
 }
 
 pub fn choose(packet: Packet) {
@@ -150,12 +125,7 @@ pub fn let_fly() {
 
   cup = launched else return
   trading.note_launch(cup)
-  var ghosts = copy @replays
-  if @is_racing_cashier and cashier.fly(desk.sale, desk.her_plan) is some(hers) {
-    ghosts.push(Ghost { label: "T", color: "#fff", flight: hers })
-  }
-
-  wire.launch(cup, ghosts)
+  wire.launch(cup, ghosts.line_up(@is_racing_cashier))
   Window.focus("stage")
   Window.scroll_into_view("shop")
 }

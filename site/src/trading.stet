@@ -1,10 +1,7 @@
 // This tab's day, and whether it's in hand.
-import ./art/scene { Ghost }
 import ./records
-import ./rules/cashier { Plan }
 import ./rules/day { Day, Turn }
 import ./rules/flight { Flight }
-import ./rules/packets { Packet }
 import ./tab_day { Found }
 
 // A customer who has been served stays at the counter until her receipt is put away.
@@ -99,22 +96,3 @@ fn after_serving(turn: Turn, cup: Flight) -> Day {
 }
 
 fn save(day: Day) { tab_day.save(day, @is_open) }
-
-// The best day's flight of this order, and today's once it has finished.
-pub fn replays(packet: Packet) -> List<Ghost> {
-  best = if records.best == @today { none } else { records.best }
-  [(best, "Best", "#f5d76e"), (some(@today), "Now", "#8fd3f4")].filter_map(
-    ((day, label, color)) => {
-      Ghost { label, color, flight: try (try day).visits.get(Int(packet))?.replay() }
-    }
-  )
-}
-
-// The last of those, and Miss Tippet's plan for the till as its customer found it.
-pub fn last_flown(packet: Packet) -> (Flight, Plan)? {
-  flown_in(@today, packet) else flown_in(try records.best, packet)
-}
-
-fn flown_in(day: Day, packet: Packet) -> (Flight, Plan)? {
-  (try day.visits.get(Int(packet))?.replay(), try day.earlier_turn(packet)?.plan())
-}

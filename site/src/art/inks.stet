@@ -23,11 +23,15 @@ pub fn scatter(seed: Int, count: Int) -> Int {
 
 pub fn pick(colors: [Text], seed: Int) -> Str { colors[scatter(seed, colors.size)] }
 
-const ghost_inks: List<Literal> = ["#ffb987", "#8fd3f4", "#f7a8c9", "#a9e59b", "#cdb2f7"]
+// A ghost that's the best is gilded, and today's flight in a day is sky blue.
+pub const gilt: Literal = "#f5d76e"
+pub const sky: Literal = "#8fd3f4"
+
+const ghost_inks: List<Literal> = ["#ffb987", sky, "#f7a8c9", "#a9e59b", "#cdb2f7"]
 
 // The color of a numbered try's ghost. The latest tries take turns with the inks, and a best try
 // that outlasts its turn is gilded.
 pub fn of_ghost(number: Int, latest: Int) -> Literal {
-  if i128(latest) - number >= ghost_inks.size { return "#f5d76e" }
+  if i128(latest) - number >= ghost_inks.size { return gilt }
   ghost_inks[number.floor_mod(ghost_inks.size)]
 }

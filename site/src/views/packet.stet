@@ -4,7 +4,7 @@ import ../art/arch
 import ../art/pen
 import ../art/seedlings
 import ../desk
-import ../game
+import ../ghosts
 import ../picture
 import ../records
 import ../rules/advice
@@ -76,11 +76,11 @@ fn contents(wires: Course) -> Text {
 
 view Back() {
   task plot {
-    restart on game.replays, pen.restarts
+    restart on ghosts.replays, pen.restarts
 
     await next_draw()
     canvas = document.element("canvas#swings")
-    if pen.on_blank(canvas, seedlings.width) is some(ink) { seedlings.paint(ink, game.replays) }
+    if pen.on_blank(canvas, seedlings.width) is some(ink) { seedlings.paint(ink, ghosts.replays) }
   }
 
   <div class="face" id="back">
@@ -96,7 +96,7 @@ view Back() {
       "Your swings. Leaves are forks, flowers are bells, and coins spill past the red dashes."
     </p>
     <ul>
-      if game.advised is some((cup, hers)) {
+      if ghosts.advised is some((cup, hers)) {
         for tip in advice.after(cup, hers) {
           <li><b>{tip.heading}</b> " {tip.body}"</li>
         }

@@ -2,7 +2,7 @@
 import fields
 import extra/data_table { column }
 import ../desk
-import ../game
+import ../ghosts
 import ../records
 import ../rules/cargo { worth_on_floor }
 import ../rules/flight { Outcome }
@@ -42,7 +42,7 @@ pub view Tries() {
 
 view Cell(row: Row, field: Str) {
   match field {
-    "number" => <b style.background-color={game.color_of_try(row.number)}>"{row.number}"</b>
+    "number" => <b style.background-color={ghosts.color_of_try(row.number)}>"{row.number}"</b>
     "coins" => "{row.coins}"
     else => {
       "{stopwatch(row.ticks)} "
