@@ -3,6 +3,7 @@ import widgets/dialog
 import widgets/shortcuts { Command }
 import widgets/tabs
 import ./controls
+import ./counting
 import ./desk
 import ./game
 import ./records
@@ -38,18 +39,18 @@ claim never uses Storage.set except [
 claim never uses saves.add_line except [records.add_try, records.add_spill, records.carry_over]
 claim never uses saves.add_win except [records.add_day]
 
-type Shortcut = let_fly | call_back
+type Shortcut = let_fly | escape
 
 var listener = shortcuts.Listener()
 
 const all_commands: List<Command<Shortcut>> = [
   Command { id: :let_fly, label: "Let fly", keys: "up" },
   Command { id: :let_fly, label: "Let fly", keys: "w" },
-  Command { id: :call_back, label: "Call the cup back", keys: "escape" },
+  Command { id: :escape, label: "Call the cup back, or put its receipt away", keys: "escape" },
 ]
 
 // Until there's something to launch, the up arrow scrolls the page as usual.
-live commands = all_commands.filter(it => it.id != :let_fly or game.is_exact)
+live commands = all_commands.filter(it => it.id != :let_fly or counting.is_exact)
 
 fn press_key(event: KeyEvent) {
   if controls.side_of(event) is some(side) and not (event.ctrl or event.alt or event.meta) {
@@ -63,7 +64,7 @@ fn press_key(event: KeyEvent) {
   if event.repeat { return }
   match shortcut {
     :let_fly => game.let_fly()
-    :call_back => game.call_back()
+    :escape => if wire.is_flying { game.call_back() } else { game.put_receipt_away() }
   }
 }
 

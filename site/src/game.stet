@@ -1,30 +1,18 @@
-// The order in hand, the coins that are counted out for it, and the flight.
+// The moves that take the game from one order, flight or receipt to the next. Each keeps the desk,
+// the count, the wire and the day in step.
+import ./counting
 import ./desk
 import ./ghosts
-import ./rules/books { Books }
 import ./rules/flight
-import ./rules/money { Coin }
 import ./rules/packets { Packet }
-import ./rules/till { Metal }
-import ./sound
 import ./tab_day { Found }
 import ./trading
 import ./wire
 
-pub var coins: List<Coin> = []
-pub var is_racing_cashier = false
-
-pub live is_exact = desk.sale.accepts(@coins)
-
-// Where the day's coins are at this moment.
-pub live day_books: Books = if trading.phase is :serving(turn) {
-  turn.books_with(@coins, wire.cup?.cargo.spills else [])
-} else {
-  trading.today.books
-}
-
 // The cup on the wire is for the packet in hand, and was launched with the coins that were counted.
-tested claim if wire.cup is some(cup) { cup.order == desk.sale and cup.cargo.launched == @coins }
+tested claim if wire.cup is some(cup) {
+  cup.order == desk.sale and cup.cargo.launched == counting.coins
+}
 
 // Whatever it has spilled is already on this packet's floor.
 tested claim if wire.cup is some(cup) {
@@ -33,7 +21,7 @@ tested claim if wire.cup is some(cup) {
 
 // In a day, the coins that are counted or flying came from the till as the day has left it.
 tested claim if trading.phase is :serving(turn) {
-  trading.today.turn() == turn and desk.till.can_supply(@coins)
+  trading.today.turn() == turn and desk.till.can_supply(counting.coins)
 }
 
 pub fn choose(packet: Packet) {
@@ -72,71 +60,44 @@ pub fn take_up(found: Found) {
   trading.take_up(found)
 }
 
-// Makes ready for another order.
-fn clear_desk() {
-  wire.clear()
-  @coins = []
-  @is_racing_cashier = false
-}
-
-// Any change to the coins brings the cup back to the desk.
-fn count_out(take handful: List<Coin>) {
-  call_back()
-  @coins = handful
-}
-
-pub fn add_coin(coin: Coin) {
-  if desk.till.left(coin, @coins) == 0 { return }
-  count_out(@coins + [coin])
-  sound.clink(coin)
-}
-
-pub fn put_back(coin: Coin) {
-  index = @coins.find_last_where(it => it == coin) else return
-  count_out(@coins[..index] + @coins[index + 1..])
-}
-
-pub fn empty_cup() { count_out([]) }
-
-// Finishes the count. If there's nothing to finish, or no way to, it starts from an empty cup.
-pub fn make_up(metal: Metal) {
-  change = desk.sale.change()
-  topped_up = if @is_exact { none } else { desk.till.make_up(change, @coins, metal) }
-  count_out(
-    topped_up else desk.till.make_up(change, [], metal) else panic("every till can make its change")
-  )
-  sound.pour(@coins)
-}
-
-// Miss Tippet counts out her own handful, and flies as a ghost until there's another order.
-pub fn ask_cashier() {
-  count_out(desk.her_plan.coins)
-  sound.pour(@coins)
-  @is_racing_cashier = true
-}
-
 pub fn let_fly() {
   if wire.is_flying or trading.is_till_shut { return }
   launched = if trading.phase is :serving(turn) {
-    turn.launch(@coins)
+    turn.launch(counting.coins)
   } else {
-    flight.launch(desk.sale, @coins)
+    flight.launch(desk.sale, counting.coins)
   }
 
   cup = launched else return
   trading.note_launch(cup)
-  wire.launch(cup, ghosts.line_up(@is_racing_cashier))
+  wire.launch(cup, ghosts.line_up(counting.has_asked_cashier))
   Window.focus("stage")
   Window.scroll_into_view("shop")
 }
 
-// Brings the cup back to the desk. In a day that was her one flight, so the next customer steps up.
+// Brings back a cup that's flying. In a day that was her one flight, and it has no receipt.
 pub fn call_back() {
-  if trading.is_open and wire.cup is some(cup) {
-    if wire.is_flying { trading.serve(cup) }
+  if not wire.is_flying { return }
+  if trading.is_open and wire.cup is some(cup) { trading.serve(cup) }
+  move_on()
+}
+
+pub fn put_receipt_away() {
+  if wire.has_receipt { move_on() }
+}
+
+// A single order keeps its count for another try. In a day, the next customer steps up.
+fn move_on() {
+  if trading.is_open {
     clear_desk()
     trading.call_next()
   } else {
     wire.clear()
   }
+}
+
+// Makes ready for another order.
+fn clear_desk() {
+  wire.clear()
+  counting.start_over()
 }

@@ -1,8 +1,8 @@
 // What the shop and the map are painted from in this frame.
 import ./art/scene { Scene }
 import ./art/spills
+import ./counting
 import ./desk
-import ./game
 import ./wire
 
 // These are apart from `now`, so that the floor isn't gathered again for each frame.
@@ -17,7 +17,7 @@ live heaps = spills.landed(desk.entries.floor, @falls)
 pub live now = Scene {
   packet: desk.packet,
   course: desk.sale.course,
-  coins: wire.cup?.cargo.aboard else game.coins,
+  coins: wire.cup?.cargo.aboard else counting.coins,
   flight: wire.cup,
   tick: wire.clock,
   ghosts: wire.rivals,

@@ -1,8 +1,9 @@
 // The till's drawer, where the change is counted into the cup.
+import ../counting
 import ../desk
 import ../game
 import ../rules/handling { Handling }
-import ../rules/money { Coin, count_of, price, worth }
+import ../rules/money { Coin, price, worth }
 import ../trading
 import ../wire
 
@@ -13,10 +14,10 @@ pub view Drawer() {
         for coin in Coin.all { <Compartment coin={coin}/> }
       </ul>
       <div class="helps">
-        <button on.click={game.make_up(:copper)}>"Make up in coppers"</button>
-        <button on.click={game.make_up(:silver)}>"Make up in silver"</button>
-        <button on.click={game.ask_cashier()}>"Ask Miss Tippet"</button>
-        <button disabled={game.coins.is_empty()} on.click={game.empty_cup()}>
+        <button on.click={counting.make_up(:copper)}>"Make up in coppers"</button>
+        <button on.click={counting.make_up(:silver)}>"Make up in silver"</button>
+        <button on.click={counting.ask_cashier()}>"Ask Miss Tippet"</button>
+        <button disabled={counting.coins.is_empty()} on.click={counting.empty_cup()}>
           "Empty the cup"
         </button>
       </div>
@@ -26,14 +27,14 @@ pub view Drawer() {
         if trading.is_till_shut {
           "The till is shut"
         } else {
-          {tally(worth(game.coins), desk.sale.change())}
+          {tally(worth(counting.coins), desk.sale.change())}
         }
       </p>
-      <Gauges cup={Handling(game.coins)}/>
+      <Gauges cup={Handling(counting.coins)}/>
       <button
         class="primary"
         aria-label="Let fly"
-        disabled={not game.is_exact}
+        disabled={not counting.is_exact}
         on.click={game.let_fly()}
       >
         "Let fly" <kbd>"↑"</kbd>
@@ -54,11 +55,7 @@ fn tally(counted: Int, due: Int) -> Text {
 }
 
 view Compartment(coin: Coin) {
-  live (in_cup, in_till) = if trading.is_open {
-    (game.day_books.cup.stock(coin), game.day_books.till.stock(coin))
-  } else {
-    (count_of(game.coins, coin), desk.sale.till.left(coin, game.coins))
-  }
+  live (in_cup, in_till) = (counting.in_cup.stock(coin), counting.in_till.stock(coin))
 
   <li>
     <button
@@ -66,7 +63,7 @@ view Compartment(coin: Coin) {
       class.silver={coin.is_silver}
       aria-label="Add a {coin.name}"
       disabled={@in_till == 0}
-      on.click={game.add_coin(coin)}
+      on.click={counting.add_coin(coin)}
     >
       {price(coin.farthings)}
     </button>
@@ -75,7 +72,7 @@ view Compartment(coin: Coin) {
       class="put-back"
       aria-label="Put back a {coin.name}"
       disabled={@in_cup == 0}
-      on.click={game.put_back(coin)}
+      on.click={counting.put_back(coin)}
     >
       <b>"{@in_cup}"</b> <span>" picked"</span> " −"
     </button>

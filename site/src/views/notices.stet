@@ -1,5 +1,6 @@
 // What's written over the shop: the customer's patience, her bill, a prompt, and the receipt.
 import browser
+import ../counting
 import ../desk
 import ../game
 import ../rules/cargo { worth_on_floor }
@@ -54,7 +55,7 @@ view Bill() {
       <div><dt>"Spent"</dt><dd>{price(desk.sale.bill)}</dd></div>
       <div class="total"><dt>"Change"</dt><dd>{price(desk.sale.change())}</dd></div>
     </dl>
-    if game.is_racing_cashier { <p id="rival">"Follow Miss Tippet’s ghost, marked T."</p> }
+    if counting.has_asked_cashier { <p id="rival">"Follow Miss Tippet’s ghost, marked T."</p> }
     <p class="aside">
       "Count it out below (12d makes 1s), let fly, and lean with "
       <kbd>"←"</kbd>
@@ -133,7 +134,7 @@ view InDay() {
     if trading.day_if_pardoned is not none {
       <button aria-describedby="pardon-cost" on.click={game.beg_pardon()}>"Beg her pardon"</button>
     }
-    <button class="primary" autofocus on.click={game.call_back()}>
+    <button class="primary" autofocus on.click={game.put_receipt_away()}>
       if trading.today.is_over() { "Cash up" } else { "Next customer" }
     </button>
   </div>

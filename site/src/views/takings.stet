@@ -1,5 +1,6 @@
 // Where the day's money is, which stands in for the list of tries while a day is in hand.
 import widgets/dialog
+import ../counting
 import ../game
 import ../records
 import ../rules/books { Books, float }
@@ -21,7 +22,7 @@ pub view Takings() {
       </button>
     </div>
     <Unreadable/>
-    <Balance books={game.day_books}/>
+    <Balance books={counting.day_books}/>
     if not records.is_loading { <Floor/> }
   </section>
 }
