@@ -1,11 +1,8 @@
 // Exact Change by Wire: count out a customer's change, and swing it across the shop to her.
 import widgets/dialog
-import widgets/shortcuts { Command }
 import widgets/tabs
-import ./controls
-import ./counting
 import ./desk
-import ./game
+import ./keyboard
 import ./records
 import ./saves
 import ./sound
@@ -22,7 +19,6 @@ import ./views/stage { Stage }
 import ./views/takings { Takings }
 import ./views/tools { Tools }
 import ./views/tries { Tries }
-import ./wire
 
 // Nothing else writes a stored text, so an earlier build's daybook stays as it is. Today's is in
 // stored files, which package.stet leaves to saves.stet alone.
@@ -39,37 +35,8 @@ claim never uses Storage.set except [
 claim never uses saves.add_line except [records.add_try, records.add_spill, records.carry_over]
 claim never uses saves.add_win except [records.add_day]
 
-type Shortcut = let_fly | escape
-
-var listener = shortcuts.Listener()
-
-const all_commands: List<Command<Shortcut>> = [
-  Command { id: :let_fly, label: "Let fly", keys: "up" },
-  Command { id: :let_fly, label: "Let fly", keys: "w" },
-  Command { id: :escape, label: "Call the cup back, or put its receipt away", keys: "escape" },
-]
-
-// Until there's something to launch, the up arrow scrolls the page as usual.
-live commands = all_commands.filter(it => it.id != :let_fly or counting.is_exact)
-
-fn press_key(event: KeyEvent) {
-  if controls.side_of(event) is some(side) and not (event.ctrl or event.alt or event.meta) {
-    controls.press(:key(event.code), side)
-    if wire.is_flying { event.prevent_default() }
-  }
-
-  shortcut = @listener.press(event, @commands) else return
-
-  // A key that's still held, from the launch or from closing Help, mustn't sweep the receipt away.
-  if event.repeat { return }
-  match shortcut {
-    :let_fly => game.let_fly()
-    :escape => if wire.is_flying { game.call_back() } else { game.put_receipt_away() }
-  }
-}
-
 view Page() {
-  <main class="light" on.keydown={press_key(event)}>
+  <main class="light" on.keydown={keyboard.press(event)}>
     <header>
       <h1>"Exact Change " <i>"by Wire"</i></h1>
       <ShopSign/>

@@ -97,12 +97,3 @@ test "a key that's let go under the Command key doesn't go on leaning" {
   tab.key_up("meta")
   expect stops_at_the_fork(tab, "silver")
 }
-
-test "a key that's pressed under Ctrl doesn't lean" {
-  tab = open_shop()
-  send(tab, "silver")
-  tab.key_down("ctrl")
-  tab.key_down("d")
-  wait(6s)
-  expect text_of(tab, "#prompt") == "Stopped at the fork! Lean to choose a branch."
-}

@@ -152,6 +152,17 @@ pub fn spill_a_penny(tab: BrowserTab) {
   }
 }
 
+// Flies to within 0.3 seconds of a receipt with two buttons, in a day or at a single order.
+pub fn near_the_end(is_in_day: Bool) -> BrowserTab {
+  tab = if is_in_day { open_day() } else { open_shop() }
+  tab.resize(320, 100)
+  if is_in_day { spill_a_penny(tab) } else { send(tab, "silver") }
+  tab.key_down("left")
+  wait(if is_in_day { 13100ms } else { 14800ms })
+  tab.resize(726, 620)
+  tab
+}
+
 // How many of each coin the drawer shows, from the farthing up.
 pub fn drawer_of(tab: BrowserTab) -> Text {
   tab.texts(css(".drawer small")).join(" ").replace(" left", "")

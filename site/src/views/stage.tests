@@ -174,20 +174,6 @@ test "the customer doesn't lose patience while the tab is hidden" {
   expect text_of(tab, "[role=timer]").starts_with("23.")
 }
 
-test "holding the launch key neither restarts the flight nor skips the receipt" {
-  set_time_limit(3m)
-  tab = open_shop()
-  tab.click("Make up in silver")
-  tab.key_down("up")
-  tab.key_down("left")
-  wait(1500ms)
-  tab.press("w")
-  expect text_of(tab, "[role=timer]").starts_with("22.")
-  expect finish(tab) == "Delivered"
-  tab.key_repeat("up")
-  expect tab.count(css("#receipt")) == 1
-}
-
 test "a saved spill is drawn where it lies, and a saved try flies as a ghost" {
   tab = open_shop()
   wait(200ms)

@@ -1,11 +1,7 @@
-// A receipt comes up under a steering thumb, and takes the focus from keys that are still held.
-// This keeps such stray presses from it.
+// A receipt comes up under a steering thumb. This keeps such stray taps and clicks from it.
 import browser
 
 const reading_time = 1s
-
-// These press a button that has the focus, or choose another packet from the rack.
-const pressing_keys: List<Text> = ["Enter", " ", "ArrowLeft", "ArrowRight", "Home", "End"]
 
 pub helper guard() {
   pub var is_ready = false
@@ -28,17 +24,9 @@ pub helper guard() {
     receipt.on_click(click => if click.detail > 0 and not @is_timely { drop(click) }, capture: true)
     receipt.on_mousedown(press => if not @is_timely { drop(press) })
 
-    window.on_keydown(key => if is_pressing_again(key) { drop(key) }, capture: true)
-
     await sleep(reading_time)
     @is_ready = true
   }
-}
-
-fn is_pressing_again(press: KeyboardEvent) -> Bool {
-  press.repeat
-    and pressing_keys.has(press.key)
-    and press.target?.as<HTMLButtonElement>() is not none
 }
 
 fn drop(event: Event) {
