@@ -11,13 +11,19 @@ import ./rules/old_daybook { Saved }
 import ./rules/packets { Packet, Prize }
 import ./saves
 
-// Where two earlier builds kept the daybook, and set aside one that they couldn't read. These are
-// only read.
-live first = storage.slot("daybook", Saved {}, from_text: read_old)
-live first_aside = storage.slot("daybook.unread", Saved {}, from_text: read_old)
-live second = storage.slot("daybook", Saved {}, from_text: read_old, area: :unsent)
-live second_aside = storage.slot("daybook.unread", Saved {}, from_text: read_old, area: :unsent)
-live old_saves = [@first.value, @first_aside.value, @second.value, @second_aside.value]
+// Two earlier builds each kept the whole daybook in one value, the older in the usual area and the
+// newer in :unsent. Each also set aside one that it couldn't read. These are only read.
+live older_daybook = storage.slot("daybook", Saved {}, from_text: read_old)
+live older_set_aside = storage.slot("daybook.unread", Saved {}, from_text: read_old)
+live newer_daybook = storage.slot("daybook", Saved {}, from_text: read_old, area: :unsent)
+live newer_set_aside = storage.slot("daybook.unread", Saved {}, from_text: read_old, area: :unsent)
+
+live old_saves = [
+  @older_daybook.value,
+  @older_set_aside.value,
+  @newer_daybook.value,
+  @newer_set_aside.value,
+]
 
 fn read_old(text: Str) -> Saved? { old_daybook.read(text) }
 
