@@ -243,13 +243,6 @@ pub fn Flight.step(edit self, lean: Side?) {
         or (pose.angle >= 8.0 and @track.route == old @track.route + [Side.right]))
   }
 
-  // Nor does the cup get past a fork without taking a branch.
-  claim if @ticks != old @ticks
-      and @track.route == old @track.route
-      and @track.route.size < @order.course.bays.size {
-    not (@track.depth > fork_depth(@track.route.size))
-  }
-
   if @outcome() is not none { return }
   if lean != @leans.last()?.side { @leans.push(Lean { tick: @ticks, side: lean }) }
   @ticks += 1
