@@ -79,9 +79,9 @@ fn in_order(visits: [Visit], pardoned: read Visit?) -> List<Attempt> {
   attempts
 }
 
-// What it adds to the day's time, with the trip to the safe that was made for it.
-fn Attempt.time(self) -> Int {
-  time_to_fetch(@visit.fetched) + (if @is_pardoned { pardon_ticks } else { @visit.time() })
+// What a flight adds to the day's time, with the trip to the safe that was made for it.
+fn time_of(visit: Visit, is_pardoned: Bool = false) -> Int {
+  time_to_fetch(visit.fetched) + (if is_pardoned { pardon_ticks } else { visit.time() })
 }
 
 // A customer at the counter, before any coin is counted out for her. `choice` is Miss Tippet's.
@@ -391,10 +391,13 @@ pub fn Day.fetched_for(self, turn: Turn) -> List<List<Coin>> {
 
 // The day's time as this many customers had left. A pardon counts with its own customer.
 pub fn Day.time_after(self, customers: Size) -> Int {
-  @attempts().filter(it => Int(it.visit.packet) < customers).sum(it => it.time())
+  so_far = @attempts().filter(it => Int(it.visit.packet) < customers)
+  so_far.sum(it => time_of(it.visit, is_pardoned: it.is_pardoned))
 }
 
-pub fn Day.time(self) -> Int { @attempts().sum(it => it.time()) }
+pub fn Day.time(self) -> Int {
+  @visits.sum(it => time_of(it)) + (@pardoned.map(it => time_of(it, is_pardoned: true)) else 0)
+}
 
 pub fn Day.time_at(self, turn: Turn) -> Int { @time() + time_to_fetch(turn.fetched) }
 
