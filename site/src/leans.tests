@@ -1,6 +1,6 @@
 import test_tabs { BrowserTab, css, open_tab, wait }
 import ./player { finish, open_shop, resume, send, text_of }
-import ./rules/days { after_asking }
+import ./rules/sample_days { after_asking }
 
 with test_tabs
 

@@ -3,8 +3,8 @@ import ./player {
   after_mrs_pym_gives_up, answer, count_in, counter_of, drawer_of, finish, let_her_give_up,
   open_day, open_shop, resume, save_win, send, steer_home, swing_wildly, text_of,
 }
-import ./rules/days { after_sending, farthingless, thrifty }
 import ./rules/money { Coin }
+import ./rules/sample_days { after_sending, farthingless, thrifty }
 
 with test_tabs
 

@@ -3,7 +3,7 @@ import ./player {
   answer, counter_of, drawer_of, let_her_give_up, open_day, open_shop, resume, send, steer_home,
   text_of,
 }
-import ./rules/days { after_asking, after_begging, after_sending, farthingless }
+import ./rules/sample_days { after_asking, after_begging, after_sending, farthingless }
 
 with test_tabs
 

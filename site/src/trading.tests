@@ -3,7 +3,7 @@ import ./player {
   count_in, counter_of, drawer_of, finish, open_day, open_shop, resume, send, spill_a_penny,
   text_of,
 }
-import ./rules/days { after_sending, farthingless }
+import ./rules/sample_days { after_sending, farthingless }
 
 with test_tabs
 

@@ -4,6 +4,7 @@ import test_tabs { BrowserTab, TestColor, css, wait }
 import ../player { open_shop, press_keys, send, text_of }
 import ../rules/cargo { Spill }
 import ../rules/cashier
+import ../rules/flying { fly_made_up, to_and_fro }
 import ../rules/order { stopwatch }
 import ../rules/till { Metal }
 
@@ -26,14 +27,6 @@ fn shows(tab: BrowserTab, x: F64, y: F64, color: TestColor) -> Bool {
 // so a lit one is only near its ink. An unlit one has less than half of that red.
 fn lit_arrows(tab: BrowserTab) -> List<Side> {
   Side.all.filter(side => tab.color_at(css("#shop"), hub_x + side.sign * 33.0, 182.0).r > 240)
-}
-
-fn fly(packet: Packet, metal: Metal, steer: fn(Flight) -> Side?) -> Flight {
-  sale = packet.order()
-  coins = sale.till.make_up(sale.change(), [], metal) else panic("the till can't make it")
-  var flown = flight.launch(sale, coins) else panic("that isn't the change")
-  while flown.outcome() is none { flown.step(steer(flown)) }
-  flown
 }
 
 fn tick_of_fork(flown: Flight, bay: Int) -> Int {
@@ -101,7 +94,7 @@ test "a waiting cup is drawn at 8° as it takes a branch, and then on that branc
     (Packet.ribbon, 0, Side.right),
     (Packet.muslin, 1, Side.right),
   )
-  flown = fly(packet, :copper, it => {
+  flown = fly_made_up(packet, :copper, it => {
     if it.track.route.size != bay { return :left }
     if it.ticks >= 400 + 700 * bay { side } else { none }
   })
@@ -122,7 +115,8 @@ test "a cup that's swinging across as it meets a fork goes the way that it's dra
   // through plumb, and otherwise it's about to, and goes against the key.
   (first, change, side) =
     each((Side.left, 143, Side.right), (Side.left, 151, Side.left), (Side.right, 151, Side.right))
-  flown = fly(:ribbon, :silver, it => if it.ticks < change { first } else { opposite(first) })
+  flown =
+    fly_made_up(:ribbon, :silver, it => if it.ticks < change { first } else { opposite(first) })
   expect not flown.incidents.any(it => it.what == :balked)
 
   var page = Rerun(:ribbon, :silver, flown)
@@ -134,7 +128,7 @@ test "a cup that's swinging across as it meets a fork goes the way that it's dra
 test "at every fork of the longest order, the canvas shows the lean and then the branch" {
   set_time_limit(3m)
   route = Packet.remnant.plan().route
-  flown = fly(:remnant, :copper, it => {
+  flown = fly_made_up(:remnant, :copper, it => {
     if it.ticks % 10 == 0 { cashier.steer(it, route) } else { it.leans.last()?.side }
   })
 
@@ -155,7 +149,7 @@ fn drawn_lean_to(side: Side, tab: BrowserTab) -> F64 {
 
 // Silver at Early Ribbon, swung to one side and then hard back across the first fork.
 fn swung_back_from(side: Side, at: Int) -> Flight {
-  fly(:ribbon, :silver, it => if 90 <= it.ticks < at { side } else { opposite(side) })
+  fly_made_up(:ribbon, :silver, it => if 90 <= it.ticks < at { side } else { opposite(side) })
 }
 
 test "on a slow screen, a cup that's swinging back is still seen to lean toward its branch" {
@@ -194,7 +188,7 @@ fn tick_of_first_spill(flown: Flight) -> Int {
 
 test "a coin stays on the floor while the next try drops another on the same spot" {
   set_time_limit(3m)
-  flown = fly(:ribbon, :copper, it => if it.ticks / 120 % 2 == 0 { :left } else { :right })
+  flown = fly_made_up(:ribbon, :copper, to_and_fro)
   frame = tick_of_first_spill(flown).ceil_div(10) * 10
   var first = Rerun(:ribbon, :copper, flown)
   first.play_to(frame)
@@ -208,7 +202,7 @@ test "a coin stays on the floor while the next try drops another on the same spo
 
 test "all through a flight, a coin is drawn on the floor just when one has landed there" {
   set_time_limit(3m)
-  flown = fly(:ribbon, :copper, it => if it.ticks / 120 % 2 == 0 { :right } else { :left })
+  flown = fly_made_up(:ribbon, :copper, it => if it.ticks / 120 % 2 == 0 { :right } else { :left })
   for is_second_try in [false, true] {
     var page = Rerun(:ribbon, :copper, flown)
     for beat in 0..4 {

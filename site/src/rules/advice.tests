@@ -1,16 +1,13 @@
 import random
 import ./course { Side }
-import ./day { Day, Turn }
-import ./days
+import ./day { Day }
+import ./flying { dawdling, fly, fly_in_turn, fly_made_up, with_the_swing }
 import ./packets { Packet }
+import ./sample_days
 import ./till { Metal }
 
 fn tips_for(metal: Metal, packet: Packet, steer: fn(Flight) -> Side?) -> List<Text> {
-  sale = packet.order()
-  coins = sale.till.make_up(sale.change(), [], metal) else panic("the till can't make it")
-  var cup = flight.launch(sale, coins) else panic("that isn't the change")
-  while cup.outcome() is none { cup.step(steer(cup)) }
-  after(cup, packet.plan()).map(tip => tip.body)
+  after(fly_made_up(packet, metal, steer), packet.plan()).map(tip => tip.body)
 }
 
 test "there's nothing to tell Miss Tippet" (packet: Packet) {
@@ -87,11 +84,7 @@ test "by any route, a try that isn't delivered is only told its faults, and late
   dawdle = each(0, 900, 5000)
   for turns in 0..(1 << hers.route.size) {
     route = List.filled_by(hers.route.size, fork => Side.all[(turns >> fork) % 2])
-    var cup = flight.launch(sale, hers.coins) else panic("that isn't the change")
-    while cup.outcome() is none {
-      cup.step(if cup.ticks < dawdle { none } else { cashier.steer(cup, route) })
-    }
-
+    cup = fly(sale, hers.coins, it => dawdling(it, dawdle, route))
     tips = after(cup, packet.plan())
     if cup.outcome() != :delivered { expect tips.all(tip => faults.has(tip.heading)) }
     expect (tips[0].heading == "Late to flower.") == (cup.outcome() == :late) and tips.size <= 3
@@ -115,11 +108,7 @@ test "whatever the handful, a spill is told of a lower heap just when Miss Tippe
   (sale, hers) = (packet.order(), packet.plan().coins.size)
   var spilled = 0
   for coins in sale.till.ways_to_make(sale.change(), []) {
-    var cup = flight.launch(sale, coins) else panic("that isn't the change")
-    while cup.outcome() is none {
-      cup.step(if cup.swing.rate > 0.0 { :right } else { :left })
-    }
-
+    cup = fly(sale, coins, with_the_swing)
     if cup.cargo.spills.is_empty() { continue }
     spilled += 1
     tips = after(cup, packet.plan())
@@ -132,19 +121,13 @@ test "whatever the handful, a spill is told of a lower heap just when Miss Tippe
   expect spilled > 0
 }
 
-fn flown_in_turn(turn: Turn, coins: [Coin], steer: fn(Flight) -> Side?) -> Flight {
-  var cup = turn.launch(coins) else panic("the till hasn't got that change")
-  while cup.outcome() is none { cup.step(steer(cup)) }
-  cup
-}
-
 test "whatever a day's till holds, the advice only points to what's in it" {
   set_time_limit(10m)
   var rng = random.new(each(1, 2, 3)), today = Day()
   while today.turn() is some(turn) {
     handfuls = turn.books.till.ways_to_make(turn.packet.order().change(), [])
     route = turn.packet.plan().route
-    flights = handfuls.map(coins => flown_in_turn(turn, coins, cup => cashier.steer(cup, route)))
+    flights = handfuls.map(coins => fly_in_turn(turn, coins, cup => cashier.steer(cup, route)))
     delivered = flights.filter(it => it.outcome() == :delivered)
     best = delivered.min_by(it => (it.ticks, it.cargo.launched.size)) else panic("none arrives")
 
@@ -157,10 +140,10 @@ test "whatever a day's till holds, the advice only points to what's in it" {
     }
 
     coins = handfuls[rng.below(handfuls.size)]
-    swung = flown_in_turn(turn, coins, cup => if cup.swing.rate > 0.0 { :right } else { :left })
+    swung = fly_in_turn(turn, coins, with_the_swing)
     hers = best.cargo.launched.size
     expect after(swung, turn.plan()).any(tip => tip.body.contains("Tippet’s {hers} coins"))
       == (not swung.cargo.spills.is_empty() and coins.size > hers)
-    days.send(edit today, coins)
+    sample_days.serve(edit today, coins)
   }
 }

@@ -1,4 +1,4 @@
-import ./days { after_asking, after_begging, after_sending, farthingless, thrifty }
+import ./sample_days { after_asking, after_begging, after_sending, farthingless, thrifty }
 
 test "a day is compared with the best up to the same customer, with each one's trips" {
   (quick, asked) = (after_sending(thrifty), after_asking(6))

@@ -1,11 +1,12 @@
 import random
 import ./cashier { Plan }
-import ./days {
-  after_asking, after_begging, after_sending, after_spilling_the_farthing, farthingless, neglect,
-  send, thrifty, turn_of,
-}
+import ./flying { fly_on, to_and_fro }
 import ./money { price }
 import ./order { Order }
+import ./sample_days {
+  after_asking, after_begging, after_sending, after_spilling_the_farthing, farthingless, neglect,
+  serve, thrifty, turn_of,
+}
 
 const coppers = List.filled(18, Coin.penny)
 
@@ -46,20 +47,22 @@ test "she goes to the safe when every handful would be late, and a late one wins
   expect turn_of(day).fetched == List.filled(3, Coin.penny) and turn_of(day).books.till.pennies == 6
 
   before = day.time_at(turn_of(day))
-  send(edit day, [:shilling, :shilling, :farthing])
+  serve(edit day, [:shilling, :shilling, :farthing])
   expect day.visits[3].outcome == :late and day.time() == before + 2457
-  while day.turn() is some(turn) { send(edit day, turn.choice.coins) }
+  while day.turn() is some(turn) { serve(edit day, turn.choice.coins) }
   expect day.is_over() and day.prize() is none
 }
 
 // Mrs Pym's coppers, swung until this many have fallen.
 fn spilling(pennies: Int) -> Flight {
   var cup = turn_of(Day()).launch(coppers) else panic("that can't be launched")
-  while cup.cargo.spills.size < pennies {
-    cup.step(if cup.ticks / 120 % 2 == 0 { :left } else { :right })
-  }
-
+  while cup.cargo.spills.size < pennies { cup.step(to_and_fro(cup)) }
   cup
+}
+
+fn three_pennies_short() -> Flight {
+  route = Packet.ribbon.plan().route
+  fly_on(spilling(3), cup => cashier.steer(cup, route))
 }
 
 fn after_flight(cup: Flight) -> Day {
@@ -67,9 +70,7 @@ fn after_flight(cup: Flight) -> Day {
 }
 
 test "a customer keeps short change, and it costs twice her patience" {
-  var cup = spilling(3)
-  while cup.outcome() is none { cup.step(cashier.steer(cup, Packet.ribbon.plan().route)) }
-  day = after_flight(cup)
+  day = after_flight(three_pennies_short())
   expect day.books.with_customers == Till { pennies: 15 } and day.books.spilled.pennies == 3
   expect day.time() == 4800 and day.books.till.pennies == 24
 }
@@ -77,7 +78,7 @@ test "a customer keeps short change, and it costs twice her patience" {
 test "a cup that's called back, or given up on, returns what it hasn't spilled" {
   var cup = spilling(1)
   if each(false, true) {
-    for _ in 0..4800 { cup.step(none) }
+    cup = fly_on(cup, _ => none)
     expect cup.outcome() == :abandoned
   }
 
@@ -139,7 +140,7 @@ test "a late cup is pardoned for 5 seconds, and the day goes on to win second pr
   var day = after_sending(thrifty[..3])
   before = turn_of(day)
   expect day.time() == 5063 and day.after_pardon() is none
-  send(edit day, [:shilling, :shilling, :farthing])
+  serve(edit day, [:shilling, :shilling, :farthing])
   expect day.visits[3].outcome == :late and day.time() == 7520
 
   expect day.beg_pardon() and turn_of(day) == before and day.time_at(before) == 5563
@@ -147,7 +148,7 @@ test "a late cup is pardoned for 5 seconds, and the day goes on to win second pr
     == ["4s 4½d", "5s 7½d"]
   expect day.books.till.shillings == 2 and day.books.till.farthings == 4
 
-  for handful in thrifty[3..] { send(edit day, handful.coins()) }
+  for handful in thrifty[3..] { serve(edit day, handful.coins()) }
   expect day.time() == 12674 and day.prize() == :second and day.visits[3].time() == 2073
   expect day.books == after_sending(thrifty).books
 }
@@ -159,7 +160,7 @@ test "a day has one pardon, whether the next fumble is hers or another's" {
   expect day.beg_pardon() and day.time() == 500 and day.books == Books() and not day.is_fresh()
 
   is_hers = each(true, false)
-  if not is_hers { send(edit day, thrifty[0].coins()) }
+  if not is_hers { serve(edit day, thrifty[0].coins()) }
   neglect(edit day, thrifty[day.visits.size].coins())
   expect not day.beg_pardon() and day.time() == if is_hers { 5300 } else { 7658 }
 }
@@ -195,14 +196,12 @@ test "the sixth customer can be pardoned, and her second flight is her ending" {
   expect recalled.serve(turn_of(day).ended_by(cup))
   expect recalled.time() == 16757 and recalled.is_over() and recalled.prize() is none
 
-  send(edit day, thrifty[5].coins())
+  serve(edit day, thrifty[5].coins())
   expect day.time() == 12674 and day.prize() == :second
 }
 
 test "a pardon takes back short change, and leaves the spills on the floor" {
-  var cup = spilling(3)
-  while cup.outcome() is none { cup.step(cashier.steer(cup, Packet.ribbon.plan().route)) }
-  var day = after_flight(cup)
+  var day = after_flight(three_pennies_short())
   expect day.beg_pardon() and day.time_at(turn_of(day)) == 500
   expect day.books.till == Till { ..float, pennies: 39 } and day.books.with_customers == Till {}
   expect day.books.spilled == Till { pennies: 3 } and day.books.from_safe == Till {}
@@ -212,7 +211,7 @@ test "if the last farthing was spilled, Miss Tippet goes to the safe again after
   var day = after_spilling_the_farthing()
   expect day.beg_pardon() and day.books.till.farthings == 0
   expect turn_of(day).fetched == [Coin.farthing] and day.time_at(turn_of(day)) == 7695
-  send(edit day, turn_of(day).choice.coins)
+  serve(edit day, turn_of(day).choice.coins)
   expect day.visits[3].outcome == :delivered and day.books.from_safe == Till { farthings: 2 }
 }
 
@@ -226,7 +225,7 @@ test "an earlier turn is the one that its customer had, and her second if she wa
   }
 
   while day.turn() is some(turn) {
-    send(edit day, turn.choice.coins)
+    serve(edit day, turn.choice.coins)
     turns.push(turn)
   }
 
@@ -253,7 +252,7 @@ test "a pardon that couldn't have been begged is refused" {
   expect Day.of(day.visits, pardoned: wrong) is none
 }
 
-// A plain model of the tickets. It keeps the till as a heap of coins, and never looks in the
+// A plain model of the rules. It keeps the till as a heap of coins, and never looks in the
 // notebook. `times` saves flying a handful twice.
 type Model { heap: List<Coin> = [], clock: Int = 0, times: Map<(Packet, List<Coin>), Int?> = Map() }
 
@@ -312,17 +311,13 @@ fn Model.pardon(edit self, heap: [Coin], clock: Int, cup: Flight) {
 fn fly_anyhow(turn: Turn, edit dice: random.Rng) -> Flight {
   ways = turn.books.till.ways_to_make(turn.packet.order().change(), [])
   var cup = turn.launch(ways[dice.below(ways.size)]) else panic("the till has those coins")
-  for tick in 0..dice.below(8) * 120 {
-    cup.step(if tick / 120 % 2 == 0 { :left } else { :right })
-  }
-
-  finish = dice.below(6)
+  for _ in 0..dice.below(8) * 120 { cup.step(to_and_fro(cup)) }
   route = turn.packet.plan().route
-  while finish > 0 and cup.outcome() is none {
-    cup.step(if finish > 1 { cashier.steer(cup, route) } else { none })
+  match dice.below(6) {
+    0 => cup
+    1 => fly_on(cup, _ => none)
+    else => fly_on(cup, it => cashier.steer(it, route))
   }
-
-  cup
 }
 
 test "two hundred days that are played anyhow all go as the model does" {

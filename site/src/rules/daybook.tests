@@ -1,16 +1,11 @@
-import ./cashier
-import ./till
 import ./course { Side }
+import ./flying { dawdling, fly, fly_made_up, pressing }
+import ./till
 
 // Miss Tippet's flight, if she dawdles for this many ticks first.
 fn after_dawdling(ticks: Int) -> Flight {
   plan = Packet.ribbon.plan()
-  var cup = flight.launch(Packet.ribbon.order(), plan.coins) else panic("that isn't the change")
-  while cup.outcome() is none {
-    cup.step(if cup.ticks < ticks { none } else { cashier.steer(cup, plan.route) })
-  }
-
-  cup
+  fly(Packet.ribbon.order(), plan.coins, it => dawdling(it, ticks, plan.route))
 }
 
 fn Entries.book(edit self, cup: Flight) { @add_try(@try_of(cup) else panic("it isn't over")) }
@@ -85,17 +80,10 @@ test "a ghost flies just as its try did, even after being saved" (
   metal: till.Metal,
   presses: List<(Side?, u8)>,
 ) {
-  sale = packet.order()
-  coins = sale.till.make_up(sale.change(), [], metal) else panic("the till can't make it")
-  var cup = flight.launch(sale, coins) else panic("that isn't the change")
-  for (lean, ticks) in presses {
-    for _ in 0..ticks { cup.step(lean) }
-  }
-
-  while cup.outcome() is none { cup.step(:left) }
+  cup = fly_made_up(packet, metal, it => pressing(it, presses, :left))
   var entries = Entries()
   entries.book(cup)
-  expect json.decode<Try>(json.encode(entries.tries[0])).replay(sale) == cup
+  expect json.decode<Try>(json.encode(entries.tries[0])).replay(packet.order()) == cup
 }
 
 // Three tries at each order, as a player's browser would have saved them: Miss Tippet's way, silver

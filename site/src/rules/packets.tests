@@ -1,5 +1,5 @@
 import ./course { Side }
-import ./flight
+import ./flying { fly, fly_made_up, pressing }
 
 expect Packet.all.map(packet => money.price(packet.order().change()))
   == ["1s 6d", "1s 3½d", "1s 7d", "2s ¼d", "10¾d", "2s 3¾d"]
@@ -11,21 +11,16 @@ expect Packet.all.map(packet => packet.par()) == [1185, 2507, 1202, 1958, 2363, 
 test "every order can be delivered by someone who changes keys only four times a second" {
   packet = Packet.all[each(0..6)]
   (plan, beat) = (packet.plan(), each(0, 8, 16))
-  var cup = flight.launch(packet.order(), plan.coins) else panic("that isn't the change")
-  var lean: Side? = none
-  while cup.outcome() is none {
-    if cup.ticks % 25 == beat { lean = cashier.steer(cup, plan.route) }
-    cup.step(lean)
-  }
+  cup = fly(packet.order(), plan.coins, it => {
+    if it.ticks % 25 == beat { cashier.steer(it, plan.route) } else { it.leans.last()?.side }
+  })
 
   expect cup.outcome() == :delivered
 }
 
 fn time_in(metal: till.Metal, packet: Packet) -> Int {
-  sale = packet.order()
-  coins = sale.till.make_up(sale.change(), [], metal) else panic("the till can't make it")
-  cashier.fly(sale, Plan { coins, route: packet.plan().route })?.ticks
-    else panic("it wasn't launched")
+  route = packet.plan().route
+  fly_made_up(packet, metal, it => cashier.steer(it, route)).ticks
 }
 
 test "no one metal wins everywhere" {
@@ -41,15 +36,8 @@ test "however it's flown, the cup leaves each fork on the side that it leaned to
   presses: List<(Side?, u8)>,
   last_lean: Side,
 ) {
-  sale = packet.order()
-  coins = sale.till.make_up(sale.change(), [], metal) else panic("the till can't make it")
-  var cup = flight.launch(sale, coins) else panic("that isn't the change")
-  for (lean, ticks) in presses {
-    for _ in 0..ticks { cup.step(lean) }
-  }
-
-  while cup.outcome() is none { cup.step(last_lean) }
-  for bay in 0..sale.course.bays.size {
+  cup = fly_made_up(packet, metal, it => pressing(it, presses, last_lean))
+  for bay in 0..cup.order.course.bays.size {
     fork = 14.0 + 28.0 * F64(bay)
     beyond = cup.trace.first_where(it => it.depth >= fork + 2.0) else break
     tick = cup.trace.find_where(it => it.depth >= fork and it.angle.abs() >= 8.0)

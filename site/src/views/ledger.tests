@@ -3,7 +3,7 @@ import ../player {
   answer, count_in, counter_of, drawer_of, finish, open_shop, resume, send, steer_home, text_of,
 }
 import ../rules/day { Day, Visit }
-import ../rules/days {
+import ../rules/sample_days {
   after_asking, after_begging, after_sending, after_spilling_the_farthing, day_with, thrifty,
 }
 
@@ -82,7 +82,7 @@ test "the ledger says whose pardon was begged, and its times add up to the day's
 test "the ledger keeps a pardoned flight's spills and its trip to the safe" {
   var day = after_spilling_the_farthing()
   expect day.beg_pardon()
-  while day.turn() is some(turn) { days.send(edit day, turn.choice.coins) }
+  while day.turn() is some(turn) { sample_days.serve(edit day, turn.choice.coins) }
   tab = open_shop()
   resume(tab, day)
   expect tab.texts(css("#trips li"))[..2] == List.filled(2, "Lady Thrupp: 1 farthing 10.00 sec")

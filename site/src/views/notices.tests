@@ -1,7 +1,7 @@
 import test_tabs { BoundingBox, BrowserTab, css, wait }
 import ../player { finish, open_shop, resume, send, steer_home, swing_wildly, text_of }
-import ../rules/days { after_asking }
 import ../rules/packets { Packet }
+import ../rules/sample_days { after_asking }
 
 with test_tabs
 

@@ -5,8 +5,8 @@ import ../player {
 }
 import ../rules/cashier
 import ../rules/daybook { Entries, Line }
-import ../rules/days { after_asking, after_sending, farthingless, thrifty }
 import ../rules/packets { Packet }
+import ../rules/sample_days { after_asking, after_sending, farthingless, thrifty }
 
 with test_tabs
 
@@ -139,10 +139,10 @@ test "without a receipt, a flight is still judged by the till that its own custo
 
   // At the ledger it's the Mayoress's. The usual handful is a lower heap, but isn't in her till.
   var today = after_sending(thrifty[..5])
-  turn = days.turn_of(today)
+  turn = sample_days.turn_of(today)
   coppers = turn.books.till.make_up(turn.packet.order().change(), [], :copper) else panic("it can")
   expect coppers.size == 13 and turn.choice.coins.size == 13
-  today = days.after_swinging(today, coppers)
+  today = sample_days.after_swinging(today, coppers)
   resume(tab, today)
   tab.click("Turn over")
   expect tab.is_visible("Cashing up")

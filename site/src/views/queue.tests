@@ -3,8 +3,8 @@ import ../player {
   answer, count_in, counter_of, drawer_of, finish, open_day, open_shop, resume, send, spill_a_penny,
   steer_home, swing_wildly, text_of,
 }
-import ../rules/days { after_asking, after_sending, farthingless }
 import ../rules/money { Coin }
+import ../rules/sample_days { after_asking, after_sending, farthingless }
 
 with test_tabs
 

@@ -6,10 +6,10 @@ import ../player {
 }
 import ../rules/best_day { Win }
 import ../rules/day { Day }
-import ../rules/days {
+import ../rules/packets { Packet }
+import ../rules/sample_days {
   after_asking, after_begging, after_sending, before_the_last, day_with, thrifty,
 }
-import ../rules/packets { Packet }
 
 with test_tabs
 

@@ -1,7 +1,11 @@
 // The days that the tests of the rules and of the page have in common.
-import ./cashier { Plan }
+import ./cashier
+import ./course { Side }
 import ./day { Day, Turn, Visit }
+import ./flight { Flight }
+import ./flying { fly_in_turn, to_and_fro }
 import ./money { Coin }
+import ./packets { Packet }
 import ./till { Till }
 
 // These win first prize in 121.74 sec, with no trip to the safe.
@@ -32,31 +36,32 @@ pub fn before_the_last(day: Day) -> Day {
 pub fn turn_of(day: Day) -> Turn { day.turn() else panic("the day is over") }
 
 // Serves the next customer these coins, steered as Miss Tippet steers.
-pub fn send(edit day: Day, coins: [Coin]) {
-  turn = turn_of(day)
-  var cup = turn.launch(coins) else panic("that can't be launched")
-  while cup.outcome() is none { cup.step(cashier.steer(cup, turn.packet.plan().route)) }
-  expect day.serve(turn.ended_by(cup))
+pub fn serve(edit day: Day, coins: [Coin]) {
+  route = Packet.all[day.visits.size].plan().route
+  serve_by(edit day, coins, cup => cashier.steer(cup, route))
 }
 
 // Serves the next customer these coins and touches no key, so that she gives up.
 pub fn neglect(edit day: Day, coins: [Coin]) {
+  serve_by(edit day, coins, _ => none)
+  expect day.visits.last()?.outcome == :abandoned
+}
+
+fn serve_by(edit day: Day, coins: [Coin], steer: fn(Flight) -> Side?) {
   turn = turn_of(day)
-  var cup = turn.launch(coins) else panic("that can't be launched")
-  while cup.outcome() is none { cup.step(none) }
-  expect cup.outcome() == :abandoned and day.serve(turn.ended_by(cup))
+  expect day.serve(turn.ended_by(fly_in_turn(turn, coins, steer)))
 }
 
 pub fn after_sending(handfuls: [Till]) -> Day {
   var day = Day()
-  for handful in handfuls { send(edit day, handful.coins()) }
+  for handful in handfuls { serve(edit day, handful.coins()) }
   day
 }
 
 // The day once Miss Tippet has picked the coins for this many customers.
 pub fn after_asking(customers: Int) -> Day {
   var day = Day()
-  for _ in 0..customers { send(edit day, turn_of(day).choice.coins) }
+  for _ in 0..customers { serve(edit day, turn_of(day).choice.coins) }
   day
 }
 
@@ -64,22 +69,15 @@ pub fn after_asking(customers: Int) -> Day {
 // silver, and her pardon begged. The whole of it takes 126.74 sec.
 pub fn after_begging(customers: Size) -> Day {
   var day = after_sending(thrifty[..3])
-  send(edit day, [:shilling, :shilling, :farthing])
+  serve(edit day, [:shilling, :shilling, :farthing])
   expect day.beg_pardon()
-  for handful in thrifty[3..customers] { send(edit day, handful.coins()) }
+  for handful in thrifty[3..customers] { serve(edit day, handful.coins()) }
   day
 }
 
 // Sends the next customer these coins, and swings them until one falls.
 pub fn after_swinging(take day: Day, coins: [Coin]) -> Day {
-  turn = turn_of(day)
-  var cup = turn.launch(coins) else panic("that can't be launched")
-  while cup.outcome() is none {
-    is_swinging = cup.cargo.spills.is_empty()
-    cup.step(if not is_swinging { none } else if cup.ticks / 120 % 2 == 0 { :left } else { :right })
-  }
-
-  expect day.serve(turn.ended_by(cup))
+  serve_by(edit day, coins, cup => if cup.cargo.spills.is_empty() { to_and_fro(cup) } else { none })
   day
 }
 
