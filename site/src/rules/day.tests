@@ -320,36 +320,12 @@ fn fly_anyhow(turn: Turn, edit dice: random.Rng) -> Flight {
   }
 }
 
-test "two hundred days that are played anyhow all go as the model does" {
-  set_time_limit(3m)
-  var model = Model {}, dice = random.new(1), seen = Set<(Outcome?, Bool)>()
-  for _ in 0..200 {
-    var day = Day()
-    model.heap = float.coins()
-    model.clock = 0
-    for index, packet in Packet.all {
-      turn = turn_of(day)
-      expect turn.fetched == model.step_up(packet) and turn.choice.coins == model.quickest(packet)
-      expect turn.books.till == Till.of(model.heap) and day.time_at(turn) == model.clock
+// What came up in a run of days: each ending, with whether the safe was needed before it, and each
+// pardoned one, with whether the safe was needed before it and after.
+type Seen { endings: Set<(Outcome?, Bool)> = Set(), pardons: Set<(Outcome?, Bool, Bool)> = Set() }
 
-      cup = fly_anyhow(turn, edit dice)
-      model.settle(cup)
-      expect day.serve(turn.ended_by(cup))
-      expect day.books.till == Till.of(model.heap) and day.time() == model.clock
-      expect day.visits[index].replay() == if cup.outcome() is none { none } else { some(cup) }
-      seen.add((cup.outcome(), turn.fetched.is_empty()))
-    }
-
-    expect Day.of(json.decode<List<Visit>>(json.encode(day.visits))) == day
-  }
-
-  // Each of the five endings came up, both after a trip to the safe and without one.
-  expect seen.size == 10
-}
-
-test "two hundred days in which a pardon may be begged all go as the model does" {
-  set_time_limit(3m)
-  var model = Model {}, dice = random.new(2), seen = Set<(Outcome?, Bool, Bool)>()
+fn play_two_hundred_days(seed: u64, may_beg: Bool = false) -> Seen {
+  var model = Model {}, dice = random.new(seed), seen = Seen {}
   for _ in 0..200 {
     var day = Day(), has_begged = false, times: List<Int> = [0]
     model.heap = float.coins()
@@ -363,13 +339,18 @@ test "two hundred days in which a pardon may be begged all go as the model does"
       cup = fly_anyhow(turn, edit dice)
       model.settle(cup)
       expect day.serve(turn.ended_by(cup))
+      expect day.visits[Int(packet)].replay()
+        == if cup.outcome() is none { none } else { some(cup) }
+      needed_safe = not turn.fetched.is_empty()
+      seen.endings.add((cup.outcome(), needed_safe))
+
       is_offered = not has_begged and cup.outcome() is some(:late | :short | :abandoned)
       expect (day.after_pardon() is not none) == is_offered
-      if is_offered and dice.below(3) == 0 {
+      if may_beg and is_offered and dice.below(3) == 0 {
         expect day.beg_pardon()
         model.pardon(heap, clock, cup)
         has_begged = true
-        seen.add((cup.outcome(), turn.fetched.is_empty(), turn_of(day).fetched.is_empty()))
+        seen.pardons.add((cup.outcome(), needed_safe, not turn_of(day).fetched.is_empty()))
       } else {
         times.push(model.clock)
       }
@@ -379,13 +360,28 @@ test "two hundred days in which a pardon may be begged all go as the model does"
     }
 
     expect List.filled_by(7, customers => day.time_after(customers)) == times
+    expect json.decode<List<Visit>>(json.encode(day.visits)) == day.visits
 
     // The ledger's times add up to the day's.
     extras = 1000 * day.trips().size + (if has_begged { 500 } else { 0 })
     expect day.visits.sum(it => it.time()) + extras == model.clock
   }
 
+  seen
+}
+
+test "two hundred days that are played anyhow all go as the model does" {
+  set_time_limit(3m)
+
+  // Each of the five endings came up, both after a trip to the safe and without one.
+  expect play_two_hundred_days(1).endings.size == 10
+}
+
+test "two hundred days in which a pardon may be begged all go as the model does" {
+  set_time_limit(3m)
+  pardons = play_two_hundred_days(2, may_beg: true).pardons
+
   // Each fumble was pardoned, and spills called for a first trip to the safe and for a second.
-  expect Set.of(seen.map(it => it.0)).size == 3
-  expect seen.has((:short, true, false)) and seen.has((:short, false, false))
+  expect Set.of(pardons.map(it => it.0)).size == 3
+  expect pardons.has((:short, false, true)) and pardons.has((:short, true, true))
 }
