@@ -1,6 +1,5 @@
-import test_tabs { css, wait }
-import ./player { answer, finish, open_shop, text_of }
-import ./rules/cashier
+import test_tabs { css }
+import ./player { answer, finish, open_shop, steer_home, text_of }
 import ./rules/packets { Packet }
 
 with test_tabs
@@ -16,18 +15,10 @@ test "leaning right all the way gets the change there" {
 
 test "pressing the keys when Miss Tippet does wins first prize, and leads to the next order" {
   set_time_limit(3m)
-  hers = cashier.fly(Packet.ribbon.order(), Packet.ribbon.plan()) else panic("it wasn't launched")
   tab = open_shop()
   tab.click("Ask Miss Tippet")
   expect text_of(tab, ".put-back b") == "0 | 0 | 0 | 0 | 1 | 1" and tab.count(css("#rival")) == 1
-  tab.press("up")
-  for index, lean in hers.leans {
-    if index == 0 { wait(10ms * lean.tick) }
-    if lean.side is some(side) { tab.key_down(side.name) }
-    wait(10ms * ((hers.leans.get(index + 1)?.tick else hers.ticks) - lean.tick))
-    if lean.side is some(side) { tab.key_up(side.name) }
-  }
-
+  steer_home(tab, :ribbon, Packet.ribbon.plan().coins)
   expect finish(tab) == "Delivered"
   tab.click("Turn over")
   expect text_of(tab, ".rosette") == "1 | First prize | First prize"

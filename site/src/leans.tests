@@ -1,5 +1,5 @@
 import test_tabs { BrowserTab, css, open_tab, wait }
-import ./player { finish, open_shop, resume, send, text_of }
+import ./player { Input, finish, hold, let_go, open_shop, resume, send, shrink, text_of }
 import ./rules/sample_days { after_asking }
 
 with test_tabs
@@ -8,45 +8,29 @@ with test_tabs
 fn stops_at_the_fork(tab: BrowserTab, metal: Str) -> Bool {
   tab.press_in("Make up in {metal}", "enter")
   tab.press("up")
-  tab.resize(320, 100)
+  shrink(tab)
   wait(6s)
   text_of(tab, "#prompt").starts_with("Stopped at the fork!")
 }
 
 // A day's sixth flight, in which this is holding the cup to the left.
-fn leaning_by(holder: Str) -> BrowserTab {
+fn leaning_by(input: Input) -> BrowserTab {
   tab = open_shop()
   resume(tab, after_asking(5))
   tab.click("Ask Miss Tippet")
   tab.click("Let fly")
-  match holder {
-    "key" => tab.key_down("left")
-    "finger" => tab.finger_down(css("#shop"), 100.0, 200.0)
-    else => {
-      tab.point_at(css("#shop"), 100.0, 200.0)
-      tab.pointer_down()
-    }
-  }
-
+  hold(tab, input, css("#shop"), 100.0, 200.0)
   tab
-}
-
-fn let_go(tab: BrowserTab, holder: Str) {
-  match holder {
-    "key" => tab.key_up("left")
-    "finger" => tab.finger_up()
-    else => tab.pointer_up()
-  }
 }
 
 test "a lean that's let go over the ledger doesn't steer the next day's cup" {
   set_time_limit(10m)
-  (holder, key) = each(("mouse", "escape"), ("finger", "escape"), ("mouse", "enter"))
-  tab = leaning_by(holder)
+  (input, key) = each((Input.mouse, "escape"), (Input.finger, "escape"), (Input.mouse, "enter"))
+  tab = leaning_by(input)
   if key == "enter" { expect finish(tab) != "" and tab.is_focused("Cash up") }
 
   tab.press(key)
-  let_go(tab, holder)
+  let_go(tab, input)
   tab.press_in("Start a fresh day", "enter")
   expect stops_at_the_fork(tab, "coppers")
 }
@@ -68,8 +52,8 @@ test "a key that's let go on another page doesn't steer the cup after Forward" {
 
 test "whatever holds a lean, and wherever it's let go, the next cup hangs plumb" {
   set_time_limit(10m)
-  holder = each("key", "mouse", "finger")
-  tab = leaning_by(holder)
+  input = each(Input.left_key, :mouse, :finger)
+  tab = leaning_by(input)
   place = each("in flight", "ledger", "help", "another order", "another page", "another window")
   match place {
     "ledger" | "help" | "another order" => tab.press("escape")
@@ -81,7 +65,7 @@ test "whatever holds a lean, and wherever it's let go, the next cup hangs plumb"
   if place == "another order" { tab.press_in("Silver Bells", "enter") }
   if place == "help" { tab.press_in("Help", "enter") }
   if place == "another window" { tab.show() }
-  let_go(tab, holder)
+  let_go(tab, input)
   if place == "another page" { tab.back() }
   tab.press("escape")
   tab.press_in("Early Ribbon", "enter")

@@ -1,14 +1,12 @@
 import test_tabs { BrowserTab, css, open_blank_tab, role, wait }
 import ./player {
-  after_mrs_pym_gives_up, answer, count_in, counter_of, drawer_of, finish, let_her_give_up,
-  open_day, open_shop, resume, save_win, send, steer_home, swing_wildly, text_of,
+  after_mrs_pym_gives_up, answer, balance_of, count_in, counter_of, drawer_of, finish,
+  let_her_give_up, open_day, open_shop, resume, save_win, send, steer_home, swing_wildly, text_of,
 }
 import ./rules/money { Coin }
 import ./rules/sample_days { after_sending, farthingless, thrifty }
 
 with test_tabs
-
-fn money_of(tab: BrowserTab) -> Text { text_of(tab, ".balance dl div:not(.total)") }
 
 test "a late receipt offers the pardon, which puts the day back as Lady Thrupp found it" {
   set_time_limit(10m)
@@ -26,7 +24,8 @@ test "a late receipt offers the pardon, which puts the day back as Lady Thrupp f
   expect counter_of(tab) == "55.63 sec | Lady Thrupp" and drawer_of(tab) == "4 3 26 1 2 2"
   expect text_of(tab, "#pardon, [role=timer], #tally")
     == "Pardon used | 24.00 sec left | Count 2s ¼d into the cup"
-  expect money_of(tab).ends_with("till 5s 7½d | In the cup 0d | With customers 4s 4½d | Spilled 0d")
+  expect balance_of(tab)
+    .ends_with("till 5s 7½d | In the cup 0d | With customers 4s 4½d | Spilled 0d | In all 10s")
   expect tab.texts(css("#queue li"))[3] == "Lady Thrupp 2s ¼d" and tab.count(css("#front")) == 1
 }
 
@@ -98,7 +97,8 @@ test "a trip to the safe is still told after a pardon, and counts once" {
   answer(tab, "Beg her pardon")
   for _ in 0..2 {
     expect counter_of(tab) == "66.95 sec | Lady Thrupp" and drawer_of(tab) == "1 9 21 4 3 1"
-    expect money_of(tab).starts_with("Float 10s | From the safe ¼d | In the till 5s 7¾d |")
+    expect balance_of(tab)
+      .starts_with("Float 10s | From the safe ¼d | In all 10s ¼d | In the till 5s 7¾d |")
     expect text_of(tab, "#safe span")
       == "Miss Tippet fetched 1 farthing from the safe, which added 10.00 sec."
     tab.reload()
@@ -127,9 +127,9 @@ test "a pardon leaves spills on the floor, and its receipt warns if that calls f
   answer(tab, "Beg her pardon")
   for _ in 0..2 {
     expect counter_of(tab) == "76.95 sec | Lady Thrupp" and drawer_of(tab) == "1 5 21 4 3 1"
-    expect money_of(tab)
-      == "Float 10s | From the safe ½d | In the till 5s 5¾d | In the cup 0d"
-        + " | With customers 4s 4½d | Spilled 2¼d"
+    expect balance_of(tab)
+      == "Float 10s | From the safe ½d | In all 10s ½d | In the till 5s 5¾d | In the cup 0d"
+        + " | With customers 4s 4½d | Spilled 2¼d | In all 10s ½d"
     expect text_of(tab, "#floor") == "On the floor for good: 2¼d (4 halfpennies, 1 farthing)."
     expect text_of(tab, "#safe span")
       == "Miss Tippet fetched 1 farthing and then 1 farthing from the safe, which added 20.00 sec."

@@ -19,6 +19,9 @@ pub fn open_shop() -> BrowserTab {
   tab
 }
 
+// Painting is most of a frame's cost, so this speeds up a stretch of flight that nobody looks at.
+pub fn shrink(tab: BrowserTab) { tab.resize(320, 100) }
+
 // The whole text of what a selector matches, with " | " between matches.
 pub fn text_of(tab: BrowserTab, selector: Str) -> Text { tab.texts(css(selector)).join(" | ") }
 
@@ -39,10 +42,9 @@ pub fn finish(tab: BrowserTab) -> Text {
 
 pub fn has_receipt(tab: BrowserTab) -> Bool { tab.count(css("#receipt")) == 1 }
 
-// Waits for the very frame that brings up the receipt. That takes many, so the window is tiny
-// meanwhile.
+// Waits for the very frame that brings up the receipt.
 pub fn wait_for_receipt(tab: BrowserTab, width: Int = 726, height: Int = 620) {
-  tab.resize(320, 100)
+  shrink(tab)
   expect becomes_true(1m, () => has_receipt(tab))
   tab.resize(width, height)
 }
@@ -90,6 +92,28 @@ pub fn press_keys(tab: BrowserTab, flown: Flight, from: Int, end: Int) {
   }
 }
 
+pub type Input = left_key | mouse | finger
+
+// Presses and holds. The mouse or a finger goes down at this point of the target.
+pub fn hold(tab: BrowserTab, input: Input, target: Str, x: F64, y: F64) {
+  match input {
+    :left_key => tab.key_down("left")
+    :finger => tab.finger_down(target, x, y)
+    :mouse => {
+      tab.point_at(target, x, y)
+      tab.pointer_down()
+    }
+  }
+}
+
+pub fn let_go(tab: BrowserTab, input: Input) {
+  match input {
+    :left_key => tab.key_up("left")
+    :finger => tab.finger_up()
+    :mouse => tab.pointer_up()
+  }
+}
+
 pub fn open_day() -> BrowserTab {
   tab = open_shop()
   tab.click("Open for the day")
@@ -111,13 +135,12 @@ pub fn count_in(tab: BrowserTab, coins: [Coin]) {
   for coin in coins { tab.click("Add a {coin.name}") }
 }
 
-// Lets fly the coins that have been counted in a day, and steers them as Miss Tippet would. That
-// takes many frames, so the window is tiny meanwhile.
+// Lets fly the coins that have been counted in a day, and steers them as Miss Tippet would.
 pub fn steer_home(tab: BrowserTab, packet: Packet, coins: [Coin]) {
   hers = cashier.fly(packet.day_order(), Plan { coins, route: packet.plan().route })
     else panic("that isn't the change")
   tab.click("Let fly")
-  tab.resize(320, 100)
+  shrink(tab)
   press_keys(tab, hers, 0, hers.ticks)
   if lean_in(hers, hers.ticks) is some(side) { tab.key_up(side.name) }
 
@@ -127,10 +150,10 @@ pub fn steer_home(tab: BrowserTab, packet: Packet, coins: [Coin]) {
   tab.resize(726, 620)
 }
 
-// Lets fly and touches no key. That takes many frames, so the window is tiny meanwhile.
+// Lets fly and touches no key.
 pub fn let_her_give_up(tab: BrowserTab) {
   tab.click("Let fly")
-  tab.resize(320, 100)
+  shrink(tab)
   expect finish(tab) == "Too late"
   tab.resize(726, 620)
 }
@@ -142,21 +165,22 @@ pub fn after_mrs_pym_gives_up() -> BrowserTab {
   tab
 }
 
-// Sends Mrs Pym 18 pennies, and swings them until just after one has left the cup.
-pub fn spill_a_penny(tab: BrowserTab) {
-  send(tab, "coppers")
+// Sends coppers in each tab, and swings them until just after a penny has left the cup. That's the
+// first to fall at Early Ribbon, and the second at Silver Bells.
+pub fn spill_a_penny(tabs: [BrowserTab]) {
+  for tab in tabs { send(tab, "coppers") }
   for (key, time) in [("left", 1200ms), ("right", 1200ms), ("left", 1200ms), ("right", 1s)] {
-    tab.key_down(key)
+    for tab in tabs { tab.key_down(key) }
     wait(time)
-    tab.key_up(key)
+    for tab in tabs { tab.key_up(key) }
   }
 }
 
 // Flies to within 0.3 seconds of a receipt with two buttons, in a day or at a single order.
 pub fn near_the_end(is_in_day: Bool) -> BrowserTab {
   tab = if is_in_day { open_day() } else { open_shop() }
-  tab.resize(320, 100)
-  if is_in_day { spill_a_penny(tab) } else { send(tab, "silver") }
+  shrink(tab)
+  if is_in_day { spill_a_penny([tab]) } else { send(tab, "silver") }
   tab.key_down("left")
   wait(if is_in_day { 13100ms } else { 14800ms })
   tab.resize(726, 620)
@@ -170,3 +194,6 @@ pub fn drawer_of(tab: BrowserTab) -> Text {
 
 // The customer at the counter, and the day's time.
 pub fn counter_of(tab: BrowserTab) -> Text { text_of(tab, "#clock b, .patience b") }
+
+// The day's money: where it came from and where it is, each with its total.
+pub fn balance_of(tab: BrowserTab) -> Text { text_of(tab, ".balance dl div") }

@@ -1,7 +1,7 @@
 import test_tabs { BrowserTab, css, open_blank_tab, role, wait }
 import ./player {
-  answer, counter_of, drawer_of, let_her_give_up, open_day, open_shop, resume, send, steer_home,
-  text_of,
+  answer, balance_of, counter_of, drawer_of, let_her_give_up, open_day, open_shop, resume, send,
+  steer_home, text_of,
 }
 import ./rules/sample_days { after_asking, after_begging, after_sending, farthingless }
 
@@ -147,7 +147,7 @@ test "a day's cup that was flying as the page was left has been called back" {
   tab.visit("/?elsewhere")
   tab.back()
   expect day_of(tab) == "48.00 sec | Pardon to be had | Miss Lavender"
-  expect text_of(tab, ".balance dl div").contains("In the till 10s | In the cup 0d")
+  expect balance_of(tab).contains("In the till 10s | In the cup 0d")
 }
 
 // These take a tab's day on from Widow Finch at the counter, in each way that changes what's kept.

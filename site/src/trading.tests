@@ -1,13 +1,11 @@
 import test_tabs { BrowserTab, css }
 import ./player {
-  count_in, counter_of, drawer_of, finish, open_day, open_shop, resume, send, spill_a_penny,
-  text_of,
+  balance_of, count_in, counter_of, drawer_of, finish, open_day, open_shop, resume, send,
+  spill_a_penny, text_of,
 }
 import ./rules/sample_days { after_sending, farthingless }
 
 with test_tabs
-
-fn balance_of(tab: BrowserTab) -> Text { text_of(tab, ".balance dl div") }
 
 test "a day waits through a try at a packet and two reloads, and another tab has its own" {
   set_time_limit(3m)
@@ -41,7 +39,7 @@ test "a fresh day waits for the flight, asks first, and leaves the spills on the
   set_time_limit(3m)
   tab = open_shop()
   tab.click("Open for the day")
-  spill_a_penny(tab)
+  spill_a_penny([tab])
   expect balance_of(tab)
     .ends_with("till 8s 6d | In the cup 1s 5d | With customers 0d | Spilled 1d | In all 10s")
   tab.press("escape")

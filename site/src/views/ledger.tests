@@ -1,6 +1,7 @@
 import test_tabs { BrowserTab, css, role, wait }
 import ../player {
-  answer, count_in, counter_of, drawer_of, finish, open_shop, resume, send, steer_home, text_of,
+  answer, count_in, counter_of, drawer_of, finish, open_shop, resume, send, shrink, steer_home,
+  text_of,
 }
 import ../rules/day { Day, Visit }
 import ../rules/sample_days {
@@ -100,7 +101,7 @@ test "the sixth receipt offers the pardon beside cashing up, and her second flig
   resume(tab, after_sending(thrifty[..5]))
   count_in(tab, thrifty[5].coins())
   tab.click("Let fly")
-  tab.resize(320, 100)
+  shrink(tab)
   wait(5s)
   expect finish(tab) == "Too late" and text_of(tab, "#receipt button") == "Beg her pardon | Cash up"
   tab.resize(726, 620)

@@ -1,7 +1,8 @@
 import json
 import test_tabs { css, wait }
 import ../player {
-  count_in, finish, open_day, open_shop, resume, save_win, send, steer_home, swing_wildly, text_of,
+  count_in, finish, open_day, open_shop, resume, save_win, send, shrink, steer_home, swing_wildly,
+  text_of,
 }
 import ../rules/cashier
 import ../rules/daybook { Entries, Line }
@@ -121,7 +122,7 @@ test "a spill is told of her heap from the day's till, or else of the single ord
   (is_in_day, heap) = each((true, "3 coins hold to 67°"), (false, "2 coins hold to 68°"))
   tab = if is_in_day { open_day() } else { open_shop() }
   send(tab, "coppers")
-  tab.resize(320, 100)
+  shrink(tab)
   swing_wildly(tab)
   expect finish(tab) == "Short change"
   expect text_of(tab, "#back li").contains("Miss Tippet’s {heap}.")

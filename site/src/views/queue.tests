@@ -80,7 +80,7 @@ test "the coins go back in the till when a customer gives up" {
 test "calling the cup back, or leaving in mid-flight, loses the customer but not her coins" {
   set_time_limit(3m)
   tab = open_day()
-  spill_a_penny(tab)
+  spill_a_penny([tab])
   expect text_of(tab, ".put-back b") == "0 | 0 | 17 | 0 | 0 | 0"
   way = each("Call back", "reload", "Early Ribbon", "Silver Bells")
   if way == "reload" { tab.reload() } else { tab.click(way) }

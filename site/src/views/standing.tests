@@ -134,7 +134,7 @@ test "a new best is compared with the old, and is saved with the next spill if s
   tab.set_storage_full(false)
   tab.click("Dismiss")
   tab.click("Early Ribbon")
-  spill_a_penny(tab)
+  spill_a_penny([tab])
   expect best_of(other) == "Best day 121.74 sec | First prize"
 }
 

@@ -1,5 +1,7 @@
 import test_tabs { BoundingBox, BrowserTab, becomes_true, css, open_blank_tab, wait }
-import ../player { counter_of, has_receipt, near_the_end, open_shop, send, wait_for_receipt }
+import ../player {
+  Input, counter_of, has_receipt, hold, let_go, near_the_end, open_shop, send, wait_for_receipt,
+}
 
 with test_tabs
 
@@ -42,25 +44,12 @@ test "a click on Fly again does nothing after half a second, and launches after 
 
 fn is_dimmed(tab: BrowserTab) -> Bool { tab.count(css("#receipt.early")) == 1 }
 
-fn press_at(tab: BrowserTab, target: Str, x: F64, y: F64, is_finger: Bool) {
-  if is_finger {
-    tab.finger_down(target, x, y)
-  } else {
-    tab.point_at(target, x, y)
-    tab.pointer_down()
-  }
-}
-
-fn let_go(tab: BrowserTab, is_finger: Bool) {
-  if is_finger { tab.finger_up() } else { tab.pointer_up() }
-}
-
 test "no press that begins before a receipt is ready changes it, or moves its focus" {
   set_time_limit(10m)
-  (is_in_day, is_finger) = (each(true, false), each(true, false))
+  (is_in_day, input) = (each(true, false), each(Input.finger, :mouse))
   tab = near_the_end(is_in_day)
   begins_in_flight = each(true, false)
-  if begins_in_flight { press_at(tab, css("#shop"), 640.0, 272.0, is_finger) }
+  if begins_in_flight { hold(tab, input, css("#shop"), 640.0, 272.0) }
   expect not has_receipt(tab) and becomes_true(400ms, () => has_receipt(tab))
   buttons = tab.texts(css("#receipt button"))
   was_dimmed = is_dimmed(tab)
@@ -72,24 +61,24 @@ test "no press that begins before a receipt is ready changes it, or moves its fo
   } else {
     for time in [500ms, 400ms] {
       for target in buttons + [css("#receipt h2")] {
-        press_at(tab, target, 20.0, 10.0, is_finger)
-        let_go(tab, is_finger)
+        hold(tab, input, target, 20.0, 10.0)
+        let_go(tab, input)
         expect has_receipt(tab)
       }
 
       wait(time)
     }
 
-    press_at(tab, buttons[0], 20.0, 10.0, is_finger)
+    hold(tab, input, buttons[0], 20.0, 10.0)
   }
 
   wait(1100ms)
-  let_go(tab, is_finger)
+  let_go(tab, input)
   expect tab.texts(css("#receipt button")) == buttons
   expect was_dimmed and not is_dimmed(tab)
   if is_in_day { expect tab.is_focused("Next customer") }
 
-  press_at(tab, buttons[1], 20.0, 10.0, is_finger)
-  let_go(tab, is_finger)
+  hold(tab, input, buttons[1], 20.0, 10.0)
+  let_go(tab, input)
   expect not has_receipt(tab)
 }

@@ -1,23 +1,12 @@
 import json
 import test_tabs { BrowserTab, css, wait }
-import ../player { answer, finish, open_shop, send, swing_wildly, text_of }
+import ../player { answer, finish, open_shop, send, spill_a_penny, swing_wildly, text_of }
 import ../rules/daybook { Line, Try }
 
 with test_tabs
 
 const one_penny = "On the floor for good: 1d (1 penny)."
 const two_pennies = "On the floor for good: 2d (2 pennies)."
-
-// Sends coppers in each tab, and swings them until just after a penny has left the cup. That's the
-// first to fall at Early Ribbon, and the second at Silver Bells.
-fn spill(tabs: [BrowserTab]) {
-  for tab in tabs { send(tab, "coppers") }
-  for (key, time) in [("left", 1200ms), ("right", 1200ms), ("left", 1200ms), ("right", 1s)] {
-    for tab in tabs { tab.key_down(key) }
-    wait(time)
-    for tab in tabs { tab.key_up(key) }
-  }
-}
 
 test "finished tries are listed and outlast a reload, but one that's called back isn't kept" {
   set_time_limit(3m)
@@ -56,7 +45,7 @@ test "spilled coins stay on the floor even if the page is reloaded in mid-flight
 test "a coin that's still falling stays on the floor when the cup is called back" {
   set_time_limit(3m)
   tab = open_shop()
-  spill([tab])
+  spill_a_penny([tab])
   each(tab.press("escape"), tab.click("Call back"))
   wait(2s)
   expect tab.is_enabled("Let fly") and text_of(tab, "#floor") == one_penny
@@ -68,11 +57,11 @@ test "a coin that's still falling stays on the floor when the cup is called back
 test "changing packet in mid-flight leaves a spill on the floor of its own order" {
   set_time_limit(3m)
   tab = open_shop()
-  spill([tab])
+  spill_a_penny([tab])
   tab.click("Silver Bells")
   wait(2s)
   expect text_of(tab, "#floor") == "Nothing is on the floor."
-  spill([tab])
+  spill_a_penny([tab])
   expect text_of(tab, "#floor") == two_pennies
   tab.click("Early Ribbon")
   expect text_of(tab, "#floor") == one_penny
@@ -94,7 +83,7 @@ test "a second try adds its spills to the first's, and its receipt counts only i
 test "two tabs that spill at once keep each other's coins" {
   set_time_limit(3m)
   tabs = [open_shop(), open_shop()]
-  spill(tabs)
+  spill_a_penny(tabs)
   for tab in tabs { expect text_of(tab, "#floor") == two_pennies }
 }
 
@@ -103,7 +92,7 @@ test "a coin that's spilled while the storage is full is saved with the next" {
   tab = open_shop()
   for is_full in [true, false] {
     tab.set_storage_full(is_full)
-    spill([tab])
+    spill_a_penny([tab])
     tab.press("escape")
   }
 
@@ -149,7 +138,7 @@ test "whichever saves fail, a tab shows its own coins and all that are saved, an
   for turn, is_full in [each(false, true), each(false, true), false, false] {
     spiller = turn % 2
     for tab in tabs { tab.set_storage_full(is_full) }
-    spill([tabs[spiller]])
+    spill_a_penny([tabs[spiller]])
     tabs[spiller].press("escape")
     spilled[spiller] += 1
     if not is_full { saved[spiller] = spilled[spiller] }
@@ -202,7 +191,7 @@ test "what an earlier build saved is carried over once, for every order" {
   bells = saved_page([saved_try(7, ["shilling", "sixpence", "penny"], 1500)], [saved_penny])
   tab.store(:local, "daybook", saved_daybook(ribbon, bells))
   tab.reload()
-  spill([tab])
+  spill_a_penny([tab])
   each(tab.reload(), restart_after_crash(tab))
   expect text_of(tab, "#tries tbody b, #floor") == "7 | {two_pennies}"
   tab.click("Silver Bells Second prize")
@@ -305,7 +294,7 @@ test "whatever is wrong with a line, the rest shows and a save doesn't destroy i
   save_tries(tab, [1])
   expect not tells_of_damage(tab)
   tab.store_file("lines/bad", line.bytes)
-  spill([tab])
+  spill_a_penny([tab])
   tab.reload()
   expect text_of(tab, "#tries tbody b, #floor") == "1 | {one_penny}" and tells_of_damage(tab)
   expect tab.stored_file("lines/bad")?.text() == line
