@@ -1,6 +1,6 @@
 // What the page tests do as a player.
 import json
-import test_tabs { BrowserTab, becomes_true, css, open_tab, wait }
+import test_tabs { BrowserTab, TestColor, becomes_true, css, open_tab, wait }
 import ./rules/best_day { Win }
 import ./rules/cashier { Plan }
 import ./rules/course { Side }
@@ -197,3 +197,12 @@ pub fn counter_of(tab: BrowserTab) -> Text { text_of(tab, "#clock b, .patience b
 
 // The day's money: where it came from and where it is, each with its total.
 pub fn balance_of(tab: BrowserTab) -> Text { text_of(tab, ".balance dl div") }
+
+pub const brass = TestColor { r: 226, g: 173, b: 63, a: 255 }
+
+// Looks for the cup's brass. It hangs from (350, 203), and its belly is 70 pixels from there, so
+// these are where that is at 28° to the left, plumb, and at 28° to the right.
+pub fn drawn_lean(tab: BrowserTab) -> Text {
+  spots = [("left", 317.0, 265.0), ("plumb", 353.0, 273.0), ("right", 383.0, 265.0)]
+  spots.filter(it => tab.color_at(css("#shop"), it.1, it.2) == brass).map(it => it.0).join(" and ")
+}

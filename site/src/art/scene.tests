@@ -1,7 +1,7 @@
 // These fly a cup by the rules, press the same keys on the page, and read the shop's pixels in the
 // very frame that takes a branch.
 import test_tabs { BrowserTab, TestColor, css, wait }
-import ../player { open_shop, press_keys, send, text_of }
+import ../player { brass, open_shop, press_keys, send, text_of }
 import ../rules/cargo { Spill }
 import ../rules/cashier
 import ../rules/flying { fly_made_up, to_and_fro }
@@ -10,7 +10,6 @@ import ../rules/till { Metal }
 
 with test_tabs
 
-const brass = TestColor { r: 226, g: 173, b: 63, a: 255 }
 const gleam = TestColor { r: 255, g: 233, b: 163, a: 255 }
 const red = TestColor { r: 179, g: 48, b: 79, a: 255 }
 const dull_wire = TestColor { r: 191, g: 157, b: 92, a: 255 }

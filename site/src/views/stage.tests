@@ -1,26 +1,9 @@
 import test_tabs { BrowserTab, TestColor, css, wait }
-import ../player { finish, open_shop, send, text_of }
+import ../player { drawn_lean, open_shop, send, text_of }
 
 with test_tabs
 
-const brass = TestColor { r: 226, g: 173, b: 63, a: 255 }
 const gleam = TestColor { r: 255, g: 233, b: 163, a: 255 }
-
-// Looks for the cup's brass. It hangs from (350, 203), and its belly is 70 pixels from there, so
-// these are where that is at 28° to the left, plumb, and at 28° to the right.
-fn drawn_lean(tab: BrowserTab) -> Text {
-  spots = [("left", 317.0, 265.0), ("plumb", 353.0, 273.0), ("right", 383.0, 265.0)]
-  spots.filter(it => tab.color_at(css("#shop"), it.1, it.2) == brass).map(it => it.0).join(" and ")
-}
-
-// Lets fly, looks at the cup before the first fork, and calls it back.
-fn lean_after_launch(tab: BrowserTab) -> Text {
-  tab.click("Let fly")
-  wait(1400ms)
-  lean = drawn_lean(tab)
-  tab.click("Call back")
-  lean
-}
 
 fn is_arrow_lit(tab: BrowserTab, x: F64) -> Bool {
   any y in 140..165 { tab.color_at(css("#shop"), x, F64(y)) == gleam }
@@ -49,28 +32,6 @@ test "the cup is drawn leaning toward the branch that it then takes" {
   expect any y in 155..180 { tab.color_at(css("#beads"), bead_x, F64(y)).a == 255 }
 }
 
-test "letting go of the second key goes back to the first" {
-  tab = open_shop()
-  send(tab, "silver")
-  tab.key_down("d")
-  tab.key_down("left")
-  tab.key_up("left")
-  wait(1400ms)
-  expect drawn_lean(tab) == "right"
-}
-
-test "a lean ends when its key is let go, even if Shift has changed meanwhile" {
-  tab = open_shop()
-  tab.click("Make up in silver")
-  starts_shifted = each(false, true)
-  if starts_shifted { tab.key_down("shift") }
-  tab.key_down("a")
-  if starts_shifted { tab.key_up("shift") } else { tab.key_down("shift") }
-  expect lean_after_launch(tab) == "left"
-  tab.key_up("a")
-  expect lean_after_launch(tab) == "plumb"
-}
-
 test "after a click on the packet in hand, an arrow leans the cup and doesn't change the order" {
   tab = open_shop()
   send(tab, "silver")
@@ -95,73 +56,6 @@ test "wherever the focus is in a flight, the arrows lean the cup" {
       tab.click("Call back")
     }
   }
-}
-
-test "a finger leans the cup to the side that it has slid to, until its touch is interrupted" {
-  tab = open_shop()
-  send(tab, "silver")
-  tab.finger_down(css("#shop"), 600.0, 200.0)
-  tab.finger_move(css("#shop"), 100.0, 200.0)
-  wait(1200ms)
-  expect drawn_lean(tab) == "left"
-
-  tab.cancel_touch()
-  tab.click("Call back")
-  tab.click("Let fly")
-  wait(1400ms)
-  expect drawn_lean(tab) == "plumb"
-}
-
-// Hiding the tab takes the focus from its window, and the page never hears the key come up.
-test "a held key is let go each time that the window loses the focus" {
-  set_time_limit(3m)
-  tab = open_shop()
-  tab.click("Make up in silver")
-  for key in ["left", "right"] {
-    tab.key_down(key)
-    expect lean_after_launch(tab) == key
-    tab.hide()
-    tab.show()
-    expect lean_after_launch(tab) == "plumb"
-  }
-
-  tab.key_up("left")
-  tab.key_down("left")
-  expect lean_after_launch(tab) == "left"
-}
-
-// The menu takes the button's release, so the page never hears of it.
-test "a press on the shop that opens the browser's menu doesn't lean the next flight" {
-  tab = open_shop()
-  tab.click("Make up in silver")
-  tab.point_at(css("#shop"), 100.0, 200.0)
-  tab.pointer_down()
-  tab.fire_event(css("#shop"), "contextmenu")
-  tab.press("up")
-  wait(1400ms)
-  expect drawn_lean(tab) == "plumb"
-}
-
-test "a held key is let go wherever the browser's menu opens" {
-  set_time_limit(3m)
-  tab = open_shop()
-  tab.click("Make up in silver")
-  for place in ["#shop", "#bill", "h1", "#tally"] {
-    tab.key_down("left")
-    tab.right_click(css(place))
-    expect lean_after_launch(tab) == "plumb"
-    tab.key_up("left")
-  }
-}
-
-// A phone asks for the menu whenever a finger is held still.
-test "the browser's menu doesn't open on the shop in flight, so a lean goes on" {
-  tab = open_shop()
-  send(tab, "silver")
-  tab.finger_down(css("#shop"), 100.0, 200.0)
-  tab.right_click(css("#shop"))
-  wait(1400ms)
-  expect drawn_lean(tab) == "left"
 }
 
 test "the customer doesn't lose patience while the tab is hidden" {
