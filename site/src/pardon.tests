@@ -1,7 +1,7 @@
-import test_tabs { BrowserTab, css, open_blank_tab, role, wait }
+import test_tabs { BrowserTab, css, role }
 import ./player {
-  after_mrs_pym_gives_up, answer, balance_of, count_in, counter_of, drawer_of, finish,
-  let_her_give_up, open_day, open_shop, resume, save_win, send, steer_home, swing_wildly, text_of,
+  after_mrs_pym_gives_up, answer, balance_of, count_in, counter_of, drawer_of, let_her_give_up,
+  open_day, open_shop, resume, send, spill_the_farthing, steer_home, text_of,
 }
 import ./rules/money { Coin }
 import ./rules/sample_days { after_sending, farthingless, thrifty }
@@ -109,15 +109,6 @@ test "a trip to the safe is still told after a pardon, and counts once" {
   expect counter_of(tab) == "114.95 sec | Widow Finch" and text_of(tab, "#safe span") == ""
 }
 
-// Lady Thrupp's only farthing came from the safe, and is the first coin to fall.
-fn spill_the_farthing(tab: BrowserTab) {
-  resume(tab, after_sending(farthingless))
-  send(tab, "coppers")
-  swing_wildly(tab)
-  expect finish(tab) == "Short change"
-  tab.key_up("left")
-}
-
 test "a pardon leaves spills on the floor, and its receipt warns if that calls for the safe" {
   set_time_limit(3m)
   tab = open_shop()
@@ -154,41 +145,6 @@ test "a pardon that couldn't be saved is undone by a reload, and the fumble is b
   expect tab.screen().contains("couldn't be saved")
   tab.reload()
   expect counter_of(tab) == "48.00 sec | Miss Lavender"
-}
-
-test "the longest receipt stays inside the shop, with both buttons in reach of keys and fingers" {
-  set_time_limit(5m)
-  tab = open_blank_tab()
-  tab.add_touch_screen()
-  tab.visit("/")
-  tab.set_frame_rate(10)
-  tab.resize(726, 620)
-  save_win(tab, "a", after_sending(thrifty))
-  spill_the_farthing(tab)
-  expect text_of(tab, "#standing") == "38.59 sec behind the best day."
-  for (width, height) in [
-    (1366, 768), (1366, 760), (1366, 620), (701, 620), (320, 568), (390, 800),
-  ] {
-    tab.resize(width, height)
-    (shop, slip) = (tab.bounding_box(css("#shop")), tab.bounding_box(css("#receipt")))
-    expect slip.x >= shop.x and slip.x + slip.width <= shop.x + shop.width
-    expect slip.y >= shop.y and slip.y + slip.height <= shop.y + shop.height
-  }
-
-  (width, height) = each((1366, 768), (390, 800))
-  tab.resize(width, height)
-  expect tab.is_focused("Next customer")
-  tab.press("shift+tab")
-  expect tab.is_focused("Beg her pardon")
-  (way, after) = each(
-    ("enter", "76.95 sec | Lady Thrupp"),
-    ("Beg her pardon", "76.95 sec | Lady Thrupp"),
-    // Widow Finch needs a farthing too, which is another trip.
-    ("Next customer", "119.95 sec | Widow Finch"),
-  )
-  wait(1s)
-  if way == "enter" { tab.press(way) } else { tab.tap(way) }
-  expect counter_of(tab) == after
 }
 
 test "the sixth flight finishes a day, so it's left without a question while a pardon is offered" {

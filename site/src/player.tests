@@ -8,6 +8,7 @@ import ./rules/day { Day }
 import ./rules/flight { Flight }
 import ./rules/money { Coin }
 import ./rules/packets { Packet }
+import ./rules/sample_days { after_sending, farthingless }
 import ./tab_day { Kept }
 
 // Ten frames a second is the fewest at which the flight keeps up with the clock, and a small window
@@ -174,6 +175,15 @@ pub fn spill_a_penny(tabs: [BrowserTab]) {
     wait(time)
     for tab in tabs { tab.key_up(key) }
   }
+}
+
+// Lady Thrupp's only farthing came from the safe, and is the first coin to fall.
+pub fn spill_the_farthing(tab: BrowserTab) {
+  resume(tab, after_sending(farthingless))
+  send(tab, "coppers")
+  swing_wildly(tab)
+  expect finish(tab) == "Short change"
+  tab.key_up("left")
 }
 
 // Flies to within 0.3 seconds of a receipt with two buttons, in a day or at a single order.

@@ -1,7 +1,10 @@
-import test_tabs { BoundingBox, BrowserTab, css, wait }
-import ../player { finish, open_shop, resume, send, steer_home, swing_wildly, text_of }
+import test_tabs { BoundingBox, BrowserTab, css, open_blank_tab, wait }
+import ../player {
+  counter_of, finish, open_shop, resume, save_win, send, spill_the_farthing, steer_home,
+  swing_wildly, text_of,
+}
 import ../rules/packets { Packet }
-import ../rules/sample_days { after_asking }
+import ../rules/sample_days { after_asking, after_sending, thrifty }
 
 with test_tabs
 
@@ -124,4 +127,49 @@ test "the last order has no next, and Miss Tippet races there until another is c
   expect text_of(tab, "#rival") == "Follow Miss Tippet’s ghost, marked T."
   tab.click("Early Ribbon")
   expect tab.count(css("#rival")) == 0
+}
+
+// No receipt says more: it's short, it's behind the best day, and its pardon calls for the safe.
+fn with_the_longest_receipt(has_touch_screen: Bool) -> BrowserTab {
+  tab = open_blank_tab()
+  if has_touch_screen { tab.add_touch_screen() }
+  tab.visit("/")
+  tab.set_frame_rate(10)
+  tab.resize(726, 620)
+  save_win(tab, "a", after_sending(thrifty))
+  spill_the_farthing(tab)
+  expect text_of(tab, "#standing") == "38.59 sec behind the best day."
+  tab
+}
+
+test "the longest receipt stays inside the shop" {
+  set_time_limit(5m)
+  tab = with_the_longest_receipt(each(true, false))
+  for (width, height) in [
+    (1366, 768), (1366, 760), (1366, 740), (1366, 620), (701, 620), (320, 568), (390, 800),
+  ] {
+    tab.resize(width, height)
+    (shop, slip) = (tab.bounding_box(css("#shop")), tab.bounding_box(css("#receipt")))
+    expect slip.x >= shop.x and slip.x + slip.width <= shop.x + shop.width
+    expect slip.y >= shop.y and slip.y + slip.height <= shop.y + shop.height
+  }
+}
+
+test "both of that receipt's buttons are in reach of keys and fingers" {
+  set_time_limit(5m)
+  tab = with_the_longest_receipt(true)
+  (width, height) = each((1366, 768), (390, 800))
+  tab.resize(width, height)
+  expect tab.is_focused("Next customer")
+  tab.press("shift+tab")
+  expect tab.is_focused("Beg her pardon")
+  (way, after) = each(
+    ("enter", "76.95 sec | Lady Thrupp"),
+    ("Beg her pardon", "76.95 sec | Lady Thrupp"),
+    // Widow Finch needs a farthing too, which is another trip.
+    ("Next customer", "119.95 sec | Widow Finch"),
+  )
+  wait(1s)
+  if way == "enter" { tab.press(way) } else { tab.tap(way) }
+  expect counter_of(tab) == after
 }

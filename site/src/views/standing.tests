@@ -170,7 +170,7 @@ test "a saved day that can't be read is left out and left as it is, and the page
   expect tab.stored_file("days/b")?.text() == damaged
 }
 
-test "a day's longest receipt stays inside the shop" {
+test "short change puts a day behind by what it counts for, and not by its flight's time" {
   set_time_limit(3m)
   tab = open_day()
   save_win(tab, "a", after_sending(thrifty))
@@ -178,8 +178,4 @@ test "a day's longest receipt stays inside the shop" {
   swing_wildly(tab)
   expect finish(tab) == "Short change"
   expect text_of(tab, "#standing") == "34.42 sec behind the best day."
-  for (width, height) in [(1366, 768), (1366, 740), (1366, 620), (390, 800), (320, 568)] {
-    tab.resize(width, height)
-    expect tab.bounding_box(css("#receipt")).y >= tab.bounding_box(css("#shop")).y
-  }
 }
