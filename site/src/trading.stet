@@ -91,7 +91,6 @@ pub fn serve(cup: Flight) {
 fn after_serving(turn: Turn, cup: Flight) -> Day {
   var after = copy @today
   if not after.serve(turn.ended_by(cup)) { panic("a flight from the day's own till can be booked") }
-
   after
 }
 
